@@ -1,0 +1,68 @@
+// How the shoots grow: each one bends toward its light, and pushes through any crack in its way.
+import ./cell { Cell }
+import ./dungeon { Dungeon, sky_height }
+import ./light { Light, brightest_seen, lights }
+import ./plant { Plant }
+
+// Where a tip is heading, which is straight up if it sees no light.
+fn goal(dungeon: Dungeon, shining: [Light], tip: Cell) -> Cell {
+  brightest_seen(dungeon, shining, tip)?.cell else tip.offset(0, -10)
+}
+
+// How closely a step follows the way that the tip already points. It's negative for a turn of more
+// than a right angle. A root points up.
+fn straightness(plant: Plant, tip: Cell, to: Cell) -> Int {
+  behind = plant.pieces.get(tip)?.parent else tip.offset(0, 1)
+  (tip.x - behind.x) * (to.x - tip.x) + (tip.y - behind.y) * (to.y - tip.y)
+}
+
+fn can_grow(dungeon: Dungeon, plant: Plant, tip: Cell, to: Cell) -> Bool {
+  dungeon.at(to) != :stone
+    and to.y >= -sky_height
+    and not plant.has(to)
+    and not dungeon.cuts_corner(tip, to)
+    and straightness(plant, tip, to) >= 0
+}
+
+// Of the cells that a tip can bend into, this is the nearest to the brightest light that it sees.
+// It's none if the tip is boxed in.
+fn next_cell(dungeon: Dungeon, plant: Plant, shining: [Light], tip: Cell) -> Cell? {
+  claim (result is none) == every to in tip.neighbors() { not can_grow(dungeon, plant, tip, to) }
+  claim if result is some(chosen) {
+    tip.touches(chosen) and can_grow(dungeon, plant, tip, chosen)
+  }
+
+  claim if result is some(chosen) and brightest_seen(dungeon, shining, tip) is some(light) {
+    every to in tip.neighbors() {
+      if can_grow(dungeon, plant, tip, to) {
+        chosen.squared_distance(light.cell) <= to.squared_distance(light.cell)
+      }
+    }
+  }
+
+  target = goal(dungeon, shining, tip)
+  choices = tip.neighbors().filter(to => can_grow(dungeon, plant, tip, to))
+  choices.min_by(to => (to.squared_distance(target), -straightness(plant, tip, to)))
+}
+
+// Every tip that isn't tied grows by one piece, or withers if it's boxed in. Then the buds that
+// have been left behind wake.
+pub fn grow(edit dungeon: Dungeon, edit plant: Plant) {
+  claim every bud in plant.buds { plant.is_held_back(bud) }
+  claim every cell, _ in plant.pieces { (old plant).has(cell) or not dungeon.is_solid(cell) }
+  claim identical(plant.ties, old plant.ties)
+
+  shining = lights(dungeon, plant)
+  for tip in plant.tips.difference(plant.ties) {
+    invariant every cell, _ in plant.pieces { (old plant).has(cell) or not dungeon.is_solid(cell) }
+
+    if next_cell(dungeon, plant, shining, tip) is some(to) {
+      plant.extend(tip, to)
+      dungeon.break_open(to)
+    } else {
+      plant.wither(tip)
+    }
+  }
+
+  plant.wake_buds()
+}
