@@ -1,0 +1,133 @@
+// A season as the caretaker. Each day there are a few chores to spend. In the evening the residents
+// run their errands, and at night the beanstalk grows.
+import ./cell { Cell }
+import ./dungeon { Dungeon }
+import ./errands { Errand, Outcome }
+import ./growth { grow }
+import ./level { Level }
+import ./plant { Plant }
+import ./routes { Overgrowth, find_route }
+
+pub const chores_a_day = 3
+pub const saw_cost = 2
+const steps_a_night = 2
+
+// The rows of a plan above this one are out of doors.
+pub const ground_row = 2
+
+pub type Move = cut(Cell) | tie(Cell) | untie(Cell) | move_torch(from: Cell, to: Cell) | end_day
+
+pub table Refusal | reason: Str {
+  season_over     | "The season is over."
+  no_chores       | "You have no chores left. End the day."
+  too_thick       | "Sawing a thick stem takes two chores, and you have one."
+  no_stem         | "There's no stem there."
+  root            | "The bean itself is too tough to cut."
+  no_twine        | "All your twine is in use. Untie something first."
+  already_tied    | "That's tied already."
+  not_tied        | "That isn't tied."
+  no_torch        | "There's no torch there."
+  nowhere_to_hang | "A torch needs a bare patch of wall."
+}
+
+pub type Game {
+  pub readonly level: Level,
+  pub readonly dungeon: Dungeon,
+  pub readonly plant: Plant,
+  pub readonly day: Int = 1,
+  pub readonly chores: Int = chores_a_day,
+  // There's one for each of the level's errands.
+  pub readonly outcomes: List<Outcome>,
+}
+  claim 0 <= @chores <= chores_a_day
+  claim @plant.ties.size <= @level.twine
+  claim @outcomes.size == @level.errands.size
+  // A bud is never left asleep without a living tip near enough to hold it back.
+  claim every bud in @plant.buds { @plant.is_held_back(bud) }
+
+pub fn Game.new(level: Level) -> Game {
+  (dungeon, plant) = level.first_morning()
+  Game { level, dungeon, plant, outcomes: List.filled(level.errands.size, Outcome.waiting) }
+}
+
+pub fn Game.is_over(self) -> Bool { @day > @level.days }
+pub fn Game.spare_twine(self) -> Int { @level.twine - @plant.ties.size }
+
+pub fn Game.cost(self, move: Move) -> Size {
+  match move {
+    :cut(cell) if @plant.is_thick(cell) => saw_cost
+    :cut(_) | :tie(_) | :move_torch(_, _) => 1
+    :untie(_) | :end_day => 0
+  }
+}
+
+// Why a move can't be made, or none if it can.
+pub fn Game.refusal(self, move: Move) -> Refusal? {
+  if @is_over() { return :season_over }
+  match move {
+    :cut(cell) | :tie(cell) if not @plant.has(cell) => :no_stem
+    :cut(cell) if @plant.pieces[cell].parent is none => :root
+    :tie(cell) if @plant.ties.has(cell) => :already_tied
+    :tie(_) if @spare_twine() == 0 => :no_twine
+    :untie(cell) if not @plant.ties.has(cell) => :not_tied
+    :move_torch(from, _) if not @dungeon.torches.has(from) => :no_torch
+    :move_torch(_, to) if not @can_hang_torch(to) => :nowhere_to_hang
+    _ if @cost(move) > @chores => if @chores == 0 { :no_chores } else { :too_thick }
+    else => none
+  }
+}
+
+pub fn Game.can_hang_torch(self, cell: Cell) -> Bool {
+  cell.y > ground_row
+    and @dungeon.at(cell) == :air
+    and not @plant.has(cell)
+    and not @dungeon.torches.has(cell)
+}
+
+pub fn Game.play(edit self, move: Move) {
+  claim fails == ((old self).refusal(move) is not none)
+  claim if fails { identical(self, old self) }
+
+  if @refusal(move) is some(refusal) { fail refusal }
+  @chores -= @cost(move)
+  match move {
+    :cut(cell) => {
+      @plant.cut(cell)
+      @plant.wake_buds()
+    }
+    :tie(cell) => @plant.tie(cell)
+    :untie(cell) => @plant.untie(cell)
+    :move_torch(from, to) =>
+      @dungeon.torches = @dungeon.torches.map(torch => if torch == from { to } else { torch })
+    :end_day => @end_day()
+  }
+}
+
+// The game as a move would leave it, or none if the move is refused.
+pub fn Game.after(self, move: Move) -> Game? {
+  var next = self
+  next.play(move) catch _ { return none }
+  next
+}
+
+fn Game.end_day(edit self) {
+  @outcomes = List.filled_by(@outcomes.size, i => @outcome_tonight(i))
+  for _ in 0..steps_a_night { grow(edit @dungeon, edit @plant) }
+  @day += 1
+  @chores = chores_a_day
+}
+
+pub fn Game.route_for(self, errand: Errand) -> List<Cell>? {
+  (from, to) = (@level.cell_of(errand.from), @level.cell_of(errand.to))
+  find_route(@dungeon, Overgrowth(@dungeon, @plant), from, to)
+}
+
+// Where an errand would stand if the day ended now.
+fn Game.outcome_tonight(self, index: Int) -> Outcome {
+  errand = @level.errands[index]
+  if @outcomes[index] != :waiting or not errand.is_due(@day) { return @outcomes[index] }
+  if @route_for(errand) is some(route) { return :walked(@day, route) }
+  if @day == errand.last_day { :missed } else { :waiting }
+}
+
+pub fn Game.missed_count(self) -> Size { @outcomes.count(outcome => outcome == :missed) }
