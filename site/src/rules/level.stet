@@ -24,6 +24,9 @@ pub fn Level.cell_of(self, place: Place) -> Cell {
 pub fn Level.places(self) -> List<Place> { Place.all.filter(place => @plan.has(place.mark)) }
 
 pub fn Level.first_morning(self) -> (Dungeon, Plant) {
+  claim every bud in result.1.buds { result.1.is_held_back(bud) }
+  claim result.1.ties.is_empty()
+
   var dungeon = Dungeon(@plan), plant = Plant(find_marks(@plan, 'B'))
   torches = replace(edit dungeon.torches, find_marks(@plan, '*'))
   for _ in 0..@head_start { grow(edit dungeon, edit plant) }

@@ -2,13 +2,13 @@
 import ./cell { Cell }
 
 // A living tip holds back the buds on this many pieces below it.
-pub const tip_reach = 12
+pub const tip_reach = 9
 
 // Every second piece bears a bud.
 const bud_spacing = 2
 
 // A piece is thick once this many others have grown beyond it.
-pub const thick_girth = 8
+pub const thick_girth = 6
 
 // The stem in one cell. A root has no parent, and `depth` counts the pieces between it and its
 // root. `girth` counts all that ever grew beyond it, so a cut doesn't make a stem thinner.

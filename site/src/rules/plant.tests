@@ -7,14 +7,14 @@ pub fn straight_stem(length: Int) -> Plant {
 
 fn columns(cells: Set<Cell>) -> List<Int> { cells.map(cell => cell.x).sorted() }
 
-test "a bud sleeps 12 pieces below a tip, and wakes at 13" {
-  var plant = straight_stem(14)
+test "a bud sleeps nine pieces below a tip, and wakes at ten" {
+  var plant = straight_stem(11)
   plant.wake_buds()
-  expect columns(plant.buds) == [2, 4, 6, 8, 10, 12, 14]
-  plant.extend(Cell(14, 0), Cell(15, 0))
+  expect columns(plant.buds) == [2, 4, 6, 8, 10]
+  plant.extend(Cell(11, 0), Cell(12, 0))
   plant.wake_buds()
-  expect columns(plant.tips) == [2, 15]
-  expect columns(plant.buds) == [4, 6, 8, 10, 12, 14]
+  expect columns(plant.tips) == [2, 12]
+  expect columns(plant.buds) == [4, 6, 8, 10, 12]
 }
 
 test "snipping one tip releases every bud that it held, and the stump's" {
@@ -65,9 +65,9 @@ test "a tied tip still holds back its buds, and a withered one doesn't" {
   expect columns(plant.tips) == [2, 4]
 }
 
-test "a stem is thick once eight pieces have grown beyond it, and stays so after a cut" {
+test "a stem is thick once six pieces have grown beyond it, and stays so after a cut" {
   var plant = forked_stem()
   expect plant.pieces.map((_, piece) => piece.girth) == [9, 8, 7, 6, 5, 2, 1, 0, 1, 0]
-  plant.cut(Cell(3, 0))
-  expect plant.is_thick(Cell(1, 0)) and not plant.is_thick(Cell(2, 0))
+  plant.cut(Cell(5, 0))
+  expect plant.is_thick(Cell(3, 0)) and not plant.is_thick(Cell(4, 0))
 }

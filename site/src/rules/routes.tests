@@ -17,7 +17,7 @@ fn route_in(plan: Str, plant: Plant) -> List<(Int, Int)>? {
 }
 
 const corridor = """
-  ..........
+  ...#......
   a..D..z...
   ##########
   """
@@ -35,7 +35,7 @@ test "a stem jams a door even if it's tied or thick" {
   tied.tie(Cell(3, 1))
   expect route_in(corridor, tied) is none
 
-  rest = [(3, 0), (3, -1), (3, -2), (3, -3), (3, -4), (3, -5), (3, -6), (3, -7)]
+  rest = [(4, 1), (5, 0), (6, 0), (7, 0), (8, 0), (9, 0), (9, 1)]
   thick = stem_through([(3, 1)] + rest)
   expect thick.is_thick(Cell(3, 1)) and route_in(corridor, thick) is none
 }
@@ -57,9 +57,9 @@ const two_floors = """
 
 test "a stem is a ladder only once it's thick all the way up" {
   way_up: List<(Int, Int)> = [(1, 4), (2, 3), (3, 2), (3, 1), (3, 0)]
-  var plant = stem_through(way_up + List.filled_by(7, i => (3, -1 - i)))
+  var plant = stem_through(way_up + List.filled_by(5, i => (3, -1 - i)))
   expect route_in(two_floors, plant) is none
-  plant.extend(Cell(3, -7), Cell(3, -8))
+  plant.extend(Cell(3, -5), Cell(3, -6))
   expect route_in(two_floors, plant) == [(0, 4)] + way_up + [(4, 0), (5, 0)]
 }
 

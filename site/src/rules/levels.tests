@@ -1,0 +1,99 @@
+import ./cell { Cell }
+import ./game { Game, Move }
+import ./routes { Overgrowth, find_route }
+
+// For each level, a season in which no errand is missed, with a line for each day. A search found
+// them, so some of the moves are odd.
+const perfect_seasons: List<Text> = [
+  """
+    tie 7 11, tie 12 11, end
+    cut 11 7, torch 16 9 15 7, end
+    cut 12 11, end
+    end
+    tie 17 11, end
+    end
+    tie 13 1, end
+    cut 12 8, end
+    tie 15 5, cut 16 8, end
+    cut 12 0, end
+    """,
+  """
+    torch 8 8 8 7, cut 13 10, cut 12 10, end
+    cut 16 13, tie 11 10, end
+    cut 12 13, tie 6 15, end
+    cut 15 12, end
+    end
+    torch 17 4 24 10, end
+    cut 8 15, cut 13 14, end
+    cut 7 10, end
+    cut 7 10, cut 8 9, end
+    torch 24 10 24 8, cut 13 14, end
+    cut 7 0, end
+    cut 9 5, torch 24 8 17 10, cut 9 3, end
+    """,
+  """
+    cut 16 12, cut 8 14, end
+    tie 16 13, cut 16 13, torch 15 14 11 13, end
+    torch 11 13 12 12, cut 17 13, end
+    tie 16 15, end
+    torch 12 12 15 7, torch 15 8 17 13, tie 10 10, end
+    cut 18 14, cut 14 7, end
+    cut 12 13, cut 9 13, torch 17 13 2 13, end
+    cut 17 13, tie 15 8, torch 15 7 11 3, end
+    tie 18 10, torch 11 3 16 12, cut 19 15, end
+    untie 15 8, tie 16 5, torch 10 4 22 13, end
+    end
+    untie 16 5, tie 13 1, end
+    cut 18 13, end
+    torch 22 13 18 3, cut 18 9, cut 17 5, end
+    """,
+]
+
+pub fn perfect_moves(level_index: Int) -> List<Move> {
+  perfect_seasons[level_index].replace("\n", ",").split(',').map(text => parse_move(text.trim()))
+}
+
+fn parse_move(text: Str) -> Move {
+  (verb, rest) = text.cut(' ')
+  numbers = (rest else "").words().map(word => word.to_int() else panic("{word} isn't a number"))
+  cells = numbers.chunks(2).map(pair => Cell(pair[0], pair[1]))
+  match verb {
+    "cut" => :cut(cells[0])
+    "tie" => :tie(cells[0])
+    "untie" => :untie(cells[0])
+    "torch" => :move_torch(cells[0], cells[1])
+    else => :end_day
+  }
+}
+
+test "every level can be played without missing an errand" {
+  for index, level in levels {
+    var game = Game(level)
+    for move in perfect_moves(index) { game.play(move) }
+    expect game.is_over() and game.outcomes.all(outcome => outcome is :walked(_, _))
+  }
+}
+
+test "a caretaker who does nothing misses most of the errands" {
+  for level in levels {
+    var game = Game(level)
+    while not game.is_over() { game.play(:end_day) }
+    expect game.missed_count() * 2 > level.errands.size
+  }
+}
+
+test "every level's last errand needs a stem to climb" {
+  for level in levels {
+    errand = level.errands[level.errands.size - 1]
+    (from, to) = (level.cell_of(errand.from), level.cell_of(errand.to))
+    bare = Overgrowth { obstacles: Set(), climbable: Set() }
+    expect find_route(Game(level).dungeon, bare, from, to) is none
+  }
+}
+
+test "every plan is a rectangle, and every errand falls within its season" {
+  for level in levels {
+    expect Set.of(level.plan.lines().map(line => line.size)).size == 1
+    expect level.errands.all(errand => 1 <= errand.first_day <= errand.last_day <= level.days)
+  }
+}
