@@ -1,0 +1,15 @@
+// The whole dungeon, in layers from the back wall forward.
+import ../rules/game { Game }
+import ../rules/light { lights }
+import ./scenery
+
+pub view Scene(game: Game, top: Int = 0) {
+  live shining = lights(game.dungeon, game.plant)
+
+  <scenery.Patterns/>
+  <scenery.Sky columns={game.dungeon.width()} top={top}/>
+  <scenery.Stonework dungeon={game.dungeon}/>
+  <scenery.Glow dungeon={game.dungeon} shining={@shining}/>
+  <scenery.Fittings dungeon={game.dungeon}/>
+  <scenery.Flames dungeon={game.dungeon} shining={@shining}/>
+}
