@@ -17,6 +17,7 @@
   --far-hills: #7d5f80;
   --near-hills: #3f3c5c;
   --turf: #4d7c3a;
+  --nameplate: #e9dcc0;
   --glow: 1;
 }
 

@@ -1,0 +1,36 @@
+.stem { fill: none; stroke-linecap: round; transition: stroke-width 0.6s, stroke 0.6s }
+.outlines .stem { stroke: #10240f }
+.stems .stem { stroke: #6fc743 }
+.stems .stem.thick { stroke: #6f8f35 }
+
+.grain { fill: none; stroke: #3f5a1f; stroke-width: 2; stroke-linecap: round }
+.pegs { stroke: #c9d07a; stroke-width: 3.5; stroke-linecap: round }
+.leaf { fill: #55b23c; stroke: #17401a; stroke-width: 1.3; stroke-linejoin: round }
+.leaf.dark { fill: #358f3c }
+.tendril { fill: none; stroke: #9ade5e; stroke-width: 1.4; stroke-linecap: round }
+
+/* A tied stem's leaves are folded flat, out of the way. */
+.leaves { transition: scale 0.3s }
+.tied .leaves { scale: 0.8 0.35 }
+.twine { fill: none; stroke: #f6e3b4; stroke-width: 2.4; stroke-linecap: round }
+
+.bud { fill: #f59ac0; stroke: #57163a; stroke-width: 1.4 }
+.halo { fill: #eaff6b; opacity: 0.22 }
+.shoot { fill: #eaff6b; stroke: #3d5210; stroke-width: 1.4 }
+.feeler { fill: none; stroke: #eaff6b; stroke-width: 2; stroke-linecap: round }
+.tied .halo, .tied .feeler { display: none }
+
+.bean path { fill: #b0304a; stroke: #3a0d1a; stroke-width: 1.6 }
+.bean .roots { fill: none; stroke: #c9b98a; stroke-width: 2.5; stroke-linecap: round }
+.bean .shine { fill: none; stroke: #f2a9b4; stroke-width: 2; stroke-linecap: round }
+
+/* A shoot gains two pieces a night, so the last one waits for the one before it. */
+@media (prefers-reduced-motion: no-preference) {
+  .stem { stroke-dasharray: 1 2; animation: lengthen 0.35s linear backwards }
+  .stem.last { animation-delay: 0.35s }
+  .leaves, .bud, .shoot, .feeler, .halo { animation: unfurl 0.4s 0.3s ease-out backwards }
+  .last :is(.leaves, .bud, .shoot, .feeler, .halo) { animation-delay: 0.6s }
+}
+
+@keyframes lengthen { from { stroke-dashoffset: 1.5 } }
+@keyframes unfurl { from { transform: scale(0) } }
