@@ -1,9 +1,11 @@
 @import "stet/look";
 
-@palette { color: #8fcf4f; gray: warm }
+@palette { color: #8fcf4f; gray: cool }
 
 :root {
   --font-heading: "Iowan Old Style", "Palatino Linotype", Palatino, Georgia, serif;
+
+  --gold: #f2c879;
 
   /* The picture's colors, by torchlight. */
   --ink: #17121f;

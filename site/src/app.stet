@@ -1,18 +1,18 @@
-import ./pictures/geometry { unit }
-import ./pictures/scene { Scene }
-import ./rules/game { Game }
-import ./rules/levels { levels }
-
-var game = Game(levels[0])
+import ./board { Board }
+import ./season
+import ./toolbar { Toolbar }
 
 view Page() {
-  <main class="dark">
-    <svg
-      viewBox="0 0 {@game.dungeon.width() * unit} {@game.dungeon.height() * unit}"
-      role="img"
-      aria-label="The dungeon"
-    >
-      <Scene game={@game}/>
-    </svg>
-  </main>
+  <div class="page dark">
+    <header>
+      <h1>"Pruning the Dungeon"</h1>
+    </header>
+    <main class="workplace">
+      <Board/>
+      <Toolbar/>
+      <aside>
+        <h2>"Day {season.game.day} of {season.game.level.days}"</h2>
+      </aside>
+    </main>
+  </div>
 }

@@ -1,5 +1,7 @@
 import test_tabs { css, open_tab }
 
+import ./playing { count_at, end_day, has_chores, has_torch, use_at }
+
 with test_tabs
 
 test "the first dungeon is drawn with its doors, torches and cracks" {
@@ -15,4 +17,45 @@ test "the beanstalk is drawn with its tips, its sleeping buds and its thick stem
 
   // The main tip is the 13th piece, so the buds on the 4th, 6th, 8th, 10th and 12th are asleep.
   expect tab.count(css(".bud")) == 5
+}
+
+test "snipping a tip wakes the buds behind it, and Undo puts it all back" {
+  tab = open_tab("/")
+  expect tab.is_disabled("Undo")
+  use_at(tab, 7, 11)
+  expect tab.count(css(".piece")) == 14 and has_chores(tab, 2)
+  expect tab.count(css(".tip")) == 6 and tab.count(css(".bud")) == 0
+  tab.click("Undo")
+  expect tab.count(css(".tip")) == 2 and has_chores(tab, 3)
+}
+
+test "a tied tip doesn't grow in the night, and the twine comes back when it's untied" {
+  tab = open_tab("/")
+  tab.click("Tie")
+  use_at(tab, 7, 11)
+  end_day(tab)
+  expect count_at(tab, 7, 11, ".tied .tip") == 1 and tab.count(css(".piece")) == 17
+  expect tab.count(css("[aria-label='Twine: 1 of 2 left']")) == 1
+  use_at(tab, 7, 11)
+  expect tab.count(css("[aria-label='Twine: 2 of 2 left']")) == 1 and has_chores(tab, 3)
+}
+
+test "a lifted torch stays where it was if the tool is changed or the day ends" {
+  tab = open_tab("/")
+  use_at(tab, 16, 9)
+  tab.click("Tie")
+  use_at(tab, 16, 7)
+  use_at(tab, 16, 9)
+  end_day(tab)
+  use_at(tab, 17, 7)
+  expect has_torch(tab, 16, 9) and has_chores(tab, 3)
+}
+
+test "the season outlasts a reload, and so does Undo" {
+  tab = open_tab("/")
+  end_day(tab)
+  tab.reload()
+  expect tab.is_visible("Day 2 of 10")
+  tab.click("Undo")
+  expect tab.is_visible("Day 1 of 10")
 }

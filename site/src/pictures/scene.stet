@@ -5,11 +5,11 @@ import ./furniture { Furniture, Nameplates }
 import ./scenery
 import ./stalk { Stalk }
 
-pub view Scene(game: Game, top: Int = 0) {
+pub view Scene(game: Game) {
   live shining = lights(game.dungeon, game.plant)
 
   <scenery.Patterns/>
-  <scenery.Sky columns={game.dungeon.width()} top={top}/>
+  <scenery.Sky/>
   <scenery.Stonework dungeon={game.dungeon}/>
   <scenery.Glow dungeon={game.dungeon} shining={@shining}/>
   <scenery.Fittings dungeon={game.dungeon}/>

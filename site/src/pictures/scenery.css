@@ -22,7 +22,7 @@
 .planks { fill: #9a5f30; stroke: var(--ink); stroke-width: 1.5 }
 .ironwork { fill: none; stroke: #472a17; stroke-width: 1.6; stroke-linecap: round }
 
-.glow { opacity: var(--glow); shape-rendering: crispEdges }
+.glow { opacity: var(--glow); filter: blur(9px) }
 .glow.torch { fill: url(#torch-glow) }
 .glow.lantern { fill: url(#lantern-glow) }
 .glow.glimmer { fill: url(#glimmer-glow) }

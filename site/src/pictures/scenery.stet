@@ -7,6 +7,9 @@ import ./geometry { at, area, unit }
 
 const ground = ground_row * unit
 
+// The sky and the stone run on past the plan, to fill a frame of any shape.
+const margin = 1100
+
 pub view Patterns() {
   <defs>
     <pattern id="masonry" width="120" height="40" patternUnits="userSpaceOnUse">
@@ -19,7 +22,7 @@ pub view Patterns() {
       <rect class="wall" width="80" height="40"/>
       <path class="joints" d="M0 .5h80M0 20.5h80M.5 0v20M40.5 0v20M20.5 20v20M60.5 20v20"/>
     </pattern>
-    <linearGradient id="sky" x1="0" y1="0" x2="0" y2="1">
+    <linearGradient id="sky" gradientUnits="userSpaceOnUse" x1="0" y1="-160" x2="0" y2={ground}>
       <stop offset="0" class="sky-top"/>
       <stop offset="1" class="sky-bottom"/>
     </linearGradient>
@@ -43,20 +46,21 @@ view Falloff() {
   <stop offset="1" stop-color="#e8702e" stop-opacity="0"/>
 }
 
-// `top` is the highest row that the picture shows.
-pub view Sky(columns: Int, top: Int) {
-  <rect fill="url(#sky)" y={top * unit} width={columns * unit} height={ground - top * unit}/>
-  <g transform="translate(0 {ground})">
-    <path class="far-hills" d="M0 0V-34Q90-66 200-36T420-40T660-32T900-44T1120-30V0z"/>
-    <path class="near-hills" d="M0 0V-12Q140-40 300-14T600-18T860-12T1120-22V0z"/>
-    for x in [270, 310, 720, 755, 790, 1030] {
-      <path
-        class="near-hills"
-        transform="translate({x} {x % 7 - 12})"
-        d="M-15 0l8-14h-5l8-13h-4l8-15 8 15h-4l8 13h-5l8 14z"
-      />
-    }
-  </g>
+pub view Sky() {
+  <rect fill="url(#sky)" x={-margin} y={-margin} width={margin * 3} height={margin + ground}/>
+  for left in [-1120, 0, 1120] {
+    <g transform="translate({left} {ground})">
+      <path class="far-hills" d="M0 0V-34Q90-66 200-36T420-40T660-32T900-44T1121-34V0z"/>
+      <path class="near-hills" d="M0 0V-12Q140-40 300-14T600-18T860-12T1121-12V0z"/>
+      for x in [270, 310, 720, 755, 790, 1030] {
+        <path
+          class="near-hills"
+          transform="translate({x} {x % 7 - 12})"
+          d="M-15 0l8-14h-5l8-13h-4l8-15 8 15h-4l8 13h-5l8 14z"
+        />
+      }
+    </g>
+  }
 }
 
 fn indoors(dungeon: Dungeon) -> List<Cell> {
@@ -66,12 +70,11 @@ fn indoors(dungeon: Dungeon) -> List<Cell> {
 }
 
 pub view Stonework(dungeon: Dungeon) {
-  live width = dungeon.width() * unit
   live rooms = area(indoors(dungeon))
 
-  <rect fill="url(#masonry)" y={ground} width={@width} height={dungeon.height() * unit - ground}/>
-  <path class="turf" d="M0 {ground + 3}h{@width}"/>
-  <path class="tufts" d="M0 {ground - 3}h{@width}"/>
+  <rect fill="url(#masonry)" x={-margin} y={ground} width={margin * 3} height={margin}/>
+  <path class="turf" d="M{-margin} {ground + 3}h{margin * 3}"/>
+  <path class="tufts" d="M{-margin} {ground - 3}h{margin * 3}"/>
   <path class="room-edges" d={@rooms}/>
   <path fill="url(#bricks)" d={@rooms}/>
 }

@@ -1,5 +1,8 @@
+import json { Json }
+
 // A square of the dungeon's cross-section. x runs to the right, and y runs down.
 pub data Cell { x: Int, y: Int }
+pub Cell is Json
 
 pub fn Cell.new(x: Int, y: Int) -> Cell { Cell { x, y } }
 

@@ -1,5 +1,6 @@
 // A season as the caretaker. Each day there are a few chores to spend. In the evening the residents
 // run their errands, and at night the beanstalk grows.
+import json { Json }
 import ./cell { Cell }
 import ./dungeon { Dungeon }
 import ./errands { Errand, Outcome }
@@ -16,6 +17,7 @@ const steps_a_night = 2
 pub const ground_row = 2
 
 pub type Move = cut(Cell) | tie(Cell) | untie(Cell) | move_torch(from: Cell, to: Cell) | end_day
+pub Move is Json
 
 pub table Refusal | reason: Str {
   season_over     | "The season is over."
@@ -48,6 +50,17 @@ pub type Game {
 pub fn Game.new(level: Level) -> Game {
   (dungeon, plant) = level.first_morning()
   Game { level, dungeon, plant, outcomes: List.filled(level.errands.size, Outcome.waiting) }
+}
+
+// Moves come back from the browser's storage, where anything may have been written, so one that's
+// refused is skipped.
+pub fn replay(level: Level, moves: [Move]) -> Game {
+  var game = Game(level)
+  for move in moves {
+    game.play(move) catch _ { continue }
+  }
+
+  game
 }
 
 pub fn Game.is_over(self) -> Bool { @day > @level.days }

@@ -1,0 +1,20 @@
+.page {
+  display: grid;
+  grid-template-rows: auto minmax(0, 1fr);
+  gap: 0.7rem;
+  box-sizing: border-box;
+  height: 100dvh;
+  min-height: 34rem;
+  padding: 0.7rem 1rem 1rem;
+}
+
+header { display: flex; flex-wrap: wrap; align-items: center; gap: 0.5rem 1.5rem }
+h1 { margin: 0; font-size: 1.6rem; color: var(--gold) }
+
+.workplace {
+  display: grid;
+  grid-template: minmax(0, 1fr) auto auto / minmax(0, 1fr) 18rem;
+  gap: 0.6rem 1rem;
+}
+
+aside { grid-area: 1 / 2 / -1; overflow-y: auto }

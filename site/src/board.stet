@@ -1,0 +1,108 @@
+// The dungeon as something to point at.
+import ./hand
+import ./pictures/geometry { Point, at, unit }
+import ./pictures/scene { Scene }
+import ./pictures/segments { joint_of }
+import ./rules/cell { Cell }
+import ./season
+
+live width = season.game.dungeon.width() * unit
+live height = season.game.dungeon.height() * unit
+
+// What a press began on, and what letting go of it in the same cell should do.
+data Press { cell: Cell, should_act: Bool }
+
+var press: Press? = none
+
+// The picture is scaled to fit its element, and stands in the middle of the bottom edge.
+fn point_of(event: PointerEvent) -> Point {
+  scale = min(event.width / F64(@width), event.height / F64(@height))
+  Point {
+    x: (event.x - event.width / 2.0) / scale + F64(@width) / 2.0,
+    y: (event.y - event.height) / scale + F64(@height),
+  }
+}
+
+// A stem is narrow, so the shears and the twine snap to one that's close by.
+fn cell_of(event: PointerEvent) -> Cell {
+  point = point_of(event)
+  cell = point.cell()
+  is_for_torch =
+    hand.tool == :torch or hand.lifted is not none or season.game.dungeon.torches.has(cell)
+  if is_for_torch or season.game.plant.has(cell) { return cell }
+  nearby = cell.neighbors()
+    .filter(other => season.game.plant.has(other) and (joint_of(other) - point).length() < 32.0)
+  nearby.min_by(other => (joint_of(other) - point).length()) else cell
+}
+
+// A torch is lifted at once, so that it can be dragged. A finger can't hover, so its first tap only
+// aims, and its second one acts.
+fn begin_press(event: PointerEvent) {
+  if event.button != 0 { return }
+  cell = cell_of(event)
+  was_aimed = hand.cursor == cell
+  hand.aim(cell)
+  is_lifting = hand.intent is some(:lift_torch(_))
+  if is_lifting { hand.act() }
+  @press = Press { cell, should_act: not is_lifting and (was_aimed or not event.touch) }
+}
+
+fn end_press(event: PointerEvent) {
+  began = @press.take() else return
+  cell = cell_of(event)
+  hand.aim(cell)
+  if (cell == began.cell and began.should_act)
+      or (cell != began.cell and hand.lifted == began.cell) {
+    hand.act()
+  }
+}
+
+fn press_key(event: KeyEvent) {
+  match event.key {
+    "ArrowLeft" => nudge(-1, 0)
+    "ArrowRight" => nudge(1, 0)
+    "ArrowUp" => nudge(0, -1)
+    "ArrowDown" => nudge(0, 1)
+    "Enter" | " " => if not event.repeat { hand.act() }
+    else => return
+  }
+
+  event.prevent_default()
+}
+
+// The first press of an arrow key starts from the bean.
+fn nudge(across: Int, down: Int) {
+  dungeon = season.game.dungeon
+  cell = hand.cursor?.offset(across, down) else season.game.plant.pieces.key_at(0)
+  hand.aim(Cell(cell.x.clamp(0, dungeon.width() - 1), cell.y.clamp(0, dungeon.height() - 1)))
+}
+
+pub view Board() {
+  <div class="stage">
+    <svg
+      id="board"
+      class.usable={hand.intent is not none}
+      viewBox="0 0 {@width} {@height}"
+      preserveAspectRatio="xMidYMax meet"
+      role="application"
+      aria-label="The dungeon"
+      aria-description="Aim with the arrow keys, and press Enter to use your tool."
+      tabindex="0"
+      on.pointerdown={begin_press(event)}
+      on.pointermove={hand.aim(cell_of(event))}
+      on.pointerup={end_press(event)}
+      on.pointercancel={@press = none}
+      on.pointerleave={if not event.touch { hand.aim(none) }}
+      on.keydown={press_key(event)}
+    >
+      <Scene game={season.game}/>
+      if hand.cursor is some(cell) {
+        <path
+          class="cursor"
+          transform={at(cell)}
+          d="M-19-10v-9h9M10-19h9v9M19 10v9h-9M-10 19h-9v-9"
+        />
+      }
+    </svg>
+  </div>
+}

@@ -1,0 +1,61 @@
+// These use a real pointer. The first dungeon's tips are at (7, 11) and (12, 11), and there's a
+// torch at (16, 9).
+import test_tabs { BrowserTab, css, open_blank_tab, open_tab }
+import ./playing { count_at, has_chores, has_torch }
+
+with test_tabs
+
+fn spot(x: Int, y: Int) -> (F64, F64) { (F64(x * 40 + 20), F64(y * 40 + 20)) }
+
+fn point(tab: BrowserTab, x: Int, y: Int) {
+  (across, down) = spot(x, y)
+  tab.point_at(css("#board"), across, down)
+}
+
+fn drag(tab: BrowserTab, from: (Int, Int), to: (Int, Int)) {
+  point(tab, from.0, from.1)
+  tab.pointer_down()
+  point(tab, to.0, to.1)
+  tab.pointer_up()
+}
+
+fn click(tab: BrowserTab, x: Int, y: Int) { drag(tab, (x, y), (x, y)) }
+
+test "a click cuts the piece under the pointer, in a window of any shape" {
+  tab = open_tab("/")
+  for (width, height) in [(1280, 800), (1900, 620), (1000, 1100)] {
+    tab.resize(width, height)
+    click(tab, 7, 9)
+    expect count_at(tab, 7, 9, "") == 0 and count_at(tab, 7, 8, "") == 1
+    tab.click("Undo")
+  }
+}
+
+test "a press that slides off its stem cuts nothing" {
+  tab = open_tab("/")
+  drag(tab, (7, 9), (7, 8))
+  expect tab.count(css(".piece")) == 15 and has_chores(tab, 3)
+}
+
+test "a torch moves by a drag or by two clicks, and not into stone" {
+  tab = open_tab("/")
+  drag(tab, (16, 9), (15, 7))
+  expect has_torch(tab, 15, 7) and not has_torch(tab, 16, 9)
+  click(tab, 15, 7)
+  click(tab, 18, 8)
+  expect has_chores(tab, 2)
+  click(tab, 20, 8)
+  expect has_torch(tab, 20, 8) and has_chores(tab, 1)
+}
+
+test "a finger's first tap aims, and its second cuts" {
+  tab = open_blank_tab()
+  tab.add_touch_screen()
+  tab.visit("/")
+  (across, down) = spot(7, 9)
+  for pieces_left in [15, 12] {
+    tab.finger_down(css("#board"), across, down)
+    tab.finger_up()
+    expect tab.count(css(".piece")) == pieces_left
+  }
+}

@@ -1,0 +1,42 @@
+// Ways for a page test to play the game.
+import test_tabs { BrowserTab, css }
+import ./rules/cell { Cell }
+
+pub fn count_at(tab: BrowserTab, x: Int, y: Int, selector: Str) -> Int {
+  tab.count(css("[data-cell='{x} {y}']{selector}"))
+}
+
+pub fn has_torch(tab: BrowserTab, x: Int, y: Int) -> Bool {
+  tab.count(css(".sconce[transform='translate({x * 40 + 20} {y * 40 + 20})']")) > 0
+}
+
+pub fn has_chores(tab: BrowserTab, count: Int) -> Bool {
+  tab.count(css("[aria-label='Chores: {count} of 3 left']")) == 1
+}
+
+fn cursor(tab: BrowserTab) -> Cell {
+  transform = tab.attribute(css(".cursor"), "transform") else panic("there's no cursor")
+  numbers =
+    transform[10..transform.size - 1].words().map(word => word.to_int() else panic("{word}"))
+  Cell(numbers[0] / 40, numbers[1] / 40)
+}
+
+// Moves the cursor with the arrow keys.
+pub fn aim_at(tab: BrowserTab, x: Int, y: Int) {
+  tab.press_in(css("#board"), "up")
+  from = cursor(tab)
+  for _ in 0..(x - from.x).abs() {
+    tab.press(if x < from.x { "left" } else { "right" })
+  }
+
+  for _ in 0..(y - from.y).abs() {
+    tab.press(if y < from.y { "up" } else { "down" })
+  }
+}
+
+pub fn use_at(tab: BrowserTab, x: Int, y: Int) {
+  aim_at(tab, x, y)
+  tab.press("enter")
+}
+
+pub fn end_day(tab: BrowserTab) { tab.click("End the day") }

@@ -1,0 +1,10 @@
+.toolbar { display: flex; flex-wrap: wrap; align-items: center; gap: 0.6rem 1.5rem }
+button { min-height: 2.6rem }
+.segmented button[aria-pressed="true"] { background: var(--gold); color: var(--ink) }
+.turn { display: flex; gap: 0.5rem; margin-inline-start: auto }
+
+.supply { display: flex; align-items: center; gap: 0.3rem; color: var(--muted-foreground) }
+.supply span { margin-inline-end: 0.2rem }
+.supply i { width: 0.95rem; height: 0.95rem; border: 2px solid var(--gold); border-radius: 50% }
+.supply i.full { background: var(--gold) }
+.supply i:not(.full) { opacity: 0.4 }
