@@ -6,6 +6,10 @@
   --font-heading: "Iowan Old Style", "Palatino Linotype", Palatino, Georgia, serif;
 
   --gold: #f2c879;
+  --open: #8fe8ff;
+  --shut: #ff8f80;
+  --panel: #221d31;
+  --portrait: #3d3654;
 
   /* The picture's colors, by torchlight. */
   --ink: #17121f;
@@ -23,4 +27,3 @@
   --glow: 1;
 }
 
-body { background: #120f1a }

@@ -6,6 +6,7 @@
   height: 100dvh;
   min-height: 34rem;
   padding: 0.7rem 1rem 1rem;
+  background: #120f1a;
 }
 
 header { display: flex; flex-wrap: wrap; align-items: center; gap: 0.5rem 1.5rem }
@@ -18,3 +19,4 @@ h1 { margin: 0; font-size: 1.6rem; color: var(--gold) }
 }
 
 aside { grid-area: 1 / 2 / -1; overflow-y: auto }
+h2 { margin: 0 0 0.5rem; font: 600 1.5rem var(--font-heading) }

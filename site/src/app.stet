@@ -1,4 +1,5 @@
 import ./board { Board }
+import ./roster { Roster }
 import ./season
 import ./toolbar { Toolbar }
 
@@ -12,6 +13,7 @@ view Page() {
       <Toolbar/>
       <aside>
         <h2>"Day {season.game.day} of {season.game.level.days}"</h2>
+        <Roster game={season.game}/>
       </aside>
     </main>
   </div>

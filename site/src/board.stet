@@ -1,5 +1,7 @@
 // The dungeon as something to point at.
 import ./hand
+import ./pictures/figures { figures }
+import ./pictures/folk { Folk, Ways }
 import ./pictures/geometry { Point, at, unit }
 import ./pictures/scene { Scene }
 import ./pictures/segments { joint_of }
@@ -96,6 +98,8 @@ pub view Board() {
       on.keydown={press_key(event)}
     >
       <Scene game={season.game}/>
+      <Ways game={season.game}/>
+      <Folk figures={figures(season.game)}/>
       if hand.cursor is some(cell) {
         <path
           class="cursor"

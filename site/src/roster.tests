@@ -1,0 +1,63 @@
+import test_tabs { BrowserTab, css, open_tab }
+import ./playing { end_day, use_at }
+
+with test_tabs
+
+fn card(tab: BrowserTab, resident: Str) -> List<Text> {
+  tab.texts(css("li[data-resident={resident}] p"))
+}
+
+fn standing_at(tab: BrowserTab, resident: Str) -> Text? {
+  figure = css(".figure[data-resident={resident}]")
+  if tab.count(figure) == 0 { none } else { tab.attribute(figure, "transform") }
+}
+
+test "each card says where its resident is going, and what's in the way" {
+  tab = open_tab("/")
+  expect card(tab, "troll") == ["To the larder, by day 2", "1 stem in the way"]
+  expect card(tab, "wizard") == ["To the library, days 4 to 5", "The way is open"]
+  expect card(tab, "knight") == ["To the treasury, days 8 to 10", "Needs a stem through a crack"]
+  expect tab.count(css(".way")) == 1 and tab.count(css(".cross")) == 1
+  expect tab.count(css(".cross[transform='translate(300 460)']")) == 1
+  expect tab.attribute(css("[data-resident=knight] .errand"), "x") == "71"
+  expect tab.attribute(css("[data-resident=knight] .errand"), "width") == "28"
+}
+
+test "tying back a stem opens the troll's way, and he eats that evening" {
+  tab = open_tab("/")
+  tab.click("Tie")
+  use_at(tab, 7, 11)
+  expect card(tab, "troll")[1] == "The way is open"
+  expect tab.count(css(".trail.open[d*='L500 420L']")) == 1  // He climbs over the other shoot.
+  use_at(tab, 12, 11)
+  along_the_floor = List.filled_by(20, i => "{820 - i * 40} 460").join("L")
+  expect tab.attribute(css(".trail.open"), "d") == "M{along_the_floor}"
+  expect tab.count(css(".bubble")) == 1
+  end_day(tab)
+  expect card(tab, "troll")[0] == "To the larder, days 3 to 4"
+  expect tab.count(css(".errand.walked")) == 1 and tab.count(css(".bubble")) == 0
+}
+
+test "a meal that's blocked on its last day is marked as missed" {
+  tab = open_tab("/")
+  end_day(tab)
+  expect card(tab, "troll")[0] == "To the larder, today or never"
+  expect tab.count(css(".errand.missed")) == 0
+  end_day(tab)
+  expect tab.count(css("[data-resident=troll] .errand.missed")) == 1
+}
+
+test "a visitor turns up on their day, and stays where they were going" {
+  tab = open_tab("/")
+  tab.click("Tie")
+  use_at(tab, 7, 11)
+  for _ in 0..3 {
+    expect standing_at(tab, "wizard") is none
+    end_day(tab)
+  }
+
+  expect standing_at(tab, "wizard") == "translate(60 60)"
+  end_day(tab)
+  expect card(tab, "wizard") == ["Reached the library"]
+  expect standing_at(tab, "wizard") == "translate(326 220)"
+}
