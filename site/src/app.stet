@@ -1,4 +1,5 @@
 import ./board { Board }
+import ./hand
 import ./roster { Roster }
 import ./season
 import ./toolbar { Toolbar }
@@ -10,6 +11,7 @@ view Page() {
     </header>
     <main class="workplace">
       <Board/>
+      <p class="advice" class.refused={hand.is_refused} role="status">{hand.advice}</p>
       <Toolbar/>
       <aside>
         <h2>"Day {season.game.day} of {season.game.level.days}"</h2>

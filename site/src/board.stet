@@ -3,6 +3,7 @@ import ./hand
 import ./pictures/figures { figures }
 import ./pictures/folk { Folk, Ways }
 import ./pictures/geometry { Point, at, unit }
+import ./pictures/previews { CutPreview, Forecast, HeldBuds, LiftedTorch }
 import ./pictures/scene { Scene }
 import ./pictures/segments { joint_of }
 import ./rules/cell { Cell }
@@ -10,6 +11,8 @@ import ./season
 
 live width = season.game.dungeon.width() * unit
 live height = season.game.dungeon.height() * unit
+
+live planned = hand.preview else season.game
 
 // What a press began on, and what letting go of it in the same cell should do.
 data Press { cell: Cell, should_act: Bool }
@@ -31,10 +34,15 @@ fn cell_of(event: PointerEvent) -> Cell {
   cell = point.cell()
   is_for_torch =
     hand.tool == :torch or hand.lifted is not none or season.game.dungeon.torches.has(cell)
-  if is_for_torch or season.game.plant.has(cell) { return cell }
-  nearby = cell.neighbors()
-    .filter(other => season.game.plant.has(other) and (joint_of(other) - point).length() < 32.0)
+  if is_for_torch or is_target(cell) { return cell }
+  nearby =
+    cell.neighbors().filter(other => is_target(other) and (joint_of(other) - point).length() < 32.0)
   nearby.min_by(other => (joint_of(other) - point).length()) else cell
+}
+
+// A piece that has just been cut still counts, so that a double click doesn't cut the next one too.
+fn is_target(cell: Cell) -> Bool {
+  season.game.plant.has(cell) or (hand.is_resting and hand.cursor == cell)
 }
 
 // A torch is lifted at once, so that it can be dragged. A finger can't hover, so its first tap only
@@ -83,7 +91,7 @@ pub view Board() {
   <div class="stage">
     <svg
       id="board"
-      class.usable={hand.intent is not none}
+      class.usable={hand.intent is not none and not hand.is_refused}
       viewBox="0 0 {@width} {@height}"
       preserveAspectRatio="xMidYMax meet"
       role="application"
@@ -97,8 +105,8 @@ pub view Board() {
       on.pointerleave={if not event.touch { hand.aim(none) }}
       on.keydown={press_key(event)}
     >
-      <Scene game={season.game}/>
-      <Ways game={season.game}/>
+      <Scene game={if hand.lifted is none { season.game } else { @planned }}/>
+      <Plans/>
       <Folk figures={figures(season.game)}/>
       if hand.cursor is some(cell) {
         <path
@@ -109,4 +117,19 @@ pub view Board() {
       }
     </svg>
   </div>
+}
+
+// What the evening and the night will bring, if the move that's aimed at is made.
+view Plans() {
+  <Forecast game={@planned}/>
+  <Ways game={@planned}/>
+  if hand.preview is some(after) {
+    match hand.move {
+      some(:cut(_)) => <CutPreview before={season.game} after={after}/>
+      some(:tie(cell)) if after.plant.tips.has(cell) => <HeldBuds plant={after.plant} tip={cell}/>
+      else => {}
+    }
+  }
+
+  if hand.lifted is some(cell) { <LiftedTorch cell={cell}/> }
 }

@@ -59,3 +59,14 @@ test "a finger's first tap aims, and its second cuts" {
     expect tab.count(css(".piece")) == pieces_left
   }
 }
+
+test "a double click makes one move" {
+  tab = open_tab("/")
+  tab.point_at(css("#board"), 300.0, 362.0)
+  tab.double_click(css("#board"))
+  expect tab.count(css(".piece")) == 12 and has_chores(tab, 2)
+  tab.click("Tie")
+  point(tab, 12, 11)
+  tab.double_click(css("#board"))
+  expect count_at(tab, 12, 11, ".tied") == 1
+}

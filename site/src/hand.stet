@@ -1,11 +1,17 @@
 // The caretaker's hand: the tool in it, and the cell that it's over.
+import ./rules/advice { describe_move, suggestion }
 import ./rules/cell { Cell }
+import ./rules/game { Game, Move }
 import ./rules/tools { Intent, Tool }
 import ./season
 
 pub var tool = Tool.shears
 pub var cursor: Cell? = none
 var picked_torch: Cell? = none
+
+// After a cut or a tie, the hand rests until it's aimed somewhere else. Otherwise a new tie would
+// be shown as it would look untied, and a double click would undo it.
+pub var is_resting = false
 
 // A torch may have been moved from under the hand, by Undo or in another tab.
 pub live lifted: Cell? = if @picked_torch is some(cell) and season.game.dungeon.torches.has(cell) {
@@ -14,26 +20,50 @@ pub live lifted: Cell? = if @picked_torch is some(cell) and season.game.dungeon.
   none
 }
 
-pub live intent: Intent? = if @cursor is some(cell) {
+pub live intent: Intent? = if @cursor is some(cell) and not @is_resting {
   tools.intent(season.game, @tool, @lifted, cell)
 } else {
   none
 }
 
+pub live move: Move? = if @intent is some(:play(move)) { move } else { none }
+
+// The game as that move would leave it.
+pub live preview: Game? = if @move is some(move) { season.game.after(move) } else { none }
+
+pub live is_refused = @move is not none and @preview is none
+
+pub live advice: Text = match @intent {
+  some(:play(move)) => describe_move(season.game, move)
+  some(:lift_torch(_)) => "Pick up this torch, and hang it where you want the shoots to go."
+  _ if @lifted is not none =>
+    "Choose a bare patch of wall for the torch, or put it back where it was."
+  else => suggestion(season.game, @tool)
+}
+
 pub fn choose(tool: Tool) {
   @tool = tool
+  @is_resting = false
   @picked_torch = none
 }
 
-pub fn aim(cell: Cell?) { @cursor = cell }
+pub fn aim(cell: Cell?) {
+  if cell != @cursor { @is_resting = false }
+  @cursor = cell
+}
 
 pub fn let_go() {
-  @cursor = none
+  aim(none)
   @picked_torch = none
 }
 
 // Uses the tool where it's aimed.
 pub fn act() {
+  if @is_resting {
+    @is_resting = false
+    return
+  }
+
   match @intent else return {
     :lift_torch(cell) => @picked_torch = cell
     :put_torch_back => @picked_torch = none
@@ -41,6 +71,7 @@ pub fn act() {
       if season.game.refusal(move) is not none { return }
       season.play(move)
       @picked_torch = none
+      @is_resting = move is not :move_torch(_, _)
     }
   }
 }

@@ -5,7 +5,7 @@
 .meat { fill: #b5522e }
 .exclamation { stroke: #3f78c8; stroke-width: 3.5; stroke-linecap: round }
 
-/* A trail runs at ankle height, under the stems and the furniture's details. */
+/* A trail runs at ankle height. */
 .trail {
   fill: none;
   stroke-width: 4.5;

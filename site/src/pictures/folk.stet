@@ -41,7 +41,7 @@ pub view Ways(game: Game) {
           <Trail class="shut" route={route}/>
           for cell in obstacles key cell {
             <g class="cross" transform={at(cell)}>
-              <circle cy="-16" cx="-13" r="8"/><path d="M-16-19l6 6m0-6l-6 6"/>
+              <circle cy="-10" r="8"/><path d="M-3-13l6 6m0-6l-6 6"/>
             </g>
           }
         }

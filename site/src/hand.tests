@@ -1,0 +1,64 @@
+// Whatever the page foretells, these tests then make happen.
+import test_tabs { BrowserTab, css, open_tab }
+import ./playing { aim_at, count_at, has_chores, has_torch, use_at }
+
+with test_tabs
+
+fn said(tab: BrowserTab) -> Text { tab.texts(css(".advice"))[0] }
+
+test "aiming the shears shows what would fall and which buds would wake" {
+  tab = open_tab("/")
+  aim_at(tab, 7, 9)
+  expect said(tab) == "Cut off 3 pieces. 4 buds will wake. Mungo the troll will get through."
+  expect tab.count(css(".doomed")) == 3 and tab.count(css(".waking")) == 4
+  expect tab.count(css(".piece")) == 15 and has_chores(tab, 3)
+  tab.press("enter")
+  expect tab.count(css(".piece")) == 12 and tab.count(css(".tip")) == 5
+  expect tab.count(css(".doomed")) == 0
+}
+
+test "a thick stem is sawn, and a refused move says why and changes nothing" {
+  tab = open_tab("/")
+  use_at(tab, 10, 11)
+  expect said(tab) == "The bean itself is too tough to cut." and has_chores(tab, 3)
+  aim_at(tab, 10, 7)
+  expect said(tab).starts_with("Saw off 7 pieces, for two chores. 2 buds will wake.")
+  tab.press("enter")
+  use_at(tab, 11, 7)
+  expect said(tab) == "Sawing a thick stem takes two chores, and you have one."
+  expect tab.count(css(".piece")) == 8 and has_chores(tab, 1)
+}
+
+test "aiming the twine at a tip shows the buds that it holds" {
+  tab = open_tab("/")
+  tab.click("Tie")
+  aim_at(tab, 7, 11)
+  expect said(tab).starts_with("Tie this tip. It will stop growing, and still hold back 5 buds.")
+  expect tab.count(css(".held")) == 5
+  tab.press("enter")
+  use_at(tab, 12, 11)
+  aim_at(tab, 7, 11)
+  expect said(tab).ends_with("It takes no chore. Mungo the troll will be shut out.")
+}
+
+test "the forecast is just what grows in the night, and warns of a door" {
+  tab = open_tab("/")
+
+  // Each tip grows twice, and a bud that wakes in between grows once.
+  cells = [(6, 11), (5, 11), (13, 11), (14, 10), (14, 9)]
+  expect tab.count(css(".forecast")) == 5 and tab.count(css(".jams[data-grows='6 11']")) == 1
+  for (x, y) in cells { expect tab.count(css("[data-grows='{x} {y}']")) == 1 }
+  playing.end_day(tab)
+  expect tab.count(css(".piece")) == 20
+  for (x, y) in cells { expect count_at(tab, x, y, "") == 1 }
+}
+
+test "a lifted torch follows the cursor, and the forecast follows the torch" {
+  tab = open_tab("/")
+  use_at(tab, 16, 9)
+  aim_at(tab, 9, 11)
+  expect said(tab) == "Hang the torch here. It will be the brightest light for 2 shoots."
+  expect has_torch(tab, 9, 11) and tab.count(css("[data-grows='11 11']")) == 1
+  use_at(tab, 16, 9)
+  expect has_torch(tab, 16, 9) and has_chores(tab, 3) and tab.count(css(".lifted")) == 0
+}

@@ -1,0 +1,86 @@
+// The line under the picture, which says what a move would do before it's made.
+import ./cell { Cell }
+import ./game { Game, Move }
+import ./light { brightest_seen, lights }
+import ./prospects { due_errands, prospect }
+import ./tools { Tool }
+
+// The buds that are asleep in one game and awake in the next, with the stump's if that wakes too.
+pub fn woken(before: Game, after: Game) -> Set<Cell> {
+  after.plant.tips.difference(before.plant.tips)
+}
+
+pub fn describe_move(game: Game, move: Move) -> Text {
+  if game.refusal(move) is some(refusal) { return refusal.reason }
+  after = game.after(move) else panic("a move that isn't refused can be made")
+  effect = match move {
+    :cut(cell) => describe_cut(game, after, cell)
+    :tie(cell) => describe_tie(game, cell)
+    :untie(_) => "Untie this, and have the twine back. It takes no chore."
+    :move_torch(_, to) => "Hang the torch here. It will be the brightest light for {shoots_drawn(after, to).with_noun("shoot")}."
+    :end_day => "End the day."
+  }
+
+  effect + changed_ways(game, after)
+}
+
+fn describe_cut(game: Game, after: Game, cell: Cell) -> Text {
+  pieces = (game.plant.pieces.size - after.plant.pieces.size).with_noun("piece")
+  buds = woken(game, after).size
+  opening = if game.plant.is_thick(cell) {
+    "Saw off {pieces}, for two chores."
+  } else {
+    "Cut off {pieces}."
+  }
+
+  if buds == 0 {
+    "{opening} No buds will wake."
+  } else {
+    "{opening} {buds.with_noun("bud")} will wake."
+  }
+}
+
+fn describe_tie(game: Game, cell: Cell) -> Text {
+  held = game.plant.held_by(cell).count(piece => piece != cell and game.plant.buds.has(piece))
+  if game.plant.tips.has(cell) {
+    "Tie this tip. It will stop growing, and still hold back {held.with_noun("bud")}."
+  } else if game.dungeon.at(cell) == :door {
+    "Tie this stem. It will still jam the door."
+  } else if game.plant.is_thick(cell) {
+    "Tie this stem, though it's already thick enough to climb over."
+  } else {
+    "Tie this stem back, so that residents can squeeze past."
+  }
+}
+
+fn shoots_drawn(after: Game, torch: Cell) -> Int {
+  shining = lights(after.dungeon, after.plant)
+  growing = after.plant.tips.difference(after.plant.ties)
+  growing.count(tip => brightest_seen(after.dungeon, shining, tip)?.cell == torch)
+}
+
+fn changed_ways(before: Game, after: Game) -> Text {
+  var text = ""
+  for errand in due_errands(before) {
+    (was_open, is_open) =
+      (before.route_for(errand) is not none, after.route_for(errand) is not none)
+    if is_open and not was_open { text += " {errand.resident.title} will get through." }
+    if was_open and not is_open { text += " {errand.resident.title} will be shut out." }
+  }
+
+  text
+}
+
+// What to say when nothing is aimed at.
+pub fn suggestion(game: Game, tool: Tool) -> Text {
+  if game.chores == 0 { return "That's all your chores. End the day, or undo one." }
+  if due_errands(game).any(errand => prospect(game, errand) is :blocked(_, _)) and tool != :torch {
+    return "The stems with a red cross are in someone's way. Point at one to see what your tool would do."
+  }
+
+  match tool {
+    :shears => "The dashed shoots are tonight's growth. Point at a stem to see what a cut would do."
+    :twine => "Tie a tip to stop it without waking its buds, or tie a stem out of the way."
+    :torch => "Pick up a torch. Shoots bend toward the brightest light that they can see."
+  }
+}
