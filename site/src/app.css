@@ -20,6 +20,7 @@ h1 { margin: 0; font-size: 1.6rem; color: var(--gold) }
 
 aside { grid-area: 1 / 2 / -1; overflow-y: auto }
 h2 { margin: 0 0 0.5rem; font: 600 1.5rem var(--font-heading) }
+.news { margin: 0.8rem 0.2rem; font: italic 1.08rem / 1.35 var(--font-heading); color: var(--nameplate) }
 
 /* It has room for two lines, so that the picture doesn't move under the pointer when it wraps. */
 .advice { display: flex; align-items: center; height: 2.6em; margin: 0; font-size: 1.08rem; line-height: 1.3 }

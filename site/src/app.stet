@@ -1,7 +1,8 @@
 import ./board { Board }
+import ./evening
 import ./hand
 import ./roster { Roster }
-import ./season
+import ./rules/advice { news }
 import ./toolbar { Toolbar }
 
 view Page() {
@@ -14,8 +15,11 @@ view Page() {
       <p class="advice" class.refused={hand.is_refused} role="status">{hand.advice}</p>
       <Toolbar/>
       <aside>
-        <h2>"Day {season.game.day} of {season.game.level.days}"</h2>
-        <Roster game={season.game}/>
+        <h2>"Day {evening.shown.day} of {evening.shown.level.days}"</h2>
+        <Roster game={evening.shown}/>
+        <p class="news">
+          if evening.shown.day == 1 { {evening.shown.level.story} } else { {news(evening.shown)} }
+        </p>
       </aside>
     </main>
   </div>

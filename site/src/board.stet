@@ -1,11 +1,12 @@
 // The dungeon as something to point at.
+import ./evening
 import ./hand
-import ./pictures/figures { figures }
 import ./pictures/folk { Folk, Ways }
 import ./pictures/geometry { Point, at, unit }
 import ./pictures/previews { CutPreview, Forecast, HeldBuds, LiftedTorch }
 import ./pictures/scene { Scene }
 import ./pictures/segments { joint_of }
+import ./pictures/stalk { Clippings }
 import ./rules/cell { Cell }
 import ./season
 
@@ -49,6 +50,7 @@ fn is_target(cell: Cell) -> Bool {
 // aims, and its second one acts.
 fn begin_press(event: PointerEvent) {
   if event.button != 0 { return }
+  if evening.is_showing { return evening.skip() }
   cell = cell_of(event)
   was_aimed = hand.cursor == cell
   hand.aim(cell)
@@ -105,9 +107,10 @@ pub view Board() {
       on.pointerleave={if not event.touch { hand.aim(none) }}
       on.keydown={press_key(event)}
     >
-      <Scene game={if hand.lifted is none { season.game } else { @planned }}/>
-      <Plans/>
-      <Folk figures={figures(season.game)}/>
+      <Scene game={if hand.lifted is none { evening.shown } else { @planned }}/>
+      <Clippings fallen={hand.clippings}/>
+      if not evening.is_showing { <Plans/> }
+      <Folk figures={evening.folk}/>
       if hand.cursor is some(cell) {
         <path
           class="cursor"

@@ -1,5 +1,8 @@
 // The caretaker's hand: the tool in it, and the cell that it's over.
-import ./rules/advice { describe_move, suggestion }
+import ./evening
+import ./pictures/previews { extra_segments }
+import ./pictures/segments { Segment }
+import ./rules/advice { describe_move, news, suggestion }
 import ./rules/cell { Cell }
 import ./rules/game { Game, Move }
 import ./rules/tools { Intent, Tool }
@@ -7,6 +10,7 @@ import ./season
 
 pub var tool = Tool.shears
 pub var cursor: Cell? = none
+pub var clippings: List<Segment> = []
 var picked_torch: Cell? = none
 
 // After a cut or a tie, the hand rests until it's aimed somewhere else. Otherwise a new tie would
@@ -20,7 +24,7 @@ pub live lifted: Cell? = if @picked_torch is some(cell) and season.game.dungeon.
   none
 }
 
-pub live intent: Intent? = if @cursor is some(cell) and not @is_resting {
+pub live intent: Intent? = if @cursor is some(cell) and not @is_resting and not evening.is_showing {
   tools.intent(season.game, @tool, @lifted, cell)
 } else {
   none
@@ -34,6 +38,7 @@ pub live preview: Game? = if @move is some(move) { season.game.after(move) } els
 pub live is_refused = @move is not none and @preview is none
 
 pub live advice: Text = match @intent {
+  _ if evening.is_showing => news(season.game)
   some(:play(move)) => describe_move(season.game, move)
   some(:lift_torch(_)) => "Pick up this torch, and hang it where you want the shoots to go."
   _ if @lifted is not none =>
@@ -59,6 +64,7 @@ pub fn let_go() {
 
 // Uses the tool where it's aimed.
 pub fn act() {
+  if evening.is_showing { return evening.skip() }
   if @is_resting {
     @is_resting = false
     return
@@ -68,7 +74,8 @@ pub fn act() {
     :lift_torch(cell) => @picked_torch = cell
     :put_torch_back => @picked_torch = none
     :play(move) => {
-      if season.game.refusal(move) is not none { return }
+      after = @preview else return
+      if move is :cut(_) { drop(extra_segments(season.game.plant, after.plant)) }
       season.play(move)
       @picked_torch = none
       @is_resting = move is not :move_torch(_, _)
@@ -76,12 +83,25 @@ pub fn act() {
   }
 }
 
+action drop(fallen: List<Segment>) {
+  restart if running
+
+  @clippings = fallen
+  await sleep(700ms)
+  @clippings = []
+}
+
+// During the evening, this only hurries on to the morning, so that a double click costs one day.
 pub fn end_day() {
+  if evening.is_showing { return evening.skip() }
   let_go()
+  before = copy season.game
   season.play(:end_day)
+  evening.show(before)
 }
 
 pub fn undo() {
   let_go()
+  evening.skip()
   season.undo()
 }

@@ -39,4 +39,7 @@ pub fn use_at(tab: BrowserTab, x: Int, y: Int) {
   tab.press("enter")
 }
 
-pub fn end_day(tab: BrowserTab) { tab.click("End the day") }
+pub fn end_day(tab: BrowserTab) {
+  tab.click("End the day")
+  tab.click("Skip ahead")
+}

@@ -1,6 +1,7 @@
 .toolbar { display: flex; flex-wrap: wrap; align-items: center; gap: 0.6rem 1.5rem }
 button { min-height: 2.6rem }
 .segmented button[aria-pressed="true"] { background: var(--gold); color: var(--ink) }
+.primary { min-width: 8.6rem }
 .turn { display: flex; gap: 0.5rem; margin-inline-start: auto }
 
 .supply { display: flex; align-items: center; gap: 0.3rem; color: var(--muted-foreground) }

@@ -1,4 +1,5 @@
 import icons { Icon }
+import ./evening
 import ./hand
 import ./rules/game { chores_a_day }
 import ./rules/tools { Tool }
@@ -22,7 +23,7 @@ pub view Toolbar() {
         </button>
       }
     </div>
-    <Supply name="Chores" left={season.game.chores} total={chores_a_day}/>
+    <Supply name="Chores" left={evening.shown.chores} total={chores_a_day}/>
     <Supply name="Twine" left={season.game.spare_twine()} total={season.game.level.twine}/>
     <div class="turn">
       <button class="ghost" disabled={season.moves.is_empty()} on.click={hand.undo()}>
@@ -30,8 +31,8 @@ pub view Toolbar() {
         "Undo"
       </button>
       <button class="primary" on.click={hand.end_day()}>
-        <Icon name={icons.moon}/>
-        "End the day"
+        <Icon name={if evening.is_showing { icons.fast_forward } else { icons.moon }}/>
+        if evening.is_showing { "Skip ahead" } else { "End the day" }
       </button>
     </div>
   </div>

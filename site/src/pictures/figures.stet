@@ -1,10 +1,17 @@
 // Where each resident is to be drawn.
+import ../rules/cell { Cell }
 import ../rules/errands { Resident }
 import ../rules/game { Game }
 import ../rules/prospects { cast, errands_of }
 import ./geometry { Point, middle }
 
-pub data Figure { key resident: Resident, point: Point, faces_left: Bool, is_waiting: Bool }
+pub data Figure {
+  key resident: Resident,
+  point: Point,
+  faces_left: Bool,
+  is_waiting: Bool,
+  is_walking: Bool = false,
+}
 
 pub fn figures(game: Game) -> List<Figure> {
   cast(game).filter_map(resident => at_rest(game, resident))
@@ -30,5 +37,31 @@ fn at_rest(game: Game, resident: Resident) -> Figure? {
     point,
     faces_left: point.x > middle(game.level.cell_of(errand.to)).x,
     is_waiting,
+  }
+}
+
+// The figures partway through the evening between two games, as `progress` goes from 0 to 1.
+pub fn walkers(before: Game, after: Game, progress: F64) -> List<Figure> {
+  walks = after.walks_on(before.day)
+  figures(before).map(figure => {
+    (_, route) =
+      walks.first_where(((errand, _)) => errand.resident == figure.resident) else return figure
+    on_route(figure.resident, route, progress)
+  })
+}
+
+// A visitor goes one way. A monster goes there, stops to eat, and comes home.
+fn on_route(resident: Resident, route: [Cell], progress: F64) -> Figure {
+  is_returning = resident.is_monster and progress > 0.5
+  share = if resident.is_monster { min(progress, 1.0 - progress) / 0.44 } else { progress / 0.9 }
+  steps = min(share, 1.0) * F64(route.size - 1)
+  index = steps.floor().to_int_clamped(0, route.size - 2)
+  (from, to) = (middle(route[index]), middle(route[index + 1]))
+  Figure {
+    resident,
+    point: from + (to - from) * (steps - F64(index)),
+    faces_left: (to.x < from.x) != is_returning,
+    is_waiting: false,
+    is_walking: share < 1.0,
   }
 }

@@ -1,4 +1,10 @@
 .flipped { scale: -1 1 }
+.walking { animation: waddle 0.14s ease-in-out infinite alternate }
+
+@keyframes waddle {
+  from { transform: rotate(-6deg) }
+  to { transform: translateY(-4px) rotate(6deg) }
+}
 
 .balloon { fill: #fff6df; stroke: var(--ink); stroke-width: 1.5 }
 .bone { stroke: #b9a88a; stroke-width: 3.5; stroke-linecap: round }

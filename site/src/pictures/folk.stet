@@ -9,7 +9,9 @@ import ./sprites { Sprite }
 pub view Folk(figures: [Figure]) {
   for figure in figures {
     <g class="figure" data-resident={figure.resident.name} transform={figure.point.translation()}>
-      <g class.flipped={figure.faces_left}><Sprite resident={figure.resident}/></g>
+      <g class.flipped={figure.faces_left} class.walking={figure.is_walking}>
+        <Sprite resident={figure.resident}/>
+      </g>
       if figure.is_waiting { <Bubble is_hungry={figure.resident.is_monster}/> }
     </g>
   }

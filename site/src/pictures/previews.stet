@@ -7,7 +7,7 @@ import ./geometry { at }
 import ./segments { Segment, joint_of, segments }
 
 // The segments that one plant has and another lacks.
-fn extra_segments(plant: Plant, other: Plant) -> List<Segment> {
+pub fn extra_segments(plant: Plant, other: Plant) -> List<Segment> {
   segments(plant).filter(segment => not other.has(segment.cell))
 }
 

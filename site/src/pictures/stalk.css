@@ -24,13 +24,17 @@
 .bean .roots { fill: none; stroke: #c9b98a; stroke-width: 2.5; stroke-linecap: round }
 .bean .shine { fill: none; stroke: #f2a9b4; stroke-width: 2; stroke-linecap: round }
 
+.clipping { fill: none; stroke: #6fc743; stroke-linecap: round; opacity: 0 }
+
 /* A shoot gains two pieces a night, so the last one waits for the one before it. */
 @media (prefers-reduced-motion: no-preference) {
   .stem { stroke-dasharray: 1 2; animation: lengthen 0.35s linear backwards }
+  .clipping { animation: fall 0.7s ease-in }
   .stem.last { animation-delay: 0.35s }
   .leaves, .bud, .shoot, .feeler, .halo { animation: unfurl 0.4s 0.3s ease-out backwards }
   .last :is(.leaves, .bud, .shoot, .feeler, .halo) { animation-delay: 0.6s }
 }
 
 @keyframes lengthen { from { stroke-dashoffset: 1.5 } }
+@keyframes fall { from { opacity: 1 } to { translate: 0 50px } }
 @keyframes unfurl { from { transform: scale(0) } }

@@ -35,6 +35,16 @@ pub view Stalk(plant: Plant) {
   }
 }
 
+// What has just been cut off, as it falls.
+pub view Clippings(fallen: [Segment]) {
+  for segment in fallen {
+    <g class="clipping">
+      <path d={segment.path} stroke-width={segment.width}/>
+      <path class="leaf" d={leaf} transform="{segment.placement()} rotate(-65) scale(0.8)"/>
+    </g>
+  }
+}
+
 view Stroke(segment: Segment, extra_width: F64) {
   <path
     class="stem"

@@ -84,3 +84,31 @@ pub fn suggestion(game: Game, tool: Tool) -> Text {
     :torch => "Pick up a torch. Shoots bend toward the brightest light that they can see."
   }
 }
+
+// What happened yesterday evening.
+pub fn news(game: Game) -> Text {
+  var lines = List<Text>()
+  for i, errand in game.level.errands {
+    who = errand.resident
+    match game.outcomes[i] {
+      :walked(day, _) if day == game.day - 1 => lines.push(
+        if who.is_monster {
+          "{who.title} had dinner."
+        } else {
+          "{who.title} reached the {errand.to.name}."
+        }
+      )
+      :missed if errand.last_day == game.day - 1 => lines.push(
+        if who.is_monster {
+          "{who.title} went hungry."
+        } else {
+          "{who.title} gave up and went home."
+        }
+      )
+      :waiting if errand.is_due(game.day - 1) => lines.push("{who.title} couldn't get through.")
+      else => continue
+    }
+  }
+
+  if lines.is_empty() { "It was a quiet evening." } else { lines.join(" ") }
+}

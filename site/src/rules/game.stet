@@ -144,3 +144,15 @@ fn Game.outcome_tonight(self, index: Int) -> Outcome {
 }
 
 pub fn Game.missed_count(self) -> Size { @outcomes.count(outcome => outcome == :missed) }
+
+// The errands that were run on one evening, each with the route that was taken.
+pub fn Game.walks_on(self, day: Int) -> List<(Errand, List<Cell>)> {
+  var walks = List<(Errand, List<Cell>)>()
+  for i, outcome in @outcomes {
+    if outcome is :walked(walked_day, route) and walked_day == day {
+      walks.push((@level.errands[i], route))
+    }
+  }
+
+  walks
+}

@@ -1,0 +1,65 @@
+import test_tabs { BrowserTab, css, open_tab, wait }
+import ./playing { end_day, has_chores, use_at }
+
+with test_tabs
+
+fn troll(tab: BrowserTab) -> (F64, F64) {
+  transform = tab.attribute(css(".figure[data-resident=troll]"), "transform") else panic("no troll")
+  numbers = transform[10..transform.size - 1].words().filter_map(word => word.to_float())
+  (numbers[0], numbers[1])
+}
+
+// Ties the stem by the door, which leaves the troll a way over the trunk, and ends the day.
+fn dinner_time() -> BrowserTab {
+  tab = open_tab("/")
+  tab.click("Tie")
+  use_at(tab, 7, 11)
+  tab.click("End the day")
+  tab
+}
+
+test "the troll climbs over the trunk to the larder and back, and only then does the stalk grow" {
+  tab = dinner_time()
+  expect tab.texts(css(".advice")) == ["Mungo the troll had dinner."]
+  wait(500ms)
+  expect 460.0 < troll(tab).0 < 540.0 and troll(tab).1 == 420.0
+  wait(800ms)
+  expect troll(tab) == (60.0, 460.0)
+  expect tab.is_visible("Day 1 of 10") and tab.count(css(".piece")) == 15
+  wait(1500ms)
+  expect troll(tab) == (820.0, 460.0)
+  expect tab.is_visible("Day 2 of 10") and tab.count(css(".piece")) == 17
+}
+
+test "a troll whose way is shut stays at home, and the news says so" {
+  tab = open_tab("/")
+  tab.click("End the day")
+  wait(200ms)
+  expect troll(tab) == (820.0, 460.0)
+  wait(1s)
+  expect tab.texts(css(".news")) == ["Mungo the troll couldn't get through."]
+  end_day(tab)
+  expect tab.texts(css(".news")) == ["Mungo the troll went hungry."]
+}
+
+test "Undo in the middle of the evening brings back the day" {
+  tab = dinner_time()
+  wait(500ms)
+  tab.click("Undo")
+  expect troll(tab) == (820.0, 460.0)
+  wait(3s)
+  expect tab.is_visible("Day 1 of 10") and has_chores(tab, 2)
+}
+
+test "using a tool in the evening only skips to the morning" {
+  tab = dinner_time()
+  use_at(tab, 7, 9)
+  expect tab.is_visible("Day 2 of 10") and has_chores(tab, 3)
+}
+
+test "a double click ends one day" {
+  tab = open_tab("/")
+  tab.double_click("End the day")
+  wait(3s)
+  expect tab.is_visible("Day 2 of 10")
+}
