@@ -9,9 +9,6 @@
   background: #120f1a;
 }
 
-header { display: flex; flex-wrap: wrap; align-items: center; gap: 0.5rem 1.5rem }
-h1 { margin: 0; font-size: 1.6rem; color: var(--gold) }
-
 .workplace {
   display: grid;
   grid-template: minmax(0, 1fr) auto auto / minmax(0, 1fr) 18rem;

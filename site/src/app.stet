@@ -1,17 +1,17 @@
+import widgets/dialog
 import ./board { Board }
 import ./evening
 import ./hand
+import ./masthead { Masthead }
 import ./roster { Roster }
 import ./rules/advice { news }
 import ./toolbar { Toolbar }
 
 view Page() {
   <div class="page dark">
-    <header>
-      <h1>"Pruning the Dungeon"</h1>
-    </header>
+    <Masthead/>
     <main class="workplace">
-      <Board/>
+      <Board key={evening.shown.level.title}/>
       <p class="advice" class.refused={hand.is_refused} role="status">{hand.advice}</p>
       <Toolbar/>
       <aside>
@@ -22,5 +22,6 @@ view Page() {
         </p>
       </aside>
     </main>
+    <dialog.ConfirmDialog/>
   </div>
 }

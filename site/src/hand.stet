@@ -5,6 +5,7 @@ import ./pictures/segments { Segment }
 import ./rules/advice { describe_move, news, suggestion }
 import ./rules/cell { Cell }
 import ./rules/game { Game, Move }
+import ./rules/level { Level }
 import ./rules/tools { Intent, Tool }
 import ./season
 
@@ -101,7 +102,22 @@ pub fn end_day() {
 }
 
 pub fn undo() {
+  stop_everything()
+  season.undo()
+}
+
+pub fn start_over() {
+  stop_everything()
+  season.start_over()
+}
+
+pub fn open(level: Level) {
+  stop_everything()
+  season.open(level)
+}
+
+fn stop_everything() {
   let_go()
   evening.skip()
-  season.undo()
+  @clippings = []
 }

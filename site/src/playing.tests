@@ -1,6 +1,7 @@
 // Ways for a page test to play the game.
 import test_tabs { BrowserTab, css }
 import ./rules/cell { Cell }
+import ./rules/game { Move }
 
 pub fn count_at(tab: BrowserTab, x: Int, y: Int, selector: Str) -> Int {
   tab.count(css("[data-cell='{x} {y}']{selector}"))
@@ -42,4 +43,21 @@ pub fn use_at(tab: BrowserTab, x: Int, y: Int) {
 pub fn end_day(tab: BrowserTab) {
   tab.click("End the day")
   tab.click("Skip ahead")
+}
+
+// Makes each move with the page's own controls.
+pub fn play_all(tab: BrowserTab, moves: [Move]) {
+  for move in moves {
+    match move {
+      :cut(cell) => use_tool(tab, "Cut", [cell])
+      :tie(cell) | :untie(cell) => use_tool(tab, "Tie", [cell])
+      :move_torch(from, to) => use_tool(tab, "Move torch", [from, to])
+      :end_day => end_day(tab)
+    }
+  }
+}
+
+fn use_tool(tab: BrowserTab, tool: Str, cells: [Cell]) {
+  tab.click(tool)
+  for cell in cells { use_at(tab, cell.x, cell.y) }
 }

@@ -3,18 +3,41 @@
 import json { Json }
 import storage
 import ./rules/game { Move, replay }
+import ./rules/level { Level }
 import ./rules/levels { levels }
 
-data Saved { moves: List<Move> = [] }
+data Record { moves: List<Move> = [], best_stars: Int where 0 <= it <= 3 = 0 }
+Record is Json
+
+// A level is known by its title.
+data Saved { title: Text = "", records: Map<Text, Record> = Map() }
 Saved is Json
 
 live saved = storage.slot("pruning-the-dungeon", Saved {})
 
-pub live moves = @saved.value.moves
-pub live game = replay(levels[0], @moves)
+pub live level_index = levels.find_where(level => level.title == @saved.value.title) else 0
+pub live level = levels[@level_index]
+pub live moves: List<Move> = @saved.value.records.get(@level.title)?.moves else []
+pub live game = replay(@level, @moves)
+
+pub fn best_stars(level: Level) -> Int { @saved.value.records.get(level.title)?.best_stars else 0 }
+
+pub fn open(level: Level) { @saved.change(it => it.title = copy level.title) }
 
 pub fn play(move: Move) {
-  if @game.refusal(move) is none { @saved.change(it => it.moves.push(move)) }
+  after = @game.after(move) else return
+  title = copy @level.title
+  @saved.change(it => {
+    edit record = it.records.get_or_insert(title, Record {})
+    record.moves.push(move)
+    if after.is_over() { record.best_stars = max(record.best_stars, after.stars()) }
+  })
 }
 
-pub fn undo() { _ = @saved.change(it => it.moves.pop()) }
+pub fn undo() { keep_moves(max(@moves.size - 1, 0)) }
+pub fn start_over() { keep_moves(0) }
+
+fn keep_moves(count: Int) {
+  title = copy @level.title
+  @saved.change(it => it.records.get_or_insert(title, Record {}).moves.truncate(count))
+}

@@ -156,3 +156,17 @@ pub fn Game.walks_on(self, day: Int) -> List<(Errand, List<Cell>)> {
 
   walks
 }
+
+// Three stars for missing nothing, two for missing up to a quarter, and one for up to half.
+pub fn Game.stars(self) -> Int {
+  (missed, total) = (@missed_count(), @outcomes.size)
+  if missed == 0 {
+    3
+  } else if missed * 4 <= total {
+    2
+  } else if missed * 2 <= total {
+    1
+  } else {
+    0
+  }
+}

@@ -93,3 +93,11 @@ test "nothing can be done after the last day" {
   game = played([:end_day, :end_day, :end_day, :end_day])
   expect game.is_over() and game.refusal(:end_day) == :season_over
 }
+
+test "the stars go by the share of errands that were missed" {
+  for (missed, stars) in [(0, 3), (1, 2), (2, 2), (3, 1), (4, 1), (5, 0), (8, 0)] {
+    errands =
+      meals(:troll, :den, List.filled(missed, 1)) + visit(:knight, :larder, 1, 1).repeat(8 - missed)
+    expect replay(Level { ..cellar, errands }, [:end_day, :end_day]).stars() == stars
+  }
+}

@@ -1,0 +1,48 @@
+// The top of the page, with the choice of dungeons.
+import icons { Icon }
+import widgets/dialog
+import ./hand
+import ./rules/levels { levels }
+import ./season
+
+pub view Masthead() {
+  <header>
+    <h1>"Pruning the Dungeon"</h1>
+    <nav aria-label="Dungeons">
+      for index, level in levels key index {
+        <button
+          class="ghost"
+          aria-label={level.title}
+          aria-pressed={index == season.level_index}
+          on.click={hand.open(level)}
+        >
+          {level.title}
+          <Stars count={season.best_stars(level)}/>
+        </button>
+      }
+    </nav>
+    <div class="extras">
+      <button class="ghost" disabled={season.moves.is_empty()} on.click={await start_over()}>
+        <Icon name={icons.rotate_ccw}/>
+        "Start over"
+      </button>
+    </div>
+  </header>
+}
+
+fn start_over() {
+  detail = "This season's moves will be forgotten. Your best stars are kept."
+  if await dialog.confirm(
+    "Start {season.level.title} over?",
+    detail: detail,
+    accept: "Yes, start over",
+  ) {
+    hand.start_over()
+  }
+}
+
+pub view Stars(count: Int) {
+  <span class="stars" role="img" aria-label="{count} of 3 stars">
+    for i in 0..3 { <span class.earned={i < count}>"★"</span> }
+  </span>
+}

@@ -1,0 +1,61 @@
+import test_tabs { BrowserTab, css, open_tab, wait }
+import ./playing { end_day, has_chores, play_all, use_at }
+import ./rules/levels { perfect_moves }
+
+with test_tabs
+
+fn stars_for(tab: BrowserTab, title: Str) -> Int {
+  tab.count(css("[aria-label='{title}'] .earned"))
+}
+
+test "each dungeon keeps its own season" {
+  tab = open_tab("/")
+  tab.click("End the day")
+  tab.click("The Old Gaol")
+  expect tab.is_visible("Day 1 of 12") and tab.is_disabled("Undo")
+  tab.reload()
+  expect tab.is_visible("Day 1 of 12")
+  tab.click("The Root Cellar")
+  expect tab.is_visible("Day 2 of 10")
+}
+
+test "starting over asks first" {
+  tab = open_tab("/")
+  end_day(tab)
+  tab.click("Start over")
+  tab.press("escape")
+  expect tab.is_visible("Day 2 of 10")
+  tab.click("Start over")
+  tab.click("Yes, start over")
+  expect tab.is_visible("Day 1 of 10") and tab.is_disabled("Start over")
+}
+
+test "a perfect season earns three stars, which a worse one doesn't take away" {
+  set_time_limit(120s)
+  tab = open_tab("/")
+  play_all(tab, perfect_moves(0))
+  expect stars_for(tab, "The Root Cellar") == 3 and stars_for(tab, "The Old Gaol") == 0
+  tab.click("Start over")
+  tab.click("Yes, start over")
+  for _ in 0..10 { end_day(tab) }
+  expect stars_for(tab, "The Root Cellar") == 3
+}
+
+test "two tabs share a season, and a torch that one has moved drops from the other's hand" {
+  (first, second) = (open_tab("/"), open_tab("/"))
+  use_at(first, 16, 9)
+  use_at(second, 16, 9)
+  use_at(second, 16, 7)
+  wait(1s)
+  use_at(first, 17, 7)
+  expect has_chores(first, 2) and has_chores(second, 2)
+}
+
+test "a saved move that can't be made is skipped" {
+  tab = open_tab("/")
+  use_at(tab, 7, 9)
+  saved = tab.stored(:local, "pruning-the-dungeon") else panic("nothing was saved")
+  tab.store(:local, "pruning-the-dungeon", saved.replace("7", "9223372036854775807"))
+  tab.reload()
+  expect tab.count(css(".piece")) == 15 and has_chores(tab, 3) and not tab.is_disabled("Undo")
+}
