@@ -22,6 +22,7 @@
   --sky-bottom: #e9a178;
   --far-hills: #7d5f80;
   --near-hills: #3f3c5c;
+  --cloud: #f7c9b033;
   --turf: #4d7c3a;
   --nameplate: #e9dcc0;
   --glow: 1;

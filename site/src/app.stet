@@ -1,27 +1,39 @@
 import widgets/dialog
 import ./board { Board }
+import ./cutaway { Cutaway }
 import ./evening
 import ./hand
 import ./masthead { Masthead }
 import ./roster { Roster }
 import ./rules/advice { news }
+import ./season
 import ./toolbar { Toolbar }
 
 view Page() {
   <div class="page dark">
     <Masthead/>
-    <main class="workplace">
-      <Board key={evening.shown.level.title}/>
-      <p class="advice" class.refused={hand.is_refused} role="status">{hand.advice}</p>
-      <Toolbar/>
-      <aside>
-        <h2>"Day {evening.shown.day} of {evening.shown.level.days}"</h2>
-        <Roster game={evening.shown}/>
-        <p class="news">
-          if evening.shown.day == 1 { {evening.shown.level.story} } else { {news(evening.shown)} }
-        </p>
-      </aside>
-    </main>
+    if evening.shown.is_over() {
+      <Cutaway key={season.level_index}/>
+    } else {
+      <Workplace key={season.level_index}/>
+    }
     <dialog.ConfirmDialog/>
   </div>
+}
+
+view Workplace() {
+  live game = evening.shown
+
+  <main class="workplace">
+    <Board/>
+    <p class="advice" class.refused={hand.is_refused} role="status">{hand.advice}</p>
+    <Toolbar/>
+    <aside>
+      <h2>"Day {@game.day} of {@game.level.days}"</h2>
+      <Roster game={@game}/>
+      <p class="news">
+        {if @game.day == 1 { @game.level.story } else { news(@game) }}
+      </p>
+    </aside>
+  </main>
 }

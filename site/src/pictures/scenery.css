@@ -8,6 +8,7 @@
 
 .sky-top { stop-color: var(--sky-top) }
 .sky-bottom { stop-color: var(--sky-bottom) }
+.cloud { fill: var(--cloud) }
 .far-hills { fill: var(--far-hills) }
 .near-hills { fill: var(--near-hills) }
 .turf { stroke: var(--turf); stroke-width: 10 }

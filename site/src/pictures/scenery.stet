@@ -10,6 +10,11 @@ const ground = ground_row * unit
 // The sky and the stone run on past the plan, to fill a frame of any shape.
 const margin = 1100
 
+const clouds = [
+  (-160, -190, 1.3), (170, -30, 0.8), (330, -290, 1.9), (700, -320, 2.2), (820, -70, 1.1),
+  (1180, -220, 1.5),
+]
+
 pub view Patterns() {
   <defs>
     <pattern id="masonry" width="120" height="40" patternUnits="userSpaceOnUse">
@@ -48,6 +53,14 @@ view Falloff() {
 
 pub view Sky() {
   <rect fill="url(#sky)" x={-margin} y={-margin} width={margin * 3} height={margin + ground}/>
+  for (x, y, size) in clouds key x {
+    <path
+      class="cloud"
+      transform="translate({x} {y}) scale({size})"
+      d="M-60 0a16 16 0 0 1 18-20 24 24 0 0 1 44-10 20 20 0 0 1 34 8A16 16 0 0 1 60 0z"
+    />
+  }
+
   for left in [-1120, 0, 1120] {
     <g transform="translate({left} {ground})">
       <path class="far-hills" d="M0 0V-34Q90-66 200-36T420-40T660-32T900-44T1121-34V0z"/>

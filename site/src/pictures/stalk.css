@@ -24,6 +24,10 @@
 .bean .roots { fill: none; stroke: #c9b98a; stroke-width: 2.5; stroke-linecap: round }
 .bean .shine { fill: none; stroke: #f2a9b4; stroke-width: 2; stroke-linecap: round }
 
+.pod { fill: #a5dc5a; stroke: #17401a; stroke-width: 1.3 }
+.flower { fill: #ee4035; stroke: #6b1410; stroke-width: 1.2 }
+.pollen { fill: #ffe9a3 }
+
 .clipping { fill: none; stroke: #6fc743; stroke-linecap: round; opacity: 0 }
 
 /* A shoot gains two pieces a night, so the last one waits for the one before it. */
@@ -31,8 +35,9 @@
   .stem { stroke-dasharray: 1 2; animation: lengthen 0.35s linear backwards }
   .clipping { animation: fall 0.7s ease-in }
   .stem.last { animation-delay: 0.35s }
-  .leaves, .bud, .shoot, .feeler, .halo { animation: unfurl 0.4s 0.3s ease-out backwards }
-  .last :is(.leaves, .bud, .shoot, .feeler, .halo) { animation-delay: 0.6s }
+  .leaves, .bud, .tip > * { animation: unfurl 0.4s 0.3s ease-out backwards }
+  .pod, .flower, .pollen { animation: unfurl 0.4s 0.7s ease-out backwards }
+  .last :is(.leaves, .bud, .tip > *) { animation-delay: 0.6s }
 }
 
 @keyframes lengthen { from { stroke-dashoffset: 1.5 } }

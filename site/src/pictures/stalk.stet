@@ -1,7 +1,7 @@
 // The beanstalk. Green stems are leafy, and thick ones are bare, with pegs to climb by.
 import ../rules/plant { Plant }
 import ./geometry { at, wobble }
-import ./segments { Segment, segments }
+import ./segments { Segment, joint_of, segments }
 
 const leaf = "M0 0C1-9 11-12 17-7C21-4 24-1 27 0C24 1 21 4 17 7C11 12 1 9 0 0zM0 0h19"
 
@@ -32,6 +32,24 @@ pub view Stalk(plant: Plant) {
       }
     </g>
     if segment.is_root { <Bean segment={segment}/> }
+  }
+}
+
+// Flowers on the green stems, and pods hanging from the thick ones.
+pub view Blossom(plant: Plant) {
+  for cell, piece in plant.pieces key cell {
+    if wobble(cell, 6) < 0.35 or piece.parent is none { continue }
+    <g transform="{joint_of(cell).translation()} rotate({(wobble(cell, 7) * 18.0).round()})">
+      if piece.is_thick() {
+        <path class="pod" d="M0 4c7 6 8 22 0 32-1-9-7-22 0-32z"/>
+      } else {
+        <path
+          class="flower"
+          d="M-8-8a4 4 0 1 1 7-3 4 4 0 1 1 5 6 4 4 0 1 1-4 7 4 4 0 1 1-8-2 4 4 0 1 1 0-8z"
+        />
+        <circle class="pollen" cx="-3" cy="-4" r="2.2"/>
+      }
+    </g>
   }
 }
 

@@ -130,6 +130,12 @@ fn Game.end_day(edit self) {
   @chores = chores_a_day
 }
 
+// A night with no caretaker, and no twine left to hold anything.
+pub fn Game.run_wild(edit self) {
+  @plant.untie_all()
+  for _ in 0..steps_a_night { grow(edit @dungeon, edit @plant) }
+}
+
 pub fn Game.route_for(self, errand: Errand) -> List<Cell>? {
   (from, to) = (@level.cell_of(errand.from), @level.cell_of(errand.to))
   find_route(@dungeon, Overgrowth(@dungeon, @plant), from, to)

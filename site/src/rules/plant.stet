@@ -136,6 +136,7 @@ pub fn Plant.tie(edit self, cell: Cell) {
 }
 
 pub fn Plant.untie(edit self, cell: Cell) { @ties.swap_remove(cell) }
+pub fn Plant.untie_all(edit self) { @ties.clear() }
 
 proof fn depth_grows_upward(plant: Plant, low: Cell, high: Cell, steps: Int) {
   require plant.has(high) and is_below(plant.pieces, low, high, steps)

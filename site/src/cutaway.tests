@@ -1,0 +1,84 @@
+import test_tabs { BrowserTab, css, open_tab, wait }
+import ./playing { end_day, has_chores, play_all }
+import ./rules/cell { Cell }
+import ./rules/game { Move }
+import ./rules/levels { perfect_moves }
+
+with test_tabs
+
+// Makes some moves on the first day, and then does nothing for the rest of the season.
+fn finished(first_day: [Move]) -> BrowserTab {
+  tab = open_tab("/")
+  play_all(tab, first_day)
+  for _ in 0..10 { end_day(tab) }
+  tab
+}
+
+// With both tips tied, nothing grows. Mungo always eats, and the knight has nothing to climb.
+const tie_both: List<Move> = [:tie(Cell(7, 11)), :tie(Cell(12, 11))]
+
+test "the season ends with a cutaway, and a count of how it went" {
+  tab = finished(tie_both)
+  expect tab.is_visible("A few grumbles") and tab.count(css(".rating .earned")) == 2
+  expect tab.texts(css("dd")) == ["5 of 5", "1 of 2", "0", "0", "0"]
+  expect tab.is_visible("A beanstalk of 15 pieces") and tab.count(css(".piece")) == 15
+  expect tab.texts(css("aside li span"))
+    == ["The bean that began it", "The end of the longest stem, 13 pieces from its bean"]
+  expect tab.attribute(css(".callout[data-letter=B]"), "transform") == "translate(300 460)"
+}
+
+test "the cuts are counted, with what they took and what they woke" {
+  expect finished([:cut(Cell(7, 9))]).texts(css("dd"))[2..] == ["1", "3", "4"]
+}
+
+test "a neglected dungeon has its broken ceilings, jammed doors and smothered torches pointed out" {
+  tab = finished([])
+  expect tab.is_visible("The beanstalk's dungeon now") and tab.count(css(".piece")) == 108
+  expect tab.texts(css("aside li span"))[2..]
+    == ["2 ceilings broken", "2 doors jammed", "2 torches smothered"]
+  expect tab.count(css(".hole")) == 2
+    and tab.count(css(".lamp.out")) == 2
+    and tab.count(css(".sconce.out")) == 2
+}
+
+test "the slider shows any morning, and takes over from a replay" {
+  tab = finished([])
+  tab.click("Replay the season")
+  expect tab.is_visible("Day 1") and tab.count(css(".piece")) == 15
+  wait(700ms)
+  expect tab.is_visible("Day 2") and tab.count(css(".piece")) == 20
+  tab.type("Time", "0")
+  wait(3s)
+  expect tab.is_visible("Day 1") and tab.is_visible("A beanstalk of 15 pieces")
+}
+
+test "running wild grows the beanstalk on, and leaves the verdict alone" {
+  tab = finished(tie_both)
+  tab.click("Let it run wild")
+  wait(700ms)
+  expect tab.is_visible("1 night after you left") and tab.count(css(".piece")) == 20
+  wait(10s)
+  expect tab.is_visible("14 nights after you left") and tab.texts(css("dd"))[0] == "5 of 5"
+}
+
+test "the cutaway leads back to the last day, to a new season or on to the next dungeon" {
+  tab = finished([])
+  tab.click("Back to the last day")
+  expect tab.is_visible("Day 10 of 10")
+  end_day(tab)
+  tab.click("On to The Old Gaol")
+  expect tab.is_visible("Day 1 of 12")
+  tab.click("The Root Cellar")
+  tab.click("Play again")
+  expect tab.is_visible("Day 1 of 10") and has_chores(tab, 3)
+}
+
+test "the last dungeon can be won on the page" {
+  set_time_limit(120s)
+  tab = open_tab("/")
+  tab.click("The Dragon's Keep")
+  play_all(tab, perfect_moves(2))
+  expect tab.is_visible("Nobody went without")
+    and tab.texts(css("dd"))[..2] == ["12 of 12", "1 of 1"]
+  expect tab.texts(css(".onward button")) == ["Play again", "Back to the last day"]
+}
