@@ -25,6 +25,7 @@
   --cloud: #f7c9b033;
   --turf: #4d7c3a;
   --nameplate: #e9dcc0;
+  --nameplate-edge: #353047;
   --glow: 1;
 }
 

@@ -3,6 +3,8 @@ import ./board { Board }
 import ./cutaway { Cutaway }
 import ./evening
 import ./hand
+import ./help { Help }
+import ./keys
 import ./masthead { Masthead }
 import ./roster { Roster }
 import ./rules/advice { news }
@@ -10,13 +12,14 @@ import ./season
 import ./toolbar { Toolbar }
 
 view Page() {
-  <div class="page dark">
+  <div class="page dark" on.keydown={keys.press(event)}>
     <Masthead/>
     if evening.shown.is_over() {
       <Cutaway key={season.level_index}/>
     } else {
       <Workplace key={season.level_index}/>
     }
+    if keys.shows_help { <Help on.close={keys.show_help(false)}/> }
     <dialog.ConfirmDialog/>
   </div>
 }

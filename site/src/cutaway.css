@@ -22,7 +22,7 @@ h2 { margin: 0.3rem 0 0; font: 700 1.9rem / 1.1 var(--font-heading); outline: no
 hgroup .rating { font-size: 2.6rem; font-style: normal }
 
 dl { display: grid; grid-template-columns: 1fr auto; gap: 0.35rem; margin: 0 }
-dt, dd { margin: 0; color: inherit }
+dt, dd { margin: 0; font-size: 1rem; color: inherit }
 dd { font-weight: 700; text-align: end }
 
 section { padding-top: 1rem; border-top: 1px solid #b9a582 }

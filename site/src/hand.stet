@@ -95,6 +95,7 @@ action drop(fallen: List<Segment>) {
 // During the evening, this only hurries on to the morning, so that a double click costs one day.
 pub fn end_day() {
   if evening.is_showing { return evening.skip() }
+  if season.game.is_over() { return }
   let_go()
   before = copy season.game
   season.play(:end_day)

@@ -2,6 +2,7 @@
 import icons { Icon }
 import widgets/dialog
 import ./hand
+import ./keys
 import ./rules/levels { levels }
 import ./season
 
@@ -22,6 +23,10 @@ pub view Masthead() {
       }
     </nav>
     <div class="extras">
+      <button on.click={keys.show_help(true)}>
+        <Icon name={icons.book_open}/>
+        "How to play"
+      </button>
       <button class="ghost" disabled={season.moves.is_empty()} on.click={await start_over()}>
         <Icon name={icons.rotate_ccw}/>
         "Start over"

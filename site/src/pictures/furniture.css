@@ -4,7 +4,7 @@
   font: italic 600 15px var(--font-heading);
   text-anchor: middle;
   fill: var(--nameplate);
-  stroke: var(--mortar);
+  stroke: var(--nameplate-edge);
   stroke-width: 5;
   stroke-linejoin: round;
   paint-order: stroke;

@@ -10,7 +10,8 @@
   --near-hills: #86ad78;
   --turf: #5f9c42;
   --cloud: #ffffff;
-  --nameplate: #fffaf0;
+  --nameplate: #3a2c1a;
+  --nameplate-edge: #efe2c2;
   --glow: 0.6;
 
   display: block;

@@ -1,5 +1,6 @@
 // Turns the beanstalk's cells into curves.
 import ../rules/cell { Cell }
+import ../rules/game { ground_row }
 import ../rules/plant { Piece, Plant, thick_girth }
 import ./geometry { Point, middle, wobble }
 
@@ -18,9 +19,11 @@ pub data Segment {
 // A transform that puts the origin at the joint, with x running along the stem.
 pub fn Segment.placement(self) -> Text { "{@joint.translation()} rotate({@degrees.round()})" }
 
-// Each joint is a little off the middle of its cell, so that the stems don't show the grid.
+// Each joint is a little off the middle of its cell, so that the stems don't show the grid. Out of
+// doors, where a stem would run dead straight, it sways as well.
 pub fn joint_of(cell: Cell) -> Point {
-  middle(cell) + Point { x: wobble(cell, 1), y: wobble(cell, 2) } * 5.0
+  sway = if cell.y < ground_row { (F64(cell.y) * 1.1).sin() * 13.0 } else { 0.0 }
+  middle(cell) + Point { x: wobble(cell, 1) * 5.0 + sway, y: wobble(cell, 2) * 5.0 }
 }
 
 pub fn segments(plant: Plant) -> List<Segment> {

@@ -1,0 +1,33 @@
+// The keys that work anywhere on the page.
+import widgets/shortcuts { Command }
+import ./hand
+import ./rules/tools { Tool }
+
+pub type Shortcut = choose(Tool) | end_day | undo | let_go | help
+
+pub const commands: List<Command<Shortcut>> = [
+  Command { id: :choose(:shears), label: "Cut", keys: "1" },
+  Command { id: :choose(:twine), label: "Tie", keys: "2" },
+  Command { id: :choose(:torch), label: "Move torch", keys: "3" },
+  Command { id: :end_day, label: "End the day", keys: "e" },
+  Command { id: :undo, label: "Undo", keys: "mod+z" },
+  Command { id: :let_go, label: "Put a torch back", keys: "escape" },
+  Command { id: :help, label: "How to play", keys: "?" },
+]
+
+var listener = shortcuts.Listener()
+pub var shows_help = false
+
+pub fn show_help(is_shown: Bool) { @shows_help = is_shown }
+
+// A key that's held down counts once, or it would run through the whole season.
+pub fn press(event: KeyEvent) {
+  if event.repeat { return }
+  match @listener.press(event, commands) else return {
+    :choose(tool) => hand.choose(tool)
+    :end_day => hand.end_day()
+    :undo => hand.undo()
+    :let_go => hand.let_go()
+    :help => show_help(true)
+  }
+}
