@@ -11,7 +11,7 @@
 
 .workplace {
   display: grid;
-  grid-template: minmax(0, 1fr) auto auto / minmax(0, 1fr) 18rem;
+  grid-template: minmax(0, 1fr) auto auto / minmax(0, 1fr) clamp(16rem, 22.5vw, 21rem);
   gap: 0.6rem 1rem;
 }
 
@@ -22,3 +22,17 @@ h2 { margin: 0 0 0.5rem; font: 600 1.5rem var(--font-heading) }
 /* It has room for two lines, so that the picture doesn't move under the pointer when it wraps. */
 .advice { display: flex; align-items: center; height: 2.6em; margin: 0; font-size: 1.08rem; line-height: 1.3 }
 .advice.refused { color: var(--shut) }
+
+.touch-only { display: none; color: var(--gold) }
+
+@media (hover: none) {
+  .touch-only { display: inline }
+}
+
+@media (width <= 56rem) {
+  .page { grid-template: auto 1fr / minmax(0, 1fr); height: auto; min-height: 100dvh; padding: 0.6rem }
+  .workplace { grid-template: none / minmax(0, 1fr); align-content: start }
+  .advice { height: 3.9em; font-size: 1rem }
+  aside { display: contents }
+  h2 { order: -1; margin: 0; font-size: 1.2rem }
+}

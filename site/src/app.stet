@@ -29,7 +29,12 @@ view Workplace() {
 
   <main class="workplace">
     <Board/>
-    <p class="advice" class.refused={hand.is_refused} role="status">{hand.advice}</p>
+    <p class="advice" class.refused={hand.is_refused} role="status">
+      <span>
+        {hand.advice}
+        if hand.preview is not none { <b class="touch-only">" Tap again to do it."</b> }
+      </span>
+    </p>
     <Toolbar/>
     <aside>
       <h2>"Day {@game.day} of {@game.level.days}"</h2>

@@ -59,3 +59,12 @@ test "the season outlasts a reload, and so does Undo" {
   tab.click("Undo")
   expect tab.is_visible("Day 1 of 10")
 }
+
+test "the game and the cutaway fit a phone, where only the picture scrolls sideways" {
+  set_time_limit(120s)
+  tab = open_tab("/")
+  tab.resize(360, 740)
+  expect not tab.overflows_horizontally(css("html")) and tab.overflows_horizontally(css(".stage"))
+  for _ in 0..10 { end_day(tab) }
+  expect tab.is_visible("The season's end") and not tab.overflows_horizontally(css("html"))
+}

@@ -90,11 +90,18 @@ fn nudge(across: Int, down: Int) {
 }
 
 pub view Board() {
-  <div class="stage">
+  // On a phone the picture scrolls sideways, and the beanstalk starts near its middle.
+  task center {
+    await next_draw()
+    Window.scroll("stage", max((@width * 7 / 10 - Window.size().0) / 2, 0), 0)
+  }
+
+  <div id="stage" class="stage">
     <svg
       id="board"
       class.usable={hand.intent is not none and not hand.is_refused}
       viewBox="0 0 {@width} {@height}"
+      style.--least-width="{@width * 7 / 10}px"
       preserveAspectRatio="xMidYMax meet"
       role="application"
       aria-label="The dungeon"

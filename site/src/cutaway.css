@@ -40,3 +40,11 @@ li b {
 }
 
 .onward { display: grid; gap: 0.4rem; margin-top: auto; padding: 3px }
+
+@media (width <= 56rem) {
+  .cutaway { grid-template: none / minmax(0, 1fr); padding: 0.6rem }
+  .frame { aspect-ratio: 1 }
+  .timeline button { flex: 1 }
+  .timeline label { order: -1; flex-basis: 100% }
+  aside { grid-area: auto }
+}

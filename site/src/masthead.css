@@ -6,3 +6,14 @@ nav button[aria-pressed="true"] { background: var(--portrait); color: var(--fore
 
 .stars span { color: #80789a66 }
 .stars .earned { color: #e8a92e }
+
+@media (width <= 76rem) {
+  .extras span { position: absolute; overflow: hidden; width: 1px; height: 1px; clip-path: inset(50%) }
+}
+
+@media (width <= 56rem) {
+  header { column-gap: 0 }
+  h1 { font-size: 1.4rem }
+  nav { order: 1; width: 100% }
+  nav button { flex: 1; flex-direction: column; gap: 0; height: auto; padding: 0.25rem; font-size: 0.85rem }
+}

@@ -25,11 +25,11 @@ pub view Masthead() {
     <div class="extras">
       <button on.click={keys.show_help(true)}>
         <Icon name={icons.book_open}/>
-        "How to play"
+        <span>"How to play"</span>
       </button>
       <button class="ghost" disabled={season.moves.is_empty()} on.click={await start_over()}>
         <Icon name={icons.rotate_ccw}/>
-        "Start over"
+        <span>"Start over"</span>
       </button>
     </div>
   </header>

@@ -1,11 +1,16 @@
-.toolbar { display: flex; flex-wrap: wrap; align-items: center; gap: 0.6rem 1.5rem }
+.toolbar { display: flex; flex-wrap: wrap; align-items: center; gap: 0.6rem clamp(0.6rem, 5vw - 2.6rem, 1.5rem) }
 button { min-height: 2.6rem }
 .segmented button[aria-pressed="true"] { background: var(--gold); color: var(--ink) }
 .primary { min-width: 8.6rem }
-.turn { display: flex; gap: 0.5rem; margin-inline-start: auto }
+.turn { display: flex; gap: 0.2rem; margin-inline-start: auto }
 
-.supply { display: flex; align-items: center; gap: 0.3rem; color: var(--muted-foreground) }
+.supply { display: flex; align-items: center; gap: 0.2rem; color: var(--muted-foreground) }
 .supply span { margin-inline-end: 0.2rem }
-.supply i { width: 0.95rem; height: 0.95rem; border: 2px solid var(--gold); border-radius: 50% }
+.supply i { width: 14px; height: 14px; border: 2px solid var(--gold); border-radius: 50% }
 .supply i.full { background: var(--gold) }
 .supply i:not(.full) { opacity: 0.4 }
+
+@media (width <= 32rem) {
+  .segmented, .turn { display: flex; width: 100% }
+  .segmented button, .primary { flex: 1 }
+}
