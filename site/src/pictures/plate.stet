@@ -1,10 +1,12 @@
 // The closing picture: the whole place by daylight, from the beans to the clouds.
+import ../rules/dungeon { sky_height }
 import ../rules/game { Game }
 import ../rules/survey { Sight }
 import ./figures { figures }
 import ./folk { Folk }
 import ./geometry { middle, unit }
 import ./scene { Scene }
+import ./scenery { Cloud }
 import ./stalk { Blossom }
 
 // How much the picture has to shrink for the top of the beanstalk to fit in its frame.
@@ -32,6 +34,7 @@ pub view Plate(game: Game, sights: [Sight]) {
     >
       <Scene game={game}/>
       <Blossom plant={game.plant}/>
+      <CloudBank width={@width}/>
       <Folk figures={figures(game)}/>
       for sight in sights {
         for cell in sight.cells key cell {
@@ -44,4 +47,15 @@ pub view Plate(game: Game, sights: [Sight]) {
       }
     </g>
   </svg>
+}
+
+// The beanstalk can grow no higher than this, so its top is lost in the clouds.
+view CloudBank(width: Int) {
+  for i in 0..=width / 130 {
+    <Cloud
+      x={i * 130 + 20}
+      y={-sky_height * unit + 24 + i * 17 % 30}
+      size={1.5 + F64(i % 3) * 0.2}
+    />
+  }
 }

@@ -8,12 +8,9 @@ import ./geometry { at, area, unit }
 const ground = ground_row * unit
 
 // The sky and the stone run on past the plan, to fill a frame of any shape.
-const margin = 1100
+const margin = 2240
 
-const clouds = [
-  (-160, -190, 1.3), (170, -30, 0.8), (330, -290, 1.9), (700, -320, 2.2), (820, -70, 1.1),
-  (1180, -220, 1.5),
-]
+const clouds = [(-260, -190, 1.3), (170, -30, 0.8), (820, -20, 1.0), (1320, -220, 1.5)]
 
 pub view Patterns() {
   <defs>
@@ -53,15 +50,8 @@ view Falloff() {
 
 pub view Sky() {
   <rect fill="url(#sky)" x={-margin} y={-margin} width={margin * 3} height={margin + ground}/>
-  for (x, y, size) in clouds key x {
-    <path
-      class="cloud"
-      transform="translate({x} {y}) scale({size})"
-      d="M-60 0a16 16 0 0 1 18-20 24 24 0 0 1 44-10 20 20 0 0 1 34 8A16 16 0 0 1 60 0z"
-    />
-  }
-
-  for left in [-1120, 0, 1120] {
+  for (x, y, size) in clouds key x { <Cloud x={x} y={y} size={size}/> }
+  for left in [-2240, -1120, 0, 1120, 2240] {
     <g transform="translate({left} {ground})">
       <path class="far-hills" d="M0 0V-34Q90-66 200-36T420-40T660-32T900-44T1121-34V0z"/>
       <path class="near-hills" d="M0 0V-12Q140-40 300-14T600-18T860-12T1121-12V0z"/>
@@ -74,6 +64,14 @@ pub view Sky() {
       }
     </g>
   }
+}
+
+pub view Cloud(x: Int, y: Int, size: F64) {
+  <path
+    class="cloud"
+    transform="translate({x} {y}) scale({size})"
+    d="M-60 0a16 16 0 0 1 18-20 24 24 0 0 1 44-10 20 20 0 0 1 34 8A16 16 0 0 1 60 0z"
+  />
 }
 
 fn indoors(dungeon: Dungeon) -> List<Cell> {

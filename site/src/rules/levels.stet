@@ -32,7 +32,7 @@ const root_cellar = Level {
 
 const old_gaol = Level {
   title: "The Old Gaol",
-  story: "Two beans, five doors, and a library whose only way in fell down years ago.",
+  story: "Two beans, four doors, and a library whose only way in fell down years ago.",
   plan: """
     ...........................
     .........................e.
@@ -71,7 +71,7 @@ const dragons_keep = Level {
     #############~#############
     #......#...........#......#
     #......#..t........#......#
-    #.l....D...........D....g.#
+    #....l.D...........D....g.#
     ###H############~##########
     #..H...#...........#......#
     #..H...#.......t...#......#
