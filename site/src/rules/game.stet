@@ -6,8 +6,8 @@ import ./dungeon { Dungeon }
 import ./errands { Errand, Outcome }
 import ./growth { grow }
 import ./level { Level }
-import ./plant { Plant }
-import ./routes { Overgrowth, find_route }
+import ./plant { Plant, thick_girth }
+import ./routes { Overgrowth, find_route, is_route }
 
 pub const chores_a_day = 3
 pub const saw_cost = 2
@@ -101,6 +101,22 @@ pub fn Game.play(edit self, move: Move) {
   claim fails == ((old self).refusal(move) is not none)
   claim if fails { identical(self, old self) }
 
+  // A cut takes the piece that it's made at and each piece whose parent goes. No other move takes
+  // any.
+  claim if succeeds {
+    every cell, piece in old @plant.pieces {
+      @plant.has(cell)
+        != (move == :cut(cell) or (piece.parent is some(parent) and not @plant.has(parent)))
+    }
+  }
+
+  // Errands are settled only when a day ends, and by the dungeon as it stood before the night.
+  claim if succeeds {
+    every i, outcome in @outcomes {
+      outcome == if move == :end_day { (old self).outcome_tonight(i) } else { (old @outcomes)[i] }
+    }
+  }
+
   if @refusal(move) is some(refusal) { fail refusal }
   @chores -= @cost(move)
   match move {
@@ -141,8 +157,49 @@ pub fn Game.route_for(self, errand: Errand) -> List<Cell>? {
   find_route(@dungeon, Overgrowth(@dungeon, @plant), from, to)
 }
 
+spec fn Game.is_open(self, errand: Errand, route: [Cell]) -> Bool {
+  is_route(
+    @dungeon,
+    Overgrowth(@dungeon, @plant),
+    route,
+    @level.cell_of(errand.from),
+    @level.cell_of(errand.to),
+  )
+}
+
+// This is worded from the tiles and the pieces themselves, so that it shares nothing with the
+// search.
+spec fn Game.is_safe(self, cell: Cell) -> Bool {
+  tile = @dungeon.at(cell)
+  has_footing =
+    tile == :ladder or @dungeon.at(cell.offset(0, 1)) is :stone | :crack | :hole | :ladder
+  if tile is :stone | :crack { return false }
+  piece = @plant.pieces.get(cell) else return has_footing
+  tile != :door and (piece.girth >= thick_girth or (@plant.ties.has(cell) and has_footing))
+}
+
 // Where an errand would stand if the day ended now.
 fn Game.outcome_tonight(self, index: Int) -> Outcome {
+  require 0 <= index < @outcomes.size
+  spec is_tried = @outcomes[index] == :waiting and @level.errands[index].is_due(@day)
+  claim if not is_tried { result == @outcomes[index] }
+
+  // Whoever has an open route takes one, and nobody takes any other.
+  claim if is_tried and result is :walked(day, route) {
+    day == @day and @is_open(@level.errands[index], route)
+  }
+
+  claim if is_tried and result is not :walked(_, _) {
+    every route: List<Cell> { not @is_open(@level.errands[index], route) }
+  }
+
+  claim if is_tried and result == :missed { @day == @level.errands[index].last_day }
+
+  // Nobody walks through stone, a tangle or a jammed door, or hangs from a stem that's too thin.
+  claim if is_tried and result is :walked(_, route) {
+    every cell in route { @is_safe(cell) }
+  }
+
   errand = @level.errands[index]
   if @outcomes[index] != :waiting or not errand.is_due(@day) { return @outcomes[index] }
   if @route_for(errand) is some(route) { return :walked(@day, route) }

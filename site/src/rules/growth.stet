@@ -50,11 +50,35 @@ fn next_cell(dungeon: Dungeon, plant: Plant, shining: [Light], tip: Cell) -> Cel
 pub fn grow(edit dungeon: Dungeon, edit plant: Plant) {
   claim every bud in plant.buds { plant.is_held_back(bud) }
   claim every cell, _ in plant.pieces { (old plant).has(cell) or not dungeon.is_solid(cell) }
+  claim every cell, _ in old plant.pieces { plant.has(cell) }
   claim identical(plant.ties, old plant.ties)
+
+  // A tied tip stays alive, and nothing new grows from anything that's tied.
+  claim every tie in plant.ties {
+    if (old plant).tips.has(tie) { plant.tips.has(tie) }
+  }
+
+  claim every cell, piece in plant.pieces {
+    if not (old plant).has(cell) and piece.parent is some(parent) { not plant.ties.has(parent) }
+  }
+
+  // The stonework only changes where a stem has come through a crack.
+  claim every cell: Cell {
+    dungeon.at(cell) == (old dungeon).at(cell)
+      or ((old dungeon).at(cell) == :crack and plant.has(cell))
+  }
 
   shining = lights(dungeon, plant)
   for tip in plant.tips.difference(plant.ties) {
     invariant every cell, _ in plant.pieces { (old plant).has(cell) or not dungeon.is_solid(cell) }
+    invariant every tie in plant.ties {
+      if (old plant).tips.has(tie) { plant.tips.has(tie) }
+    }
+
+    invariant every cell: Cell {
+      dungeon.at(cell) == (old dungeon).at(cell)
+        or ((old dungeon).at(cell) == :crack and plant.has(cell))
+    }
 
     if next_cell(dungeon, plant, shining, tip) is some(to) {
       plant.extend(tip, to)
