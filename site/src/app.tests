@@ -68,3 +68,8 @@ test "the game and the cutaway fit a phone, where only the picture scrolls sidew
   for _ in 0..10 { end_day(tab) }
   expect tab.is_visible("The season's end") and not tab.overflows_horizontally(css("html"))
 }
+
+test "pressing things at random breaks nothing" {
+  set_time_limit(120s)
+  open_tab("/").run_random_steps(80)
+}

@@ -1,0 +1,53 @@
+// Plays at random, and checks what the player is told against what then happens.
+import ./levels { levels }
+
+type LevelIndex = Int where 0 <= it < 3
+type Pick = Int where 0 <= it < 1000
+type Step = cut(Pick) | tie(Pick) | untie(Pick) | move_torch(Pick, Pick) | end_day
+
+fn move_for(game: Game, step: Step) -> Move {
+  stems = game.plant.pieces.keys()
+  torches = game.dungeon.torches
+  walls = game.dungeon.cells_where(tile => tile == :air)
+  match step {
+    :cut(pick) => :cut(stems[pick % stems.size])
+    :tie(pick) => :tie(stems[pick % stems.size])
+    :untie(pick) => :untie(game.plant.ties.keys().get(pick % 3) else stems[0])
+    :move_torch(torch, wall) => :move_torch(torches[torch % torches.size], walls[wall % walls.size])
+    :end_day => :end_day
+  }
+}
+
+fn cards_say_open(game: Game) -> List<Text> {
+  open = due_errands(game).filter(errand => prospect(game, errand) is :open(_))
+  open.map(errand => "{errand.resident.name}").sorted()
+}
+
+test "those whose way is called open are just those who walk" (
+  index: LevelIndex,
+  steps: List<Step>,
+) {
+  set_time_limit(120s)
+  var game = Game(levels[index])
+  for step in steps {
+    move = move_for(game, step)
+    said = describe_move(game, move)
+    next = game.after(move) else {
+      expect game.refusal(move)?.reason == said
+      continue
+    }
+
+    if move == :end_day {
+      walkers = next.walks_on(game.day).map(((errand, _)) => "{errand.resident.name}")
+      expect walkers.sorted() == cards_say_open(game)
+    }
+
+    for errand in due_errands(next) {
+      if prospect(next, errand) is :blocked(_, obstacles) {
+        expect not obstacles.is_empty() and obstacles.all(cell => next.plant.has(cell))
+      }
+    }
+
+    game = next
+  }
+}
