@@ -69,6 +69,7 @@ test "the cutaway leads back to the last day, to a new season or on to the next 
   tab.click("On to The Old Gaol")
   expect tab.is_visible("Day 1 of 12")
   tab.click("The Root Cellar")
+  tab.type("Time", "24")
   tab.click("Play again")
   expect tab.is_visible("Day 1 of 10") and has_chores(tab, 3)
 }

@@ -54,7 +54,7 @@ const old_gaol = Level {
     """,
   days: 12,
   twine: 2,
-  head_start: 10,
+  head_start: 12,
   errands: meals(:slime, :pool, [1, 3, 5, 7, 9, 11])
     + meals(:skeleton, :crypt, [2, 5, 8, 11])
     + visit(:pedlar, :pool, 4, 5)

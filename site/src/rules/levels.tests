@@ -18,18 +18,18 @@ const perfect_seasons: List<Text> = [
     cut 12 0, end
     """,
   """
-    torch 8 8 8 7, cut 13 10, cut 12 10, end
-    cut 16 13, tie 11 10, end
-    cut 12 13, tie 6 15, end
-    cut 15 12, end
+    cut 10 14, cut 12 10, tie 16 13, end
+    untie 16 13, torch 8 8 5 4, cut 15 12, end
+    cut 10 15, torch 17 4 7 4, tie 17 15, end
+    torch 5 4 17 3, cut 8 15, cut 7 12, end
+    tie 12 13, end
     end
-    torch 17 4 24 10, end
-    cut 8 15, cut 13 14, end
-    cut 7 10, end
-    cut 7 10, cut 8 9, end
-    torch 24 10 24 8, cut 13 14, end
-    cut 7 0, end
-    cut 9 5, torch 24 8 17 10, cut 9 3, end
+    torch 17 3 8 3, end
+    cut 9 14, tie 7 8, end
+    cut 10 13, end
+    torch 7 4 7 3, end
+    torch 8 3 15 12, cut 8 15, cut 7 12, end
+    cut 8 -1, cut 8 3, end
     """,
   """
     cut 16 12, cut 8 14, end
@@ -95,5 +95,17 @@ test "every plan is a rectangle, and every errand falls within its season" {
   for level in levels {
     expect Set.of(level.plan.lines().map(line => line.size)).size == 1
     expect level.errands.all(errand => 1 <= errand.first_day <= errand.last_day <= level.days)
+  }
+}
+
+test "after the first level, tying tips on the first day isn't enough for two stars" {
+  for level in levels[1..] {
+    var game = Game(level)
+    for tip in game.plant.tips.keys()[..min(game.plant.tips.size, level.twine)].list() {
+      game.play(:tie(tip))
+    }
+
+    while not game.is_over() { game.play(:end_day) }
+    expect game.stars() < 2
   }
 }
