@@ -70,3 +70,10 @@ test "a double click makes one move" {
   tab.double_click(css("#board"))
   expect count_at(tab, 12, 11, ".tied") == 1
 }
+
+test "a right click cuts nothing" {
+  tab = open_tab("/")
+  point(tab, 7, 9)
+  tab.right_click(css("#board"))
+  expect has_chores(tab, 3)
+}

@@ -63,3 +63,15 @@ test "a double click ends one day" {
   wait(3s)
   expect tab.is_visible("Day 2 of 10")
 }
+
+test "a visitor walks one way, down the ladder and along to the library" {
+  tab = dinner_time()
+  tab.click("Skip ahead")
+  for _ in 0..2 { end_day(tab) }
+  tab.click("End the day")
+  wizard = css(".figure[data-resident=wizard]")
+  wait(1s)
+  expect tab.attribute(wizard, "transform")?.starts_with("translate(140 1") == true
+  wait(1500ms)
+  expect tab.attribute(wizard, "transform") == "translate(300 220)"
+}

@@ -62,3 +62,15 @@ test "a lifted torch follows the cursor, and the forecast follows the torch" {
   use_at(tab, 16, 9)
   expect has_torch(tab, 16, 9) and has_chores(tab, 3) and tab.count(css(".lifted")) == 0
 }
+
+test "a torch isn't said to draw a tied tip, and twine isn't said to clear a door" {
+  tab = open_tab("/")
+  tab.click("Tie")
+  use_at(tab, 12, 11)
+  use_at(tab, 16, 9)
+  aim_at(tab, 9, 11)
+  expect said(tab).ends_with("the brightest light for 1 shoot.")
+  playing.end_day(tab)
+  aim_at(tab, 6, 11)
+  expect said(tab) == "Tie this stem. It will still jam the door."
+}

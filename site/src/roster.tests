@@ -61,3 +61,14 @@ test "a visitor turns up on their day, and stays where they were going" {
   expect card(tab, "wizard") == ["Reached the library"]
   expect standing_at(tab, "wizard") == "translate(326 220)"
 }
+
+test "a visitor who can't get through gives up, and a starved monster's card says so" {
+  tab = open_tab("/")
+  tab.click("The Old Gaol")
+  for _ in 0..5 { end_day(tab) }
+  expect tab.texts(css(".news"))[0].ends_with("Morel the pedlar gave up and went home.")
+  expect card(tab, "pedlar") == ["Never reached the pool"] and standing_at(tab, "pedlar") is none
+  tab.click("The Dragon's Keep")
+  for _ in 0..13 { end_day(tab) }
+  expect card(tab, "skeleton") == ["Ate 0 of 2 meals"]
+}
