@@ -57,9 +57,14 @@ test "using a tool in the evening only skips to the morning" {
   expect tab.is_visible("Day 2 of 10") and has_chores(tab, 3)
 }
 
-test "a double click ends one day" {
+test "a double click ends one day, and one on Skip ahead doesn't end the next" {
   tab = open_tab("/")
   tab.double_click("End the day")
+  wait(3s)
+  expect tab.is_visible("Day 2 of 10")
+  tab.click("Undo")
+  tab.click("End the day")
+  tab.double_click("Skip ahead")
   wait(3s)
   expect tab.is_visible("Day 2 of 10")
 }

@@ -92,7 +92,7 @@ action drop(fallen: List<Segment>) {
   @clippings = []
 }
 
-// During the evening, this only hurries on to the morning, so that a double click costs one day.
+// During the evening, this only hurries on to the morning.
 pub fn end_day() {
   if evening.is_showing { return evening.skip() }
   if season.game.is_over() { return }

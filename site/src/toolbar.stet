@@ -13,6 +13,11 @@ fn icon_for(tool: Tool) -> icons.Drawing {
   }
 }
 
+// The button changes its job when it's pressed, so the second half of a double click is ignored.
+fn press_end_day(event: PointerEvent) {
+  if event.click_count != 2 { hand.end_day() }
+}
+
 pub view Toolbar() {
   <div class="toolbar">
     <div class="segmented" role="group" aria-label="Tool">
@@ -30,7 +35,7 @@ pub view Toolbar() {
         <Icon name={icons.undo_2}/>
         "Undo"
       </button>
-      <button class="primary" on.click={hand.end_day()}>
+      <button class="primary" on.click={press_end_day(event)}>
         <Icon name={if evening.is_showing { icons.fast_forward } else { icons.moon }}/>
         if evening.is_showing { "Skip ahead" } else { "End the day" }
       </button>

@@ -167,8 +167,8 @@ spec fn Game.is_open(self, errand: Errand, route: [Cell]) -> Bool {
   )
 }
 
-// This is worded from the tiles and the pieces themselves, so that it shares nothing with the
-// search.
+// This is worded from the tiles and the pieces themselves, and not from what the search asks of a
+// step.
 spec fn Game.is_safe(self, cell: Cell) -> Bool {
   tile = @dungeon.at(cell)
   has_footing =
