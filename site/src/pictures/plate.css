@@ -17,6 +17,7 @@
   display: block;
   width: 100%;
   height: 100%;
+  overflow: visible;
 }
 
 .callout :is(path, circle) { fill: #fffaf0; stroke: #8c2f23; stroke-width: 2 }
