@@ -110,6 +110,10 @@ pub fn Game.play(edit self, move: Move) {
     }
   }
 
+  // Work uses up chores, and only a new day brings them back.
+  claim if succeeds and move is :cut(_) | :tie(_) | :move_torch(_, _) { @chores < old @chores }
+  claim if move is :untie(_) { @chores == old @chores }
+
   // Errands are settled only when a day ends, and by the dungeon as it stood before the night.
   claim if succeeds {
     every i, outcome in @outcomes {
