@@ -23,7 +23,12 @@ pub fn Cell.neighbors(self) -> List<Cell> {
   ]
 }
 
+// The square of the distance between two cells, for claims, where it can't overflow.
+pub spec fn gap(a: Cell, b: Cell) -> Int { (a.x - b.x) * (a.x - b.x) + (a.y - b.y) * (a.y - b.y) }
+
 pub fn Cell.squared_distance(self, other: Cell) -> Int {
+  claim result == gap(self, other)
+
   (@x - other.x) * (@x - other.x) + (@y - other.y) * (@y - other.y)
 }
 

@@ -60,10 +60,29 @@ pub fn Dungeon.cuts_corner(self, from: Cell, to: Cell) -> Bool {
     and (@is_solid(Cell(from.x, to.y)) or @is_solid(Cell(to.x, from.y)))
 }
 
+spec fn Dungeon.is_in_plan(self, cell: Cell) -> Bool {
+  0 <= cell.y < @tiles.size and 0 <= cell.x < @tiles[cell.y].size
+}
+
 pub fn Dungeon.cells_where(self, is_wanted: fn(Tile) -> Bool) -> List<Cell> {
+  claim every cell: Cell {
+    result.has(cell) == (@is_in_plan(cell) and is_wanted(@at(cell)))
+  }
+
   var cells = List<Cell>()
   for y, row in @tiles {
+    invariant every cell: Cell {
+      cells.has(cell) == (cell.y < y and @is_in_plan(cell) and is_wanted(@at(cell)))
+    }
+
     for x, tile in row {
+      invariant every cell: Cell {
+        cells.has(cell)
+          == ((cell.y < y or (cell.y == y and cell.x < x))
+            and @is_in_plan(cell)
+            and is_wanted(@at(cell)))
+      }
+
       if is_wanted(tile) { cells.push(Cell(x, y)) }
     }
   }

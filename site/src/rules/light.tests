@@ -1,3 +1,5 @@
+import ./dungeon { find_marks }
+
 const hall = """
   ################
   #t....#........#
@@ -23,6 +25,42 @@ test "a light behind a wall isn't seen, though it would be the brightest" {
   expect torch.brightness_at(Cell(7, 1)) > lantern.brightness_at(Cell(7, 1))
   expect brightest_seen(Dungeon(hall), [torch, lantern], Cell(7, 1)) is none
   expect brightest_seen(Dungeon(hall), [torch, lantern], Cell(10, 2)) == lantern
+}
+
+test "an unbroken slab stops light as stone does, and a hole, a ladder or a door lets it by" {
+  for (tile, is_seen) in [("#", false), ("~", false), ("o", true), ("H", true), ("D", true)] {
+    torch = Light { source: :torch, cell: Cell(0, 0) }
+    expect torch.is_seen_from(Dungeon("t\n{tile}\n."), Cell(0, 2)) == is_seen
+    expect torch.is_seen_from(Dungeon("t{tile}."), Cell(2, 0)) == is_seen
+  }
+}
+
+test "a pillar casts a shadow that widens behind it" {
+  // A colon is a cell from which the torch can't be seen.
+  plan = """
+    ........::
+    ....::::::
+    t.#:::::::
+    ....::::::
+    ........::
+    """
+  torch = Light { source: :torch, cell: Cell(0, 2) }
+  dungeon = Dungeon(plan)
+  cells = dungeon.cells_where(tile => tile == :air)
+  expect cells.filter(cell => not torch.is_seen_from(dungeon, cell)) == find_marks(plan, ':')
+}
+
+test "each kind of light has its own strength and range" {
+  sky = Dungeon(".")
+  kinds: List<(Source, Int, Int)> = [
+    (:torch, 30, 12), (:lantern, 8, 14), (:glimmer, 4, 3), (:sun, 3000, 40),
+  ]
+  for (source, strength, range) in kinds {
+    light = Light { source, cell: Cell(0, -1) }
+    expect light.brightness_at(Cell(0, -4)) == strength * 10_000
+    expect light.is_seen_from(sky, Cell(0, -1 - range))
+    expect not light.is_seen_from(sky, Cell(0, -2 - range))
+  }
 }
 
 test "a stem smothers the light in its cell" {
