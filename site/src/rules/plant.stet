@@ -1,6 +1,8 @@
 // The beanstalk: how its pieces join, what a cut removes, and when its buds wake.
 import ./cell { Cell }
 
+part lemmas/plant
+
 // A living tip holds back the buds on this many pieces below it.
 pub const tip_reach = 9
 
@@ -29,11 +31,20 @@ pub type Plant {
       parent.touches(cell) and @pieces.get(parent)?.depth == some(piece.depth - 1)
     }
   }
+  // A stem never thins toward its root, so a thick piece has thick ones all the way down.
+  claim every _, piece in @pieces {
+    if piece.parent is some(parent) { @pieces.has(parent) and @pieces[parent].girth > piece.girth }
+  }
+  claim every _, piece in @pieces { (piece.parent is none) == (piece.depth == 0) }
   claim every cell in @tips { @pieces.has(cell) }
   claim every cell in @buds { @pieces.has(cell) }
   claim every cell in @ties { @pieces.has(cell) }
 
 pub fn Plant.new(roots: [Cell]) -> Plant {
+  claim every cell: Cell {
+    result.has(cell) == roots.has(cell) and result.tips.has(cell) == roots.has(cell)
+  }
+
   var plant = Plant {}
   for root in roots { plant.add_root(root) }
   plant
@@ -60,8 +71,16 @@ pub spec fn is_below(pieces: Map<Cell, Piece>, low: Cell, high: Cell, steps: Int
   piece.parent is some(parent) and is_below(pieces, low, parent, steps - 1)
 }
 
+// The claims spell out the rules' numbers, so that they don't move with the code's constants.
+pub spec fn Plant.holds(self, tip: Cell, bud: Cell) -> Bool { is_below(@pieces, bud, tip, 9) }
+
 pub spec fn Plant.is_held_back(self, bud: Cell) -> Bool {
-  any tip in @tips { is_below(@pieces, bud, tip, tip_reach) }
+  any tip in @tips { @holds(tip, bud) }
+}
+
+// Whether `low` is `high` itself, or is anywhere on the way from it to the root.
+pub spec fn Plant.bears(self, low: Cell, high: Cell) -> Bool {
+  @has(high) and is_below(@pieces, low, high, @pieces[high].depth)
 }
 
 // Lists `cell` and up to `steps` pieces below it.
@@ -77,7 +96,11 @@ fn stem_below(pieces: Map<Cell, Piece>, cell: Cell, steps: Size) -> List<Cell> {
 }
 
 // The pieces on which a tip keeps the buds asleep.
-pub fn Plant.held_by(self, tip: Cell) -> List<Cell> { stem_below(@pieces, tip, tip_reach) }
+pub fn Plant.held_by(self, tip: Cell) -> List<Cell> {
+  claim every cell: Cell { result.has(cell) == @holds(tip, cell) }
+
+  stem_below(@pieces, tip, tip_reach)
+}
 
 fn Plant.held_back(self) -> Set<Cell> {
   claim every cell: Cell { result.has(cell) == @is_held_back(cell) }
@@ -119,8 +142,48 @@ pub fn Plant.wake_buds(edit self) {
 pub fn Plant.extend(edit self, tip: Cell, to: Cell) {
   require @tips.has(tip) and tip.touches(to) and not @has(to)
 
+  claim every cell: Cell { @has(cell) == ((old self).has(cell) or cell == to) }
+  claim @pieces.get(to) == Piece { parent: tip, depth: (old @pieces)[tip].depth + 1, girth: 0 }
+
+  // Each piece between the tip and its root thickens by one, and no other changes.
+  claim every cell, piece in old @pieces {
+    @pieces[cell].parent == piece.parent
+      and @pieces[cell].depth == piece.depth
+      and @pieces[cell].girth == piece.girth + if (old self).bears(cell, tip) { 1 } else { 0 }
+  }
+
+  claim every cell: Cell {
+    @tips.has(cell) == (cell == to or ((old @tips).has(cell) and cell != tip))
+  }
+
+  claim every cell: Cell {
+    @buds.has(cell) == ((old @buds).has(cell) or (cell == to and @pieces[to].depth % 2 == 0))
+  }
+
+  claim identical(@ties, old @ties)
+
   depth = @pieces[tip].depth + 1
-  for cell in stem_below(@pieces, tip, depth) { @pieces[cell].girth += 1 }
+  stem = stem_below(@pieces, tip, depth - 1)
+  proof stem_is_in_order(self, tip, depth - 1)
+  prove every cell, piece in @pieces {
+    if piece.parent is some(parent) and @bears(cell, tip) { @bears(parent, tip) }
+  } by {
+    if piece.parent is some(parent) and @bears(cell, tip) {
+      parent_bears_too(self, cell, parent, tip)
+    }
+  }
+
+  for at, cell in stem {
+    invariant every other: Cell { @pieces.has(other) == (old @pieces).has(other) }
+    invariant every other, piece in old @pieces {
+      @pieces[other].parent == piece.parent
+        and @pieces[other].depth == piece.depth
+        and @pieces[other].girth == piece.girth + if stem[..at].has(other) { 1 } else { 0 }
+    }
+
+    @pieces[cell].girth += 1
+  }
+
   @pieces[to] = Piece { parent: tip, depth }
   @tips.swap_remove(tip)
   @tips.add(to)
@@ -137,16 +200,6 @@ pub fn Plant.tie(edit self, cell: Cell) {
 
 pub fn Plant.untie(edit self, cell: Cell) { @ties.swap_remove(cell) }
 pub fn Plant.untie_all(edit self) { @ties.clear() }
-
-proof fn depth_grows_upward(plant: Plant, low: Cell, high: Cell, steps: Int) {
-  require plant.has(high) and is_below(plant.pieces, low, high, steps)
-  claim plant.has(low) and plant.pieces[low].depth <= plant.pieces[high].depth
-  decreases steps
-
-  if low != high and plant.pieces[high].parent is some(parent) {
-    depth_grows_upward(plant, low, parent, steps - 1)
-  }
-}
 
 // The piece in `cell`, and all that grew from it.
 pub fn Plant.growth_from(self, cell: Cell) -> Set<Cell> {
