@@ -54,7 +54,15 @@ pub fn Dungeon.at(self, cell: Cell) -> Tile {
 pub fn Dungeon.is_solid(self, cell: Cell) -> Bool { @at(cell).is_solid }
 
 // Whether a slanting step between two cells would clip a corner of the stonework.
+pub spec fn Dungeon.clips_corner(self, from: Cell, to: Cell) -> Bool {
+  if from.x == to.x or from.y == to.y { return false }
+  @at(Cell { x: from.x, y: to.y }) is :stone | :crack
+    or @at(Cell { x: to.x, y: from.y }) is :stone | :crack
+}
+
 pub fn Dungeon.cuts_corner(self, from: Cell, to: Cell) -> Bool {
+  claim result == @clips_corner(from, to)
+
   from.x != to.x
     and from.y != to.y
     and (@is_solid(Cell(from.x, to.y)) or @is_solid(Cell(to.x, from.y)))
@@ -90,11 +98,14 @@ pub fn Dungeon.cells_where(self, is_wanted: fn(Tile) -> Bool) -> List<Cell> {
   cells
 }
 
-pub fn Dungeon.break_open(edit self, cell: Cell) {
-  claim every other: Cell {
-    @at(other)
-      == if other == cell and (old self).at(cell) == :crack { :hole } else { (old self).at(other) }
+pub spec fn Dungeon.is_broken_from(self, before: Dungeon, cell: Cell) -> Bool {
+  @torches == before.torches and every other: Cell {
+    @at(other) == if other == cell and before.at(cell) == :crack { :hole } else { before.at(other) }
   }
+}
+
+pub fn Dungeon.break_open(edit self, cell: Cell) {
+  claim @is_broken_from(old self, cell)
 
   if @at(cell) == :crack { @tiles[cell.y][cell.x] = :hole }
 }

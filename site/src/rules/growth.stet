@@ -1,8 +1,11 @@
 // How the shoots grow: each one bends toward its light, and pushes through any crack in its way.
-import ./cell { Cell }
+import ./cell { Cell, gap }
 import ./dungeon { Dungeon, sky_height }
 import ./light { Light, brightest_seen, lights }
-import ./plant { Plant }
+import ./plant { Plant, is_below }
+import ./step { Step, has_room }
+
+part lemmas/growth
 
 // Where a tip is heading, which is straight up if it sees no light.
 fn goal(dungeon: Dungeon, shining: [Light], tip: Cell) -> Cell {
@@ -17,6 +20,10 @@ fn straightness(plant: Plant, tip: Cell, to: Cell) -> Int {
 }
 
 fn can_grow(dungeon: Dungeon, plant: Plant, tip: Cell, to: Cell) -> Bool {
+  claim if tip.touches(to) {
+    result == (has_room(dungeon, plant, tip, to) and not plant.has(to))
+  }
+
   dungeon.at(to) != :stone
     and to.y >= -sky_height
     and not plant.has(to)
@@ -27,30 +34,44 @@ fn can_grow(dungeon: Dungeon, plant: Plant, tip: Cell, to: Cell) -> Bool {
 // Of the cells that a tip can bend into, this is the nearest to the brightest light that it sees.
 // It's none if the tip is boxed in.
 fn next_cell(dungeon: Dungeon, plant: Plant, shining: [Light], tip: Cell) -> Cell? {
-  claim (result is none) == every to in tip.neighbors() { not can_grow(dungeon, plant, tip, to) }
+  claim (result is none)
+    == every to: Cell { not has_room(dungeon, plant, tip, to) or plant.has(to) }
   claim if result is some(chosen) {
-    tip.touches(chosen) and can_grow(dungeon, plant, tip, chosen)
+    has_room(dungeon, plant, tip, chosen) and not plant.has(chosen)
   }
 
-  claim if result is some(chosen) and brightest_seen(dungeon, shining, tip) is some(light) {
-    every to in tip.neighbors() {
-      if can_grow(dungeon, plant, tip, to) {
-        chosen.squared_distance(light.cell) <= to.squared_distance(light.cell)
+  claim if result is some(chosen) {
+    every to: Cell {
+      if has_room(dungeon, plant, tip, to) and not plant.has(to) {
+        match brightest_seen(dungeon, shining, tip) {
+          some(light) => gap(chosen, light.cell) <= gap(to, light.cell)
+          none => chosen.y <= to.y
+        }
       }
     }
   }
 
   target = goal(dungeon, shining, tip)
   choices = tip.neighbors().filter(to => can_grow(dungeon, plant, tip, to))
-  choices.min_by(to => (to.squared_distance(target), -straightness(plant, tip, to)))
+  prove every to: Cell {
+    choices.has(to) == (has_room(dungeon, plant, tip, to) and not plant.has(to))
+  }
+
+  chosen = try choices.min_by(to => (to.squared_distance(target), -straightness(plant, tip, to)))
+  prove every to in choices { gap(chosen, target) <= gap(to, target) }
+  chosen
 }
 
 // Every tip that isn't tied grows by one piece, or withers if it's boxed in. Then the buds that
 // have been left behind wake.
 pub fn grow(edit dungeon: Dungeon, edit plant: Plant) {
+  claim Step(old dungeon, old plant, dungeon, plant).keeps_the_rules()
+
+  // These are the harms, worded apart from those rules.
   claim every bud in plant.buds { plant.is_held_back(bud) }
   claim every cell, _ in plant.pieces { (old plant).has(cell) or not dungeon.is_solid(cell) }
   claim every cell, _ in old plant.pieces { plant.has(cell) }
+  claim every cell, _ in plant.pieces { (old plant).has(cell) or cell.y >= -9 }
   claim identical(plant.ties, old plant.ties)
 
   // A tied tip stays alive, and nothing new grows from anything that's tied.
@@ -69,24 +90,30 @@ pub fn grow(edit dungeon: Dungeon, edit plant: Plant) {
   }
 
   shining = lights(dungeon, plant)
-  for tip in plant.tips.difference(plant.ties) {
-    invariant every cell, _ in plant.pieces { (old plant).has(cell) or not dungeon.is_solid(cell) }
-    invariant every tie in plant.ties {
-      if (old plant).tips.has(tie) { plant.tips.has(tie) }
-    }
+  proof step_begins(dungeon, plant)
+  growing = plant.tips.difference(plant.ties)
+  for tip in growing {
+    spec so_far = Step(old dungeon, old plant, dungeon, plant)
 
-    invariant every cell: Cell {
-      dungeon.at(cell) == (old dungeon).at(cell)
-        or ((old dungeon).at(cell) == :crack and plant.has(cell))
-    }
+    invariant is_under_way(so_far) and identical(plant.ties, old plant.ties)
+    invariant every cell: Cell { is_waiting(so_far, cell) == _rest.has(cell) }
+    invariant every cell, _ in old plant.pieces { plant.has(cell) }
 
+    spec early = Step(old dungeon, old plant, dungeon, plant)
     if next_cell(dungeon, plant, shining, tip) is some(to) {
       plant.extend(tip, to)
       dungeon.break_open(to)
+      proof tip_grows(early, Step { ..early, now: dungeon, after: plant }, shining, tip, to)
     } else {
       plant.wither(tip)
+      proof tip_withers(early, Step { ..early, after: plant }, shining, tip)
     }
   }
 
+  spec moved = Step(old dungeon, old plant, dungeon, plant)
   plant.wake_buds()
+  proof {
+    step_ends(moved, Step { ..moved, after: plant })
+    does_no_harm(Step { ..moved, after: plant })
+  }
 }

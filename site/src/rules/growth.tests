@@ -54,3 +54,16 @@ test "two tips that want one cell don't share it" {
   // Two cells are next to the torch, and the second tip takes the one that's straight ahead.
   expect plant.pieces.keys() == [Cell(1, 2), Cell(3, 2), Cell(2, 1), Cell(3, 1)]
 }
+
+test "a shoot stops nine rows above the plan, though the sun is higher" {
+  (_, plant) = grown(".\nB", 20)
+  expect plant.pieces.keys() == List.filled_by(11, i => Cell(0, 1 - i))
+  expect plant.tips.is_empty() and plant.buds.is_empty()
+}
+
+test "a torch behind an unbroken slab draws no shoot, and one behind a hole does" {
+  for (slab, drawn_to) in [("~", Cell(6, 1)), ("o", Cell(5, 2))] {
+    (_, plant) = grown("########\n###....#\nt{slab}....B#\n########", 1)
+    expect plant.tips == Set.of([drawn_to])
+  }
+}

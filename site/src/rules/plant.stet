@@ -138,29 +138,31 @@ pub fn Plant.wake_buds(edit self) {
   @buds.retain_all(held)
 }
 
+// Each piece between the tip and its root thickens by one, and no other changes.
+pub spec fn Plant.is_extension(self, before: Plant, tip: Cell, to: Cell) -> Bool {
+  before.has(tip)
+    and (every cell: Cell { @has(cell) == (before.has(cell) or cell == to) })
+    and @pieces[to].parent == tip
+    and @pieces[to].girth == 0
+    and (every cell, piece in before.pieces {
+      @pieces[cell].parent == piece.parent
+        and @pieces[cell].depth == piece.depth
+        and @pieces[cell].girth == piece.girth + if before.bears(cell, tip) { 1 } else { 0 }
+    })
+    and (every cell: Cell {
+      @tips.has(cell) == (cell == to or (before.tips.has(cell) and cell != tip))
+    })
+    and (every cell: Cell {
+      @buds.has(cell) == (before.buds.has(cell) or (cell == to and @pieces[to].depth % 2 == 0))
+    })
+    and identical(@ties, before.ties)
+}
+
 // Moves a tip on into an empty cell, which thickens the whole stem below it.
 pub fn Plant.extend(edit self, tip: Cell, to: Cell) {
   require @tips.has(tip) and tip.touches(to) and not @has(to)
 
-  claim every cell: Cell { @has(cell) == ((old self).has(cell) or cell == to) }
-  claim @pieces.get(to) == Piece { parent: tip, depth: (old @pieces)[tip].depth + 1, girth: 0 }
-
-  // Each piece between the tip and its root thickens by one, and no other changes.
-  claim every cell, piece in old @pieces {
-    @pieces[cell].parent == piece.parent
-      and @pieces[cell].depth == piece.depth
-      and @pieces[cell].girth == piece.girth + if (old self).bears(cell, tip) { 1 } else { 0 }
-  }
-
-  claim every cell: Cell {
-    @tips.has(cell) == (cell == to or ((old @tips).has(cell) and cell != tip))
-  }
-
-  claim every cell: Cell {
-    @buds.has(cell) == ((old @buds).has(cell) or (cell == to and @pieces[to].depth % 2 == 0))
-  }
-
-  claim identical(@ties, old @ties)
+  claim @is_extension(old self, tip, to)
 
   depth = @pieces[tip].depth + 1
   stem = stem_below(@pieces, tip, depth - 1)
