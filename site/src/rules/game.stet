@@ -4,14 +4,15 @@ import json { Json }
 import ./cell { Cell }
 import ./dungeon { Dungeon }
 import ./errands { Errand, Outcome }
-import ./growth { grow }
+import ./growth { grow_overnight }
 import ./level { Level }
 import ./plant { Plant, thick_girth }
 import ./routes { Overgrowth, find_route, is_route }
+import ./step { is_in_bounds, is_night }
+import ./turn { Turn, is_allowed, price }
 
 pub const chores_a_day = 3
 pub const saw_cost = 2
-const steps_a_night = 2
 
 // The rows of a plan above this one are out of doors.
 pub const ground_row = 2
@@ -46,6 +47,9 @@ pub type Game {
   claim @outcomes.size == @level.errands.size
   // A bud is never left asleep without a living tip near enough to hold it back.
   claim every bud in @plant.buds { @plant.is_held_back(bud) }
+  // Nothing that has grown is ever inside the stonework, or above the sky.
+  claim is_in_bounds(@dungeon, @plant)
+  claim every method { identical(@level, old @level) }
 
 pub fn Game.new(level: Level) -> Game {
   (dungeon, plant) = level.first_morning()
@@ -67,6 +71,8 @@ pub fn Game.is_over(self) -> Bool { @day > @level.days }
 pub fn Game.spare_twine(self) -> Int { @level.twine - @plant.ties.size }
 
 pub fn Game.cost(self, move: Move) -> Size {
+  claim result == price(self, move)
+
   match move {
     :cut(cell) if @plant.is_thick(cell) => saw_cost
     :cut(_) | :tie(_) | :move_torch(_, _) => 1
@@ -76,6 +82,8 @@ pub fn Game.cost(self, move: Move) -> Size {
 
 // Why a move can't be made, or none if it can.
 pub fn Game.refusal(self, move: Move) -> Refusal? {
+  claim (result is none) == is_allowed(self, move)
+
   if @is_over() { return :season_over }
   match move {
     :cut(cell) | :tie(cell) if not @plant.has(cell) => :no_stem
@@ -99,7 +107,15 @@ pub fn Game.can_hang_torch(self, cell: Cell) -> Bool {
 
 pub fn Game.play(edit self, move: Move) {
   claim fails == ((old self).refusal(move) is not none)
+  claim succeeds == is_allowed(old self, move)
   claim if fails { identical(self, old self) }
+  claim if succeeds { Turn(old self, self).does_just(move) }
+  claim if succeeds { Turn(old self, self).keeps_time(move) }
+
+  // No chore kills a tip that it leaves standing, or puts a woken bud back to sleep.
+  claim if move != :end_day {
+    every tip in old @plant.tips { @plant.tips.has(tip) == @plant.has(tip) }
+  }
 
   // A cut takes the piece that it's made at and each piece whose parent goes. No other move takes
   // any.
@@ -126,6 +142,11 @@ pub fn Game.play(edit self, move: Move) {
   match move {
     :cut(cell) => {
       @plant.cut(cell)
+      prove every bud: Cell {
+        @plant.is_held_back(bud)
+          == any tip in old @plant.tips { @plant.has(tip) and @plant.holds(tip, bud) }
+      }
+
       @plant.wake_buds()
     }
     :tie(cell) => @plant.tie(cell)
@@ -138,6 +159,11 @@ pub fn Game.play(edit self, move: Move) {
 
 // The game as a move would leave it, or none if the move is refused.
 pub fn Game.after(self, move: Move) -> Game? {
+  claim (result is not none) == is_allowed(self, move)
+  claim if result is some(next) {
+    Turn(self, next).does_just(move) and Turn(self, next).keeps_time(move)
+  }
+
   var next = self
   next.play(move) catch _ { return none }
   next
@@ -145,15 +171,25 @@ pub fn Game.after(self, move: Move) -> Game? {
 
 fn Game.end_day(edit self) {
   @outcomes = List.filled_by(@outcomes.size, i => @outcome_tonight(i))
-  for _ in 0..steps_a_night { grow(edit @dungeon, edit @plant) }
+  grow_overnight(edit @dungeon, edit @plant)
   @day += 1
   @chores = chores_a_day
 }
 
 // A night with no caretaker, and no twine left to hold anything.
 pub fn Game.run_wild(edit self) {
+  claim any untied: Plant {
+    untied.ties.is_empty()
+      and identical(untied.pieces, old @plant.pieces)
+      and identical(untied.tips, old @plant.tips)
+      and identical(untied.buds, old @plant.buds)
+      and is_night(old @dungeon, untied, @dungeon, @plant)
+  }
+
+  claim identical(@outcomes, old @outcomes)
+
   @plant.untie_all()
-  for _ in 0..steps_a_night { grow(edit @dungeon, edit @plant) }
+  grow_overnight(edit @dungeon, edit @plant)
 }
 
 pub fn Game.route_for(self, errand: Errand) -> List<Cell>? {
@@ -226,6 +262,13 @@ pub fn Game.walks_on(self, day: Int) -> List<(Errand, List<Cell>)> {
 
 // Three stars for missing nothing, two for missing up to a quarter, and one for up to half.
 pub fn Game.stars(self) -> Int {
+  spec missed_errands = @outcomes.count(outcome => outcome == :missed)
+
+  claim 0 <= result <= 3
+  claim (result == 3) == not @outcomes.has(:missed)
+  claim (result >= 2) == (missed_errands <= @level.errands.size / 4)
+  claim (result >= 1) == (missed_errands <= @level.errands.size / 2)
+
   (missed, total) = (@missed_count(), @outcomes.size)
   if missed == 0 {
     3

@@ -88,6 +88,21 @@ test "a move that makes no sense is refused" {
   }
 }
 
+test "a torch hangs on any bare wall below ground, but not in a slab or in its hole" {
+  plan = """
+    .....
+    .....
+    ##.##
+    #t..#
+    #o~##
+    #.B.#
+    """
+  game = Game(Level { ..cellar, plan, head_start: 0, errands: [] })
+  everywhere = game.dungeon.cells_where(_ => true)
+  expect everywhere.filter(cell => game.refusal(:move_torch(Cell(1, 3), cell)) is none)
+    == [Cell(2, 3), Cell(3, 3), Cell(1, 5), Cell(3, 5)]
+}
+
 test "nothing can be done after the last day" {
   expect not played([:end_day, :end_day, :end_day]).is_over()
   game = played([:end_day, :end_day, :end_day, :end_day])

@@ -3,9 +3,11 @@ import ./cell { Cell, gap }
 import ./dungeon { Dungeon, sky_height }
 import ./light { Light, brightest_seen, lights }
 import ./plant { Plant, is_below }
-import ./step { Step, has_room }
+import ./step { Step, has_room, is_in_bounds, is_night }
 
 part lemmas/growth
+
+const steps_a_night = 2
 
 // Where a tip is heading, which is straight up if it sees no light.
 fn goal(dungeon: Dungeon, shining: [Light], tip: Cell) -> Cell {
@@ -71,7 +73,7 @@ pub fn grow(edit dungeon: Dungeon, edit plant: Plant) {
   claim every bud in plant.buds { plant.is_held_back(bud) }
   claim every cell, _ in plant.pieces { (old plant).has(cell) or not dungeon.is_solid(cell) }
   claim every cell, _ in old plant.pieces { plant.has(cell) }
-  claim every cell, _ in plant.pieces { (old plant).has(cell) or cell.y >= -9 }
+  claim if is_in_bounds(old dungeon, old plant) { is_in_bounds(dungeon, plant) }
   claim identical(plant.ties, old plant.ties)
 
   // A tied tip stays alive, and nothing new grows from anything that's tied.
@@ -115,5 +117,23 @@ pub fn grow(edit dungeon: Dungeon, edit plant: Plant) {
   proof {
     step_ends(moved, Step { ..moved, after: plant })
     does_no_harm(Step { ..moved, after: plant })
+  }
+}
+
+pub fn grow_overnight(edit dungeon: Dungeon, edit plant: Plant) {
+  claim is_night(old dungeon, old plant, dungeon, plant)
+
+  for done in 0..steps_a_night {
+    invariant if done == 0 {
+      identical(dungeon, old dungeon) and identical(plant, old plant)
+    }
+
+    invariant if done == 1 {
+      Step(old dungeon, old plant, dungeon, plant).keeps_the_rules()
+    }
+
+    invariant if done == 2 { is_night(old dungeon, old plant, dungeon, plant) }
+
+    grow(edit dungeon, edit plant)
   }
 }

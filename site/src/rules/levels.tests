@@ -74,6 +74,21 @@ test "every level can be played without missing an errand" {
   }
 }
 
+test "on any day of a season, snipping a tip leaves every tip that isn't beyond it alive" {
+  for index, level in levels {
+    var game = Game(level)
+    for move in perfect_moves(index) {
+      game.play(move)
+      if move != :end_day or game.is_over() { continue }
+      for tip in game.plant.tips {
+        after = game.after(:cut(tip)) else panic("a tip can be cut in the morning")
+        expect game.plant.tips.difference(after.plant.tips)
+          == game.plant.tips.intersection(game.plant.growth_from(tip))
+      }
+    }
+  }
+}
+
 test "a caretaker who does nothing misses most of the errands" {
   for level in levels {
     var game = Game(level)

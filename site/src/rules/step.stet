@@ -154,4 +154,23 @@ pub spec fn Step.keeps_the_rules(self) -> Bool {
     and @stems_thicken_by_their_shoots()
     and @only_shoots_break_slabs()
     and @buds_wake_by_distance()
+    and identical(@after.ties, @before.ties)
+}
+
+// A night is two steps.
+pub spec fn is_night(was: Dungeon, before: Plant, now: Dungeon, after: Plant) -> Bool {
+  opaque
+
+  any dungeon: Dungeon {
+    any plant: Plant {
+      Step(was, before, dungeon, plant).keeps_the_rules()
+        and Step(dungeon, plant, now, after).keeps_the_rules()
+    }
+  }
+}
+
+pub spec fn is_in_bounds(dungeon: Dungeon, plant: Plant) -> Bool {
+  every cell, piece in plant.pieces {
+    piece.parent is none or (dungeon.at(cell) is not :stone | :crack and cell.y >= -9)
+  }
 }

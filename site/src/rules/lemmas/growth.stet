@@ -102,6 +102,7 @@ proof fn tip_withers(early: Step, late: Step, shining: [Light], tip: Cell) {
 proof fn step_ends(early: Step, late: Step) {
   require began_alike(early, late) and is_under_way(early)
   require every tip: Cell { not is_waiting(early, tip) }
+  require identical(late.after.ties, late.before.ties)
   require identical(late.now, early.now) and identical(late.after.pieces, early.after.pieces)
   require every cell: Cell {
     late.after.buds.has(cell) == (early.after.buds.has(cell) and early.after.is_held_back(cell))
@@ -229,7 +230,7 @@ proof fn aims_stay_good(early: Step, late: Step) {
 
 proof fn does_no_harm(step: Step) {
   require step.keeps_the_rules()
-  claim step.only_shoots_break_slabs() and step.buds_wake_by_distance()
+  claim step.only_shoots_break_slabs() and step.stems_stay_joined() and step.buds_wake_by_distance()
   claim every cell, piece in step.after.pieces {
     if step.is_new(cell) {
       piece.parent is some(tip)
