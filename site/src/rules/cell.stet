@@ -10,6 +10,8 @@ pub fn Cell.offset(self, across: Int, down: Int) -> Cell { Cell(@x + across, @y 
 
 // Whether two different cells share a side or a corner.
 pub fn Cell.touches(self, other: Cell) -> Bool {
+  claim result == (max((@x - other.x).abs(), (@y - other.y).abs()) == 1)
+
   self != other and -1 <= @x.saturating_sub(other.x) <= 1 and -1 <= @y.saturating_sub(other.y) <= 1
 }
 

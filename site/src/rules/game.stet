@@ -6,10 +6,11 @@ import ./dungeon { Dungeon }
 import ./errands { Errand, Outcome }
 import ./growth { grow_overnight }
 import ./level { Level }
-import ./plant { Plant, thick_girth }
-import ./routes { Overgrowth, find_route, is_route }
+import ./plant { Plant }
+import ./routes { find_way }
 import ./step { is_in_bounds, is_night }
 import ./turn { Turn, is_allowed, price }
+import ./way { is_safe, is_way }
 
 pub const chores_a_day = 3
 pub const saw_cost = 2
@@ -193,35 +194,18 @@ pub fn Game.run_wild(edit self) {
 }
 
 pub fn Game.route_for(self, errand: Errand) -> List<Cell>? {
-  (from, to) = (@level.cell_of(errand.from), @level.cell_of(errand.to))
-  find_route(@dungeon, Overgrowth(@dungeon, @plant), from, to)
+  find_way(@dungeon, @plant, @level.cell_of(errand.from), @level.cell_of(errand.to))
 }
 
-spec fn Game.is_open(self, errand: Errand, route: [Cell]) -> Bool {
-  is_route(
-    @dungeon,
-    Overgrowth(@dungeon, @plant),
-    route,
-    @level.cell_of(errand.from),
-    @level.cell_of(errand.to),
-  )
-}
-
-// This is worded from the tiles and the pieces themselves, and not from what the search asks of a
-// step.
-spec fn Game.is_safe(self, cell: Cell) -> Bool {
-  tile = @dungeon.at(cell)
-  has_footing =
-    tile == :ladder or @dungeon.at(cell.offset(0, 1)) is :stone | :crack | :hole | :ladder
-  if tile is :stone | :crack { return false }
-  piece = @plant.pieces.get(cell) else return has_footing
-  tile != :door and (piece.girth >= thick_girth or (@plant.ties.has(cell) and has_footing))
+pub spec fn Game.is_open(self, errand: Errand, route: [Cell]) -> Bool {
+  is_way(@dungeon, @plant, route, @level.cell_of(errand.from), @level.cell_of(errand.to))
 }
 
 // Where an errand would stand if the day ended now.
 fn Game.outcome_tonight(self, index: Int) -> Outcome {
   require 0 <= index < @outcomes.size
-  spec is_tried = @outcomes[index] == :waiting and @level.errands[index].is_due(@day)
+  spec is_tried = @outcomes[index] == :waiting
+    and @level.errands[index].first_day <= @day <= @level.errands[index].last_day
   claim if not is_tried { result == @outcomes[index] }
 
   // Whoever has an open route takes one, and nobody takes any other.
@@ -233,11 +217,13 @@ fn Game.outcome_tonight(self, index: Int) -> Outcome {
     every route: List<Cell> { not @is_open(@level.errands[index], route) }
   }
 
-  claim if is_tried and result == :missed { @day == @level.errands[index].last_day }
+  claim if is_tried and result is not :walked(_, _) {
+    (result == :missed) == (@day == @level.errands[index].last_day)
+  }
 
   // Nobody walks through stone, a tangle or a jammed door, or hangs from a stem that's too thin.
   claim if is_tried and result is :walked(_, route) {
-    every cell in route { @is_safe(cell) }
+    every cell in route { is_safe(@dungeon, @plant, cell) }
   }
 
   errand = @level.errands[index]
@@ -250,6 +236,12 @@ pub fn Game.missed_count(self) -> Size { @outcomes.count(outcome => outcome == :
 
 // The errands that were run on one evening, each with the route that was taken.
 pub fn Game.walks_on(self, day: Int) -> List<(Errand, List<Cell>)> {
+  claim every walk: (Errand, List<Cell>) {
+    result.has(walk) == any i, outcome in @outcomes {
+      outcome == :walked(day, walk.1) and @level.errands[i] == walk.0
+    }
+  }
+
   var walks = List<(Errand, List<Cell>)>()
   for i, outcome in @outcomes {
     if outcome is :walked(walked_day, route) and walked_day == day {

@@ -99,7 +99,6 @@ pub fn grow(edit dungeon: Dungeon, edit plant: Plant) {
 
     invariant is_under_way(so_far) and identical(plant.ties, old plant.ties)
     invariant every cell: Cell { is_waiting(so_far, cell) == _rest.has(cell) }
-    invariant every cell, _ in old plant.pieces { plant.has(cell) }
 
     spec early = Step(old dungeon, old plant, dungeon, plant)
     if next_cell(dungeon, plant, shining, tip) is some(to) {

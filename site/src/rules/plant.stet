@@ -192,7 +192,11 @@ pub fn Plant.extend(edit self, tip: Cell, to: Cell) {
   if depth % bud_spacing == 0 { @buds.add(to) }
 }
 
-pub fn Plant.wither(edit self, tip: Cell) { @tips.swap_remove(tip) }
+pub fn Plant.wither(edit self, tip: Cell) {
+  claim every cell: Cell { @tips.has(cell) == ((old @tips).has(cell) and cell != tip) }
+
+  @tips.swap_remove(tip)
+}
 
 pub fn Plant.tie(edit self, cell: Cell) {
   require @has(cell)

@@ -14,6 +14,7 @@ pub type Prospect =
 
 pub fn prospect(game: Game, errand: Errand) -> Prospect {
   claim (result is :open(_)) == (game.route_for(errand) is not none)
+  claim if result is :open(route) { game.is_open(errand, route) }
 
   if game.route_for(errand) is some(route) { return :open(route) }
   (from, to) = (game.level.cell_of(errand.from), game.level.cell_of(errand.to))

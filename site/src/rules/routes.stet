@@ -2,6 +2,9 @@
 import ./cell { Cell }
 import ./dungeon { Dungeon }
 import ./plant { Plant }
+import ./way { is_safe, is_stride, is_way }
+
+part lemmas/routes
 
 // What the beanstalk does to the ways through the dungeon.
 pub data Overgrowth { obstacles: Set<Cell>, climbable: Set<Cell> }
@@ -56,6 +59,32 @@ pub spec fn is_route(
     and route[route.size - 1] == to
     and (every cell in route { can_stand(dungeon, growth, cell) })
     and every i in 1..route.size { can_step(dungeon, growth, route[i - 1], route[i]) }
+}
+
+// A route through the dungeon as it really is.
+pub fn find_way(dungeon: Dungeon, plant: Plant, from: Cell, to: Cell) -> List<Cell>? {
+  claim if result is some(route) { is_way(dungeon, plant, route, from, to) }
+  claim if result is none {
+    every route: List<Cell> { not is_way(dungeon, plant, route, from, to) }
+  }
+
+  growth = Overgrowth(dungeon, plant)
+  prove every cell: Cell {
+    can_stand(dungeon, growth, cell) == is_safe(dungeon, plant, cell)
+  }
+
+  prove every a: Cell {
+    every b: Cell {
+      can_step(dungeon, growth, a, b)
+        == (is_safe(dungeon, plant, b) and is_stride(dungeon, plant, a, b))
+    }
+  }
+
+  prove every route: List<Cell> {
+    is_route(dungeon, growth, route, from, to) == is_way(dungeon, plant, route, from, to)
+  }
+
+  find_route(dungeon, growth, from, to)
 }
 
 // Finds a route with the fewest steps, by searching outward from where it starts.
@@ -120,48 +149,4 @@ fn link_all(edit came_from: Map<Cell, Cell>, cells: [Cell], before: Cell) {
   }
 
   for cell in cells { came_from[cell] = before }
-}
-
-spec fn is_trail(
-  dungeon: Dungeon,
-  growth: Overgrowth,
-  came_from: Map<Cell, Cell>,
-  from: Cell,
-) -> Bool {
-  every cell, before in came_from {
-    can_stand(dungeon, growth, cell)
-      and came_from.has(before)
-      and (cell == from or can_step(dungeon, growth, before, cell))
-  }
-}
-
-spec fn is_explored(
-  dungeon: Dungeon,
-  growth: Overgrowth,
-  came_from: Map<Cell, Cell>,
-  cell: Cell,
-) -> Bool {
-  every next: Cell {
-    if can_step(dungeon, growth, cell, next) { came_from.has(next) }
-  }
-}
-
-spec fn is_closed(dungeon: Dungeon, growth: Overgrowth, came_from: Map<Cell, Cell>) -> Bool {
-  every cell, _ in came_from { is_explored(dungeon, growth, came_from, cell) }
-}
-
-// No walk leaves the cells that were reached, if no single step does.
-proof fn stays_within(
-  dungeon: Dungeon,
-  growth: Overgrowth,
-  came_from: Map<Cell, Cell>,
-  route: [Cell],
-  at: Int,
-) {
-  require 0 <= at < route.size and came_from.has(route[0]) and is_closed(dungeon, growth, came_from)
-  require every i in 1..route.size { can_step(dungeon, growth, route[i - 1], route[i]) }
-  claim came_from.has(route[at])
-  decreases at
-
-  if at > 0 { stays_within(dungeon, growth, came_from, route, at - 1) }
 }

@@ -68,3 +68,13 @@ test "nobody climbs slantwise through the corner of a ceiling" {
   expect find_route(Dungeon(two_floors), growth, Cell(0, 4), Cell(2, 2))?.size == 4
   expect find_route(Dungeon(two_floors), growth, Cell(0, 4), Cell(3, 1)) is none
 }
+
+test "a ladder or a thick stem is climbed down as well as up, and a ladder never on the slant" {
+  expect route_in("a..\n#H#\nzH.\n###", Plant([])) == [(0, 0), (1, 0), (1, 1), (1, 2), (0, 2)]
+  expect route_in(".z\n.H\na.\n##", Plant([])) == [(0, 2), (1, 2), (1, 1), (1, 0)]
+
+  way_up: List<(Int, Int)> = [(1, 4), (2, 3), (3, 2), (3, 1), (3, 0)]
+  plant = stem_through(way_up + List.filled_by(6, i => (3, -1 - i)))
+  expect find_way(Dungeon(two_floors), plant, Cell(3, 0), Cell(0, 4))?.map(cell => (cell.x, cell.y))
+    == way_up.reversed() + [(0, 4)]
+}

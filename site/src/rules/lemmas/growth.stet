@@ -46,6 +46,9 @@ proof fn tip_grows(early: Step, late: Step, shining: [Light], tip: Cell, to: Cel
   require next_cell(early.now, early.after, shining, tip) == to
   require late.after.is_extension(early.after, tip, to) and late.now.is_broken_from(early.now, to)
   claim is_under_way(late)
+  claim every cell: Cell {
+    is_waiting(late, cell) == (is_waiting(early, cell) and cell != tip)
+  }
 
   unfold is_under_way(early)
   unfold is_under_way(late)
@@ -91,6 +94,9 @@ proof fn tip_withers(early: Step, late: Step, shining: [Light], tip: Cell) {
   }
 
   claim is_under_way(late)
+  claim every cell: Cell {
+    is_waiting(late, cell) == (is_waiting(early, cell) and cell != tip)
+  }
 
   unfold is_under_way(early)
   unfold is_under_way(late)
@@ -241,6 +247,8 @@ proof fn does_no_harm(step: Step) {
   } by {
     if piece.parent is some(tip) { unfold step.is_well_aimed(tip, cell) }
   }
+
+  claim if is_in_bounds(step.was, step.before) { is_in_bounds(step.now, step.after) }
 
   unfold step.keeps_the_rules()
 }

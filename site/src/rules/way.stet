@@ -1,0 +1,39 @@
+// What it means for a way to be open, worded from the tiles and the pieces themselves. None of this
+// is run, and none of it calls the search or its tests of a step.
+import ./cell { Cell }
+import ./dungeon { Dungeon }
+import ./plant { Plant }
+
+spec fn has_thick_stem(plant: Plant, cell: Cell) -> Bool {
+  plant.pieces.get(cell) is some(piece) and piece.girth >= 6
+}
+
+// Whether a resident can be in a cell.
+pub spec fn is_safe(dungeon: Dungeon, plant: Plant, cell: Cell) -> Bool {
+  tile = dungeon.at(cell)
+  has_footing =
+    tile == :ladder or dungeon.at(cell.offset(0, 1)) is :stone | :crack | :hole | :ladder
+  if tile is :stone | :crack { return false }
+  if not plant.has(cell) { return has_footing }
+  tile != :door and (has_thick_stem(plant, cell) or (plant.ties.has(cell) and has_footing))
+}
+
+// Residents walk sideways. They climb straight up or down with a ladder or a thick stem at either
+// end, and on the slant only with a thick stem, and clear of the stonework.
+pub spec fn is_stride(dungeon: Dungeon, plant: Plant, from: Cell, to: Cell) -> Bool {
+  has_stem = has_thick_stem(plant, from) or has_thick_stem(plant, to)
+  match ((to.x - from.x).abs(), (to.y - from.y).abs()) {
+    (1, 0) => true
+    (0, 1) => has_stem or dungeon.at(from) == :ladder or dungeon.at(to) == :ladder
+    (1, 1) => has_stem and not dungeon.clips_corner(from, to)
+    else => false
+  }
+}
+
+pub spec fn is_way(dungeon: Dungeon, plant: Plant, route: [Cell], from: Cell, to: Cell) -> Bool {
+  route.size > 0
+    and route[0] == from
+    and route[route.size - 1] == to
+    and (every cell in route { is_safe(dungeon, plant, cell) })
+    and every i in 1..route.size { is_stride(dungeon, plant, route[i - 1], route[i]) }
+}
