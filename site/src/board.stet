@@ -13,6 +13,11 @@ import ./season
 live width = season.game.dungeon.width() * unit
 live height = season.game.dungeon.height() * unit
 
+// The picture takes in this many rows above the plan, so that the arrow keys' cursor stays in it.
+// The pointer never changes that, or the picture would move under it.
+var sky_rows = 0
+live sky = @sky_rows * unit
+
 live planned = hand.preview else season.game
 
 // What a press began on, and what letting go of it in the same cell should do.
@@ -22,7 +27,7 @@ var press: Press? = none
 
 // The picture is scaled to fit its element, and stands in the middle of the bottom edge.
 fn point_of(event: PointerEvent) -> Point {
-  scale = min(event.width / F64(@width), event.height / F64(@height))
+  scale = min(event.width / F64(@width), event.height / F64(@sky + @height))
   Point {
     x: (event.x - event.width / 2.0) / scale + F64(@width) / 2.0,
     y: (event.y - event.height) / scale + F64(@height),
@@ -82,16 +87,20 @@ fn press_key(event: KeyEvent) {
   event.prevent_default()
 }
 
-// The first press of an arrow key starts from the bean.
+// The first press of an arrow key starts from the bean. The cursor can follow the beanstalk as high
+// as it has grown.
 fn nudge(across: Int, down: Int) {
   dungeon = season.game.dungeon
   cell = hand.cursor?.offset(across, down) else season.game.plant.pieces.key_at(0)
-  hand.aim(Cell(cell.x.clamp(0, dungeon.width() - 1), cell.y.clamp(0, dungeon.height() - 1)))
+  row = cell.y.clamp(min(season.game.plant.top_row(), 0), dungeon.height() - 1)
+  hand.aim(Cell(cell.x.clamp(0, dungeon.width() - 1), row))
+  @sky_rows = max(-row, 0)
 }
 
 pub view Board() {
   // On a phone the picture scrolls sideways, and the beanstalk starts near its middle.
   task center {
+    @sky_rows = 0
     await next_draw()
     Window.scroll("stage", max((@width * 7 / 10 - Window.size().0) / 2, 0), 0)
   }
@@ -100,7 +109,7 @@ pub view Board() {
     <svg
       id="board"
       class.usable={hand.intent is not none and not hand.is_refused}
-      viewBox="0 0 {@width} {@height}"
+      viewBox="0 {-@sky} {@width} {@sky + @height}"
       style.--least-width="{@width * 7 / 10}px"
       preserveAspectRatio="xMidYMax meet"
       role="application"

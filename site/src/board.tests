@@ -1,7 +1,8 @@
 // These use a real pointer. The first dungeon's tips are at (7, 11) and (12, 11), and there's a
 // torch at (16, 9).
 import test_tabs { BrowserTab, css, open_blank_tab, open_tab }
-import ./playing { count_at, has_chores, has_torch }
+import ./playing { aim_at, count_at, cursor, end_day, has_chores, has_torch }
+import ./rules/cell { Cell }
 
 with test_tabs
 
@@ -76,4 +77,16 @@ test "a right click cuts nothing" {
   point(tab, 7, 9)
   tab.right_click(css("#board"))
   expect has_chores(tab, 3)
+}
+
+test "the pointer still aims true once the arrows have brought the sky into the picture" {
+  set_time_limit(120s)
+  tab = open_tab("/")
+  tab.resize(1900, 620)
+  for _ in 0..9 { end_day(tab) }
+  aim_at(tab, 0, -1)
+  for (x, y) in [(1, -1), (21, 3), (1, 12)] {
+    point(tab, x, y)
+    expect cursor(tab) == Cell(x, y)
+  }
 }

@@ -74,6 +74,18 @@ test "the cutaway leads back to the last day, to a new season or on to the next 
   expect tab.is_visible("Day 1 of 10") and has_chores(tab, 3)
 }
 
+test "the gaol can be won on the page, with a cut above the top of its plan" {
+  set_time_limit(120s)
+  tab = open_tab("/")
+  tab.click("The Old Gaol")
+  moves = perfect_moves(1)
+  expect moves.has(:cut(Cell(8, -1)))
+  play_all(tab, moves)
+  expect tab.is_visible("Nobody went without")
+  cuts = moves.count(move => move is :cut(_))
+  expect tab.texts(css("dd"))[..3] == ["10 of 10", "3 of 3", "{cuts}"]
+}
+
 test "the last dungeon can be won on the page" {
   set_time_limit(120s)
   tab = open_tab("/")

@@ -1,5 +1,8 @@
 import test_tabs { css, open_tab, wait }
-import ./playing { count_at, has_chores, has_torch, use_at }
+import ./playing { aim_at, count_at, cursor, end_day, has_chores, has_torch, use_at }
+import ./rules/cell { Cell }
+import ./rules/game { replay }
+import ./rules/levels { levels }
 
 with test_tabs
 
@@ -34,4 +37,24 @@ test "the key that ends a day does nothing once the season is over" {
   expect tab.is_visible("The season's end")
   tab.press("ctrl+z")
   expect tab.is_visible("Day 10 of 10")
+}
+
+test "the arrows follow the beanstalk into the sky, and the picture makes room for them" {
+  tab = open_tab("/")
+  aim_at(tab, 0, 0)
+  tab.press("up")
+  expect cursor(tab) == Cell(0, 0)
+
+  for _ in 0..9 { end_day(tab) }
+  stems = replay(levels[0], List.filled(9, :end_day)).plant.pieces.keys()
+  top = stems.min_by(cell => cell.y) else panic("there's no beanstalk")
+  expect top.y < 0
+  aim_at(tab, top.x, top.y)
+  tab.press("up")
+  expect cursor(tab) == top
+  expect tab.attribute(css("#board"), "viewBox") == "0 {top.y * 40} 920 {520 - top.y * 40}"
+  tab.press("enter")
+  expect count_at(tab, top.x, top.y, "") == 0 and has_chores(tab, 2)
+  aim_at(tab, top.x, 0)
+  expect tab.attribute(css("#board"), "viewBox") == "0 0 920 520"
 }

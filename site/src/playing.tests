@@ -15,11 +15,11 @@ pub fn has_chores(tab: BrowserTab, count: Int) -> Bool {
   tab.count(css("[aria-label='Chores: {count} of 3 left']")) == 1
 }
 
-fn cursor(tab: BrowserTab) -> Cell {
+pub fn cursor(tab: BrowserTab) -> Cell {
   transform = tab.attribute(css(".cursor"), "transform") else panic("there's no cursor")
   numbers =
     transform[10..transform.size - 1].words().map(word => word.to_int() else panic("{word}"))
-  Cell(numbers[0] / 40, numbers[1] / 40)
+  Cell(numbers[0].floor_div(40), numbers[1].floor_div(40))
 }
 
 // Moves the cursor with the arrow keys.
@@ -33,6 +33,8 @@ pub fn aim_at(tab: BrowserTab, x: Int, y: Int) {
   for _ in 0..(y - from.y).abs() {
     tab.press(if y < from.y { "up" } else { "down" })
   }
+
+  if cursor(tab) != Cell(x, y) { panic("the arrow keys can't reach ({x}, {y})") }
 }
 
 pub fn use_at(tab: BrowserTab, x: Int, y: Int) {

@@ -11,7 +11,7 @@ import ./stalk { Blossom }
 
 // How much the picture has to shrink for the top of the beanstalk to fit in its frame.
 fn zoom(game: Game, frame_height: Int) -> F64 {
-  top_row = game.plant.pieces.keys().map(cell => cell.y).min() else 0
+  top_row = game.plant.top_row()
   min(F64(frame_height) / F64((game.dungeon.height() - top_row + 2) * unit), 1.0).round_to(3)
 }
 

@@ -74,6 +74,18 @@ test "every level can be played without missing an errand" {
   }
 }
 
+test "no level needs a move above its plan, which a phone or a wide window doesn't show" {
+  for index, level in levels {
+    var game = Game(level)
+    for move in perfect_moves(index) {
+      if move is :cut(cell) | :tie(cell) | :untie(cell) and cell.y < 0 { continue }
+      game.play(move)
+    }
+
+    expect game.is_over() and game.stars() == 3
+  }
+}
+
 test "on any day of a season, snipping a tip leaves every tip that isn't beyond it alive" {
   for index, level in levels {
     var game = Game(level)

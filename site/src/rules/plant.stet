@@ -59,6 +59,12 @@ fn Plant.add_root(edit self, root: Cell) {
 pub fn Plant.has(self, cell: Cell) -> Bool { @pieces.has(cell) }
 pub fn Plant.is_thick(self, cell: Cell) -> Bool { @pieces.get(cell)?.is_thick() else false }
 
+pub fn Plant.top_row(self) -> Int {
+  claim every cell, _ in @pieces { result <= cell.y }
+
+  @pieces.keys().map(cell => cell.y).min() else 0
+}
+
 fn parent_of(pieces: Map<Cell, Piece>, cell: Cell) -> Cell? { (try pieces.get(cell)).parent }
 
 // Whether `low` is `high` itself, or is at most `steps` pieces below it on the way to the root.
