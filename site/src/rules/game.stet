@@ -53,6 +53,9 @@ pub type Game {
   claim every method { identical(@level, old @level) }
 
 pub fn Game.new(level: Level) -> Game {
+  claim result.day == 1 and result.chores == 3 and result.plant.ties.is_empty()
+  claim every outcome in result.outcomes { outcome == :waiting }
+
   (dungeon, plant) = level.first_morning()
   Game { level, dungeon, plant, outcomes: List.filled(level.errands.size, Outcome.waiting) }
 }

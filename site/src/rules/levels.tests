@@ -1,4 +1,5 @@
 import ./cell { Cell }
+import ./dungeon { Dungeon, find_marks }
 import ./game { Game, Move }
 import ./routes { Overgrowth, find_route }
 
@@ -122,6 +123,41 @@ test "every plan is a rectangle, and every errand falls within its season" {
   for level in levels {
     expect Set.of(level.plan.lines().map(line => line.size)).size == 1
     expect level.errands.all(errand => 1 <= errand.first_day <= errand.last_day <= level.days)
+  }
+}
+
+// The claims take each errand's two ends as given.
+test "each place that an errand names is marked once, where a resident can stand" {
+  for level in levels {
+    dungeon = Dungeon(level.plan)
+    for place in level.errands.flat_map(errand => [errand.from, errand.to]) {
+      expect find_marks(level.plan, place.mark) == [level.cell_of(place)]
+      expect dungeon.at(level.cell_of(place).offset(0, 1)) == :stone
+    }
+  }
+}
+
+// The cards and the evening's walks show one errand for each resident.
+test "a resident's errands are listed in order, and never overlap" {
+  for level in levels {
+    for i, errand in level.errands {
+      earlier = level.errands[..i].filter(other => other.resident == errand.resident)
+      expect earlier.all(other => other.last_day < errand.first_day)
+    }
+  }
+}
+
+// Light would slip between two such blocks, though neither a shoot nor a resident can.
+test "no two blocks of stonework meet only at a corner, whichever slabs are broken" {
+  for level in levels {
+    dungeon = Dungeon(level.plan)
+    for cell in dungeon.cells_where(tile => tile.is_solid) {
+      for across in [-1, 1] {
+        if not dungeon.is_solid(cell.offset(across, 1)) { continue }
+        expect dungeon.at(cell.offset(across, 0)) == :stone
+          or dungeon.at(cell.offset(0, 1)) == :stone
+      }
+    }
   }
 }
 

@@ -1,6 +1,7 @@
 // What using a tool on a cell means.
 import ./cell { Cell }
 import ./game { Game, Move }
+import ./turn { is_allowed }
 
 pub table Tool | label: Str {
   shears       | "Cut"
@@ -12,6 +13,37 @@ pub type Intent = play(Move) | lift_torch(Cell) | put_torch_back
 
 // Any tool lifts a torch that's in the open. It takes the torch tool to reach one behind a stem.
 pub fn intent(game: Game, tool: Tool, lifted: Cell?, cell: Cell) -> Intent? {
+  // A move is always made with the tool in hand, at the cell that's aimed at.
+  claim if result is some(:play(move)) {
+    match move {
+      :cut(at) => at == cell and tool == :shears and lifted is none
+      :tie(at) | :untie(at) => at == cell and tool == :twine and lifted is none
+      :move_torch(from, to) => lifted == from and to == cell
+      :end_day => false
+    }
+  }
+
+  // Each chore that the rules allow can be asked for.
+  claim if lifted is none and tool == :shears and is_allowed(game, :cut(cell)) {
+    result == some(:play(:cut(cell)))
+  }
+
+  claim if lifted is none and tool == :twine and is_allowed(game, :tie(cell)) {
+    result == some(:play(:tie(cell)))
+  }
+
+  claim if lifted is none and tool == :twine and is_allowed(game, :untie(cell)) {
+    result == some(:play(:untie(cell)))
+  }
+
+  claim if lifted is none and tool == :torch and game.dungeon.torches.has(cell) {
+    result == some(:lift_torch(cell))
+  }
+
+  claim if lifted is some(from) and is_allowed(game, :move_torch(from, cell)) {
+    result == some(:play(:move_torch(from, cell)))
+  }
+
   if lifted is some(from) {
     return if from == cell { :put_torch_back } else { :play(:move_torch(from, cell)) }
   }
