@@ -109,6 +109,15 @@ test "nothing can be done after the last day" {
   expect game.is_over() and game.refusal(:end_day) == :season_over
 }
 
+test "a replay skips a saved move that's refused, and makes the ones after it" {
+  game = replay(cellar, [:cut(bean), :tie(tip), :tie(bean), :end_day])
+  expect game.day == 2 and game.plant.ties == Set.of([tip])
+}
+
+test "a replay survives any saved moves at all" (moves: List<Move>) {
+  expect replay(cellar, moves).day == min(moves.count(move => move == :end_day) + 1, 5)
+}
+
 test "the stars go by the share of errands that were missed" {
   for (missed, stars) in [(0, 3), (1, 2), (2, 2), (3, 1), (4, 1), (5, 0), (8, 0)] {
     errands =
