@@ -52,17 +52,58 @@ proof fn tip_grows(early: Step, late: Step, shining: [Light], tip: Cell, to: Cel
 
   unfold is_under_way(early)
   unfold is_under_way(late)
-  prove not early.after.has(to) and late.is_new(to)
-  prove late.stems_stay_joined()
+  prove not early.after.has(to)
+  adds_one_shoot(early, late, tip, to)
+  thickens_its_stem(early, late, tip, to)
   prove late.only_shoots_break_slabs()
   choice_is_well_aimed(early, shining, tip, to)
   aims_stay_good(early, late)
   prove late.shoots_follow_the_light()
-  prove late.no_tip_grows_twice()
-  prove late.after.pieces[to].parent == tip and late.has_grown(tip)
-  prove every other: Cell {
+}
+
+spec fn is_one_shoot_on(early: Step, late: Step, tip: Cell, to: Cell) -> Bool {
+  began_alike(early, late)
+    and early.stems_stay_joined()
+    and early.before.tips.has(tip)
+    and not early.has_grown(tip)
+    and not early.after.has(to)
+    and late.after.is_extension(early.after, tip, to)
+}
+
+proof fn adds_one_shoot(early: Step, late: Step, tip: Cell, to: Cell) {
+  require is_one_shoot_on(early, late, tip, to)
+  claim late.stems_stay_joined()
+  claim every cell: Cell { late.is_new(cell) == (cell == to or early.is_new(cell)) }
+  claim every other: Cell {
     late.has_grown(other) == (other == tip or early.has_grown(other))
   }
+
+  claim if early.no_tip_grows_twice() { late.no_tip_grows_twice() }
+  claim every other: Cell {
+    if early.is_boxed_in(other) { late.is_boxed_in(other) }
+  }
+
+  prove late.is_new(to) and late.after.pieces[to].parent == tip and late.has_grown(tip)
+  prove every cell, piece in early.after.pieces {
+    if early.is_new(cell) and piece.parent is some(parent) {
+      late.after.pieces[cell].parent == parent and late.has_grown(parent)
+    }
+  }
+
+  prove every cell, piece in late.after.pieces {
+    if early.is_new(cell) and piece.parent is some(parent) {
+      early.after.pieces[cell].parent == parent and early.has_grown(parent)
+    }
+  }
+}
+
+proof fn thickens_its_stem(early: Step, late: Step, tip: Cell, to: Cell) {
+  require is_one_shoot_on(early, late, tip, to) and early.stems_thicken_by_their_shoots()
+  require every other: Cell {
+    late.has_grown(other) == (other == tip or early.has_grown(other))
+  }
+
+  claim late.stems_thicken_by_their_shoots()
 
   prove every cell, _ in early.before.pieces {
     late.shoots_beyond(cell)
@@ -76,11 +117,6 @@ proof fn tip_grows(early: Step, late: Step, shining: [Light], tip: Cell, to: Cel
     if early.is_new(cell) { not early.after.bears(cell, tip) }
   } by {
     same_stem(early, cell, tip, early.before.pieces[tip].depth)
-  }
-
-  prove late.stems_thicken_by_their_shoots()
-  prove every other: Cell {
-    if early.is_boxed_in(other) { late.is_boxed_in(other) }
   }
 }
 
