@@ -79,10 +79,6 @@ pub fn Dungeon.cells_where(self, is_wanted: fn(Tile) -> Bool) -> List<Cell> {
 
   var cells = List<Cell>()
   for y, row in @tiles {
-    invariant every cell: Cell {
-      cells.has(cell) == (cell.y < y and @is_in_plan(cell) and is_wanted(@at(cell)))
-    }
-
     for x, tile in row {
       invariant every cell: Cell {
         cells.has(cell)

@@ -131,8 +131,6 @@ pub fn grow_overnight(edit dungeon: Dungeon, edit plant: Plant) {
       Step(old dungeon, old plant, dungeon, plant).keeps_the_rules()
     }
 
-    invariant if done == 2 { is_night(old dungeon, old plant, dungeon, plant) }
-
     grow(edit dungeon, edit plant)
   }
 }

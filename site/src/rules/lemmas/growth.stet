@@ -33,8 +33,6 @@ spec fn began_alike(early: Step, late: Step) -> Bool {
 
 proof fn step_begins(dungeon: Dungeon, plant: Plant) {
   claim is_under_way(Step(dungeon, plant, dungeon, plant))
-
-  unfold is_under_way(Step(dungeon, plant, dungeon, plant))
 }
 
 proof fn tip_grows(early: Step, late: Step, shining: [Light], tip: Cell, to: Cell) {
@@ -239,7 +237,6 @@ proof fn choice_is_well_aimed(step: Step, shining: [Light], tip: Cell, shoot: Ce
   require next_cell(step.now, step.after, shining, tip) == shoot
   claim step.is_well_aimed(tip, shoot)
 
-  unfold step.is_well_aimed(tip, shoot)
   room_stays_open(step, tip)
   prove every light: Light {
     if light.reaches(step.was, tip) { light.reaches(step.now, tip) }

@@ -42,6 +42,4 @@ proof fn rounding_keeps_order(a: Source, far_a: Int, b: Source, far_b: Int) {
   require 1 <= far_a <= a.range * a.range + 1 and 1 <= far_b <= b.range * b.range + 1
   require a.strength * far_b > b.strength * far_a
   claim a.strength * 100_000 / far_a > b.strength * 100_000 / far_b
-
-  cases a, b
 }
