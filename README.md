@@ -11,7 +11,7 @@ It's written in Stet, whose pages are experimental. It has only been tried in Ch
 
 ## How to play
 
-You have three chores a day, to **cut** a stem, **tie** one or **move a torch**. Point at something to see what your tool would do, and click to do it. On a touch screen, tap once to see and again to do. On a keyboard, the arrows aim and Enter acts, and `?` opens the help.
+You have three chores a day, to **cut** a stem, **tie** one or **move a torch**. Point at something to see what your tool would do, and click to do it. On a touch screen, tap once to see and again to do. On a keyboard, the arrows aim and Enter acts, and `?` opens the help. The arrows follow the beanstalk into the sky, and the picture makes room for them. A pointer reaches only as much sky as is showing.
 
 When you end the day, each resident whose way is open takes it, and then the beanstalk grows along the dashed lines. Nothing is random. Undo goes back as far as you like, and the browser remembers each season.
 
@@ -20,36 +20,51 @@ When you end the day, each resident whose way is open takes it, and then the bea
 The brief gives the idea. The numbers and the details are this game's own.
 
 - **Buds.** Every second piece has a bud, and so does the stump of a cut. A bud sleeps while a living tip is at most nine pieces above it along the stem, and otherwise wakes and becomes a tip.
-- **Growth.** Each tip takes two steps a night, turning by at most a right angle, toward the brightest light that it can see. In the dark it heads up, and if it's boxed in it withers. It breaks through a cracked slab from either side.
-- **Light** comes from torches, the lantern on each door, cracks and the sun. It fades with distance, and stone stops it. Doors and leaves don't, but a stem in a light's own cell smothers it.
+- **Growth.** Each tip takes two steps a night, turning by at most a right angle, toward the brightest light that it can see. In the dark it heads up, and if it's boxed in it withers. It breaks through a cracked slab from either side, never clips a corner of the stonework, and stops nine rows above the plan. In each step the tips move in turn, by the lights that were shining when the step began, so one may find that another has just taken a cell or opened a slab.
+- **Light** comes from torches, the lantern on each door, cracks and the sun. It fades with distance, and stone and unbroken slabs stop it. Holes, ladders, doors and leaves don't, but a stem in a light's own cell smothers it. A torch hangs on a bare patch of wall below ground, and never in a hole.
 - **Cuts** take the piece that you aim at and all that grew from it. A thick stem takes two chores, and a bean can't be cut.
 - **Ties.** A tied tip stops growing but still holds back its buds. Twine is limited, and untying is free.
-- **Routes.** A green stem blocks its cell unless it's tied, and any stem jams a door. A stem is thick, and can be climbed, once six pieces have grown beyond it. Residents can step across the hole in a broken slab.
+- **Routes.** A green stem blocks its cell unless it's tied, and any stem jams a door. A stem is thick, and can be climbed, once six pieces have grown beyond it. Residents can step across the hole in a broken slab. They go straight up or down by a ladder or a thick stem, and on the slant only by a thick stem that's clear of the stonework.
 - **Stars.** You earn three for missing no errand, two for missing up to a quarter, and one for up to half.
 
 ## What's proved
 
-These hold for any dungeon and any moves, whenever the code returns. That it never panics and always ends is only tested.
+These hold for any dungeon and any moves, whenever the code returns. The claims are worded apart from the code that they judge, and spell out the rules' numbers themselves.
 
-- **A cut removes exactly the growth beyond it.** A piece goes if it's the one that was cut or its parent goes, and never otherwise. No other move removes a piece, and every piece stays joined to a root.
-- **Buds wake by their distance from living tips.** Whenever buds are woken, it's just those that have no tip within nine pieces above them. No move leaves such a bud asleep.
-- **A shoot's next cell is the nearest to the brightest light that it sees,** out of the cells that it can bend into. Which lights are shining, how bright they are, what's in sight, which cells it can bend into, and that each night then moves every tip there, are only tested.
-- **Growth keeps to its bounds.** It never ends up inside stone, and changes the stonework only where it comes through a crack. Nothing grows from a tied piece, and a tied tip stays alive.
-- **Residents use only routes that are really open.** A route goes step by step from its start to its end. It never passes through stone, an untied green stem or a jammed door, and each cell has a floor, a ladder or a thick stem to hold the walker up. Counting how thick a stem has grown is only tested.
-- **Nobody is turned back while there's a way.** A resident who's due walks if any open route exists, and an errand is missed only on its last day.
-- You never spend more than three chores in a day or have more ties than twine, and a refused move changes nothing.
+- **A cut removes exactly the growth beyond it.** A piece goes if it's the one that was cut or its parent goes, and never otherwise. What's left keeps its thickness, tips and ties, and loses a bud only by its waking. No other move removes a piece, and every piece stays joined to a root.
+- **A tie, an untying or a torch move changes just that tie or torch,** and nothing else in the beanstalk or the stonework.
+- **Buds wake by their distance from living tips.** A bud appears on every second piece and on a stump, and nowhere else. After a cut or a step of growth, just those wake that have no living tip within nine pieces above them.
+- **Shoots bend toward the brightest light that they can see.** A night is two steps. In each, every tip that isn't tied grows one piece, or withers if it's boxed in. It heads for a light that it sees and that's at least as bright as any it could see when the step began, or upward if there was none. No cell that it could bend into, and that no other tip took, is nearer to that light.
+- **Light goes just where the rules say.** The lights are the torches, lanterns, glimmers and sun that no stem smothers. One is seen just if it's in range and the straight line to it crosses no stone or unbroken slab, counting one cell for each column, or for each row of a steep line. Rounding never makes a dimmer light win.
+- **Growth keeps to its bounds.** It never ends up inside the stonework or above the sky, and breaks just the slabs that it grows into. Nothing grows from a tied piece, and a tied tip stays alive.
+- **A piece thickens by one for each piece that grows beyond it,** and by nothing else.
+- **Residents use only routes that are really open.** A route goes step by step from its start to its end. It never passes through stone, an untied green stem or a jammed door. Each cell has a floor, a ladder or a thick stem to hold the walker up, and each step up or down has a ladder or a thick stem to climb.
+- **Nobody is turned back while there's a way,** in that same sense. A resident who's due walks if any such route exists, and an errand is missed just if there's none on its last day.
+- **A move is made just when the rules allow it,** and costs just its chores. A refused move changes nothing, and you never have more ties than twine. A tool acts only on the cell that it's aimed at, and can ask for any chore that's allowed.
+- **The stars** follow from the number of errands missed.
+
+### Where the proofs stop
+
+These feed the proved rules or settle what they leave open, and are only tested.
+
+- Reading a plan into tiles, beans, torches and places, what lies outside it, and the length of the beanstalk's head start.
+- Each kind of light's strength and range, which the claims take from the code's own table.
+- The order in which tips move, and the choice between equally bright lights or equally near cells. A saved season depends on these, since only its moves are kept.
+- That no plan has two blocks of stonework meeting only at a corner, where light would slip through.
+- That the code never panics and always ends.
 
 ## What's only tested
 
-- Everything on the screen: the drawings, the advice and forecasts, the cards, the cutaway and its figures, and the stars.
-- The pointer, touch and keys, Undo, saving, and two tabs at once.
-- That each dungeon can be won with three stars, for which the tests replay a perfect season.
+- Everything on the screen: the drawings, the advice and forecasts, the cards, and the cutaway with its figures and stars.
+- Which cell the pointer, a finger or the keys aim at, and Undo, saving, replaying the saved moves, and two tabs at once.
+- That each dungeon can be won with three stars. The tests play a perfect season of each on the page, and check that none needs a move above its plan.
 
 The red crosses show one set of stems that stands in a resident's way. There may be a cheaper way to clear it, and cutting at a cross can take away a stem that they needed to climb. The advice under the picture says when a move opens or shuts a way.
 
 ## The code
 
 - site/src/rules has the game, with no vars or views, and all the claims. Start with plant.stet, growth.stet, routes.stet and game.stet.
+- There, step.stet, turn.stet and way.stet word the rules for the claims, and are never run. Keep them apart from the code that they judge. lemmas/ has the longer proofs.
 - site/src/pictures draws it in SVG.
 - In site/src, season.stet keeps the moves, hand.stet the tool and its aim, and evening.stet the animation. The rest are the page's views.
 
