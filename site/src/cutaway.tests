@@ -74,6 +74,21 @@ test "the cutaway leads back to the last day, to a new season or on to the next 
   expect tab.is_visible("Day 1 of 10") and has_chores(tab, 3)
 }
 
+// In a window of this size, Play again appears where the end of Skip ahead was.
+test "a click that comes too late for Skip ahead doesn't forget the season" {
+  set_time_limit(120s)
+  tab = open_tab("/")
+  tab.resize(1024, 700)
+  for _ in 0..9 { end_day(tab) }
+  tab.click("End the day")
+  tab.point_at("Skip ahead", tab.bounding_box("Skip ahead").width - 8.0, 12.0)
+  wait(3s)
+  tab.pointer_down()
+  tab.pointer_up()
+  tab.reload()
+  expect tab.is_visible("The season's end")
+}
+
 test "the gaol can be won on the page, with a cut above the top of its plan" {
   set_time_limit(120s)
   tab = open_tab("/")
