@@ -121,7 +121,7 @@ view Onward() {
     if levels.get(season.level_index + 1) is some(next) {
       <button class="primary" on.click={hand.open(next)}>"On to {next.title}"</button>
     }
-    <button on.click={hand.start_over()}>"Play again"</button>
+    <button on.click={await hand.start_over()}>"Play again"</button>
     <button on.click={hand.undo()}>"Back to the last day"</button>
   </div>
 }

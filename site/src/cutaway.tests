@@ -71,6 +71,10 @@ test "the cutaway leads back to the last day, to a new season or on to the next 
   tab.click("The Root Cellar")
   tab.type("Time", "24")
   tab.click("Play again")
+  tab.click("Cancel")
+  expect tab.is_visible("14 nights after you left")
+  tab.click("Play again")
+  tab.click("Yes, start over")
   expect tab.is_visible("Day 1 of 10") and has_chores(tab, 3)
 }
 

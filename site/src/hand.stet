@@ -1,4 +1,5 @@
 // The caretaker's hand: the tool in it, and the cell that it's over.
+import widgets/dialog
 import ./evening
 import ./pictures/previews { extra_segments }
 import ./pictures/segments { Segment }
@@ -108,8 +109,15 @@ pub fn undo() {
 }
 
 pub fn start_over() {
-  stop_everything()
-  season.start_over()
+  detail = "This season's moves will be forgotten. Your best stars are kept."
+  if await dialog.confirm(
+    "Start {season.level.title} over?",
+    detail: detail,
+    accept: "Yes, start over",
+  ) {
+    stop_everything()
+    season.start_over()
+  }
 }
 
 pub fn open(level: Level) {

@@ -1,6 +1,5 @@
 // The top of the page, with the choice of dungeons.
 import icons { Icon }
-import widgets/dialog
 import ./hand
 import ./keys
 import ./rules/levels { levels }
@@ -27,23 +26,12 @@ pub view Masthead() {
         <Icon name={icons.book_open}/>
         <span>"How to play"</span>
       </button>
-      <button class="ghost" disabled={season.moves.is_empty()} on.click={await start_over()}>
+      <button class="ghost" disabled={season.moves.is_empty()} on.click={await hand.start_over()}>
         <Icon name={icons.rotate_ccw}/>
         <span>"Start over"</span>
       </button>
     </div>
   </header>
-}
-
-fn start_over() {
-  detail = "This season's moves will be forgotten. Your best stars are kept."
-  if await dialog.confirm(
-    "Start {season.level.title} over?",
-    detail: detail,
-    accept: "Yes, start over",
-  ) {
-    hand.start_over()
-  }
 }
 
 pub view Stars(count: Int) {
