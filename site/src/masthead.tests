@@ -51,6 +51,33 @@ test "two tabs share a season, and a torch that one has moved drops from the oth
   expect has_chores(first, 2) and has_chores(second, 2)
 }
 
+test "starting over forgets the season that it asked about, though another tab has moved on" {
+  (first, second) = (open_tab("/"), open_tab("/"))
+  for title in ["The Old Gaol", "The Root Cellar"] {
+    first.click(title)
+    end_day(first)
+  }
+
+  first.click("Start over")
+  second.click("The Old Gaol")
+  wait(1s)
+  expect first.is_visible("Start The Root Cellar over?")
+  first.click("Yes, start over")
+  expect first.is_visible("Day 2 of 12")
+  first.click("The Root Cellar")
+  expect first.is_visible("Day 1 of 10")
+}
+
+test "Undo takes back one move, even in a tab that hasn't yet heard of the latest" {
+  tab = open_tab("/")
+  for _ in 0..4 { end_day(tab) }
+  on_day_five = tab.stored(:local, "pruning-the-dungeon")
+  for _ in 0..3 { tab.click("Undo") }
+  tab.store(:local, "pruning-the-dungeon", on_day_five, is_heard: false)
+  tab.click("Undo")
+  expect tab.is_visible("Day 4 of 10")
+}
+
 test "a saved move that can't be made is skipped" {
   tab = open_tab("/")
   use_at(tab, 7, 9)
