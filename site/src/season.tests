@@ -1,0 +1,58 @@
+import test_tabs { open_blank_tab, wait }
+
+with test_tabs
+
+type LevelIndex = Int where 0 <= it < 3
+type Days = Int where 1 <= it <= 4
+type Control = end_day | undo | start_over | open(LevelIndex)
+
+// The dungeon that's open, and how many days have been ended in each.
+data Progress { open: LevelIndex, days: [Days; 3] }
+
+fn as_saved(progress: Progress) -> Saved {
+  var seasons = Saved { title: levels[progress.open].title }
+  for i, days in progress.days {
+    seasons.records[levels[i].title] = Record { moves: List.filled(days, :end_day), best_stars: i }
+  }
+
+  seasons
+}
+
+test "a control changes just what it names, whatever another tab has saved meanwhile" (
+  ours: Progress,
+  theirs: Progress,
+  is_heard: Bool,
+  control: Control,
+) {
+  set_time_limit(120s)
+  tab = open_blank_tab()
+  tab.store(:local, "pruning-the-dungeon", json.encode(as_saved(ours)))
+  tab.visit("/")
+  if control == :start_over { tab.click("Start over") }
+  tab.store(:local, "pruning-the-dungeon", json.encode(as_saved(theirs)), is_heard: is_heard)
+  wait(1s)
+
+  asked_about = levels[ours.open].title
+  on_screen = levels[if is_heard { theirs.open } else { ours.open }].title
+  var expected = as_saved(theirs)
+  match control {
+    :end_day => {
+      tab.click("End the day")
+      expected.records[on_screen].moves.push(:end_day)
+    }
+    :undo => {
+      tab.click("Undo")
+      _ = expected.records[on_screen].moves.pop()
+    }
+    :start_over => {
+      tab.click("Yes, start over")
+      expected.records[asked_about].moves.clear()
+    }
+    :open(index) => {
+      tab.click(levels[index].title)
+      expected.title = levels[index].title
+    }
+  }
+
+  expect tab.stored(:local, "pruning-the-dungeon") == json.encode(expected)
+}
