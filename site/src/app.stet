@@ -13,7 +13,7 @@ import ./toolbar { Toolbar }
 
 // A season's moves can't be brought back, so they're forgotten only when the player has said yes.
 // The second claim keeps anything else from writing over them.
-claim before season.start_over() { dialog.confirm returned true }
+claim before season.start_over(_) { dialog.confirm returned true }
 claim never uses Storage.set except [season.open, season.play, season.undo, season.start_over]
 
 view Page() {

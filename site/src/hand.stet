@@ -109,14 +109,12 @@ pub fn undo() {
 }
 
 pub fn start_over() {
+  // Another tab may open a different dungeon while the question is waiting.
+  level = copy season.level
   detail = "This season's moves will be forgotten. Your best stars are kept."
-  if await dialog.confirm(
-    "Start {season.level.title} over?",
-    detail: detail,
-    accept: "Yes, start over",
-  ) {
+  if await dialog.confirm("Start {level.title} over?", detail: detail, accept: "Yes, start over") {
     stop_everything()
-    season.start_over()
+    season.start_over(level)
   }
 }
 

@@ -34,10 +34,11 @@ pub fn play(move: Move) {
   })
 }
 
-pub fn undo() { keep_moves(max(@moves.size - 1, 0)) }
-pub fn start_over() { keep_moves(0) }
-
-fn keep_moves(count: Int) {
+pub fn undo() {
   title = copy @level.title
-  @saved.change(it => it.records.get_or_insert(title, Record {}).moves.truncate(count))
+  _ = @saved.change(it => it.records.get_or_insert(title, Record {}).moves.pop())
+}
+
+pub fn start_over(level: Level) {
+  @saved.change(it => it.records.get_or_insert(level.title, Record {}).moves.clear())
 }
