@@ -58,3 +58,10 @@ test "the arrows follow the beanstalk into the sky, and the picture makes room f
   aim_at(tab, top.x, 0)
   expect tab.attribute(css("#board"), "viewBox") == "0 0 920 520"
 }
+
+test "in a narrow window, the picture scrolls to follow the arrows" {
+  tab = open_tab("/")
+  tab.resize(420, 800)
+  aim_at(tab, 20, 11)
+  expect tab.bounding_box(css(".cursor")).overlaps(tab.bounding_box(css(".stage")))
+}
