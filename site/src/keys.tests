@@ -1,4 +1,4 @@
-import test_tabs { css, open_tab, wait }
+import test_tabs { BrowserTab, css, open_tab, wait }
 import ./playing { aim_at, count_at, cursor, end_day, has_chores, has_torch, use_at }
 import ./rules/cell { Cell }
 import ./rules/game { replay }
@@ -64,4 +64,34 @@ test "in a narrow window, the picture scrolls to follow the arrows" {
   tab.resize(420, 800)
   aim_at(tab, 20, 11)
   expect tab.bounding_box(css(".cursor")).overlaps(tab.bounding_box(css(".stage")))
+}
+
+// Whether the whole cursor is inside both the picture's frame and the window.
+fn is_cursor_in_sight(tab: BrowserTab, window_height: Int) -> Bool {
+  (mark, frame) = (tab.bounding_box(css(".cursor")), tab.bounding_box(css(".stage")))
+  frame.x <= mark.x
+    and mark.x + mark.width <= frame.x + frame.width
+    and max(frame.y, 0.0) <= mark.y
+    and mark.y + mark.height <= min(frame.y + frame.height, F64(window_height))
+}
+
+test "the arrows reach every edge with the cursor in sight, in a window of any shape" {
+  set_time_limit(120s)
+  (width, height) = each((1280, 800), (850, 400), (640, 360), (360, 740))
+  has_resting_mouse = each(false, true)
+  tab = open_tab("/")
+  tab.resize(width, height)
+  for _ in 0..9 { end_day(tab) }
+  if has_resting_mouse { tab.hover(css("#board")) }
+  aim_at(tab, 10, 11)
+
+  // By now the beanstalk is three rows into the sky.
+  for (key, across, down, count) in [
+    ("down", 0, 1, 1), ("left", -1, 0, 10), ("up", 0, -1, 15), ("right", 1, 0, 22),
+    ("down", 0, 1, 15),
+  ] {
+    edge = cursor(tab).offset(across * count, down * count)
+    for _ in 0..count { tab.press(key) }
+    expect cursor(tab) == edge and is_cursor_in_sight(tab, height)
+  }
 }
