@@ -95,6 +95,7 @@ fn nudge(across: Int, down: Int) {
   row = cell.y.clamp(min(season.game.plant.top_row(), 0), dungeon.height() - 1)
   hand.aim(Cell(cell.x.clamp(0, dungeon.width() - 1), row))
   @sky_rows = max(-row, 0)
+  Window.scroll_into_view("cursor")
 }
 
 pub view Board() {
@@ -129,6 +130,7 @@ pub view Board() {
       <Folk figures={evening.folk}/>
       if hand.cursor is some(cell) {
         <path
+          id="cursor"
           class="cursor"
           transform={at(cell)}
           d="M-19-10v-9h9M10-19h9v9M19 10v9h-9M-10 19h-9v-9"
