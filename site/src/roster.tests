@@ -72,3 +72,14 @@ test "a visitor who can't get through gives up, and a starved monster's card say
   for _ in 0..13 { end_day(tab) }
   expect card(tab, "skeleton") == ["Ate 0 of 2 meals"]
 }
+
+test "the cross on a stem that has grown into the troll's den isn't hidden behind him" {
+  set_time_limit(120s)
+  tab = open_tab("/")
+  tab.click("The Dragon's Keep")
+  for _ in 0..10 { end_day(tab) }
+  expect standing_at(tab, "troll") == "translate(980 620)"
+
+  // This step fails if anything else is on top at that point.
+  tab.point_at(css(".cross[transform='translate(980 620)']"), 5.0, 5.0)
+}
