@@ -74,3 +74,22 @@ test "a torch isn't said to draw a tied tip, and twine isn't said to clear a doo
   aim_at(tab, 6, 11)
   expect said(tab) == "Tie this stem. It will still jam the door."
 }
+
+// An SVG is painted in the order of its markup.
+test "no stem, torch or resident is painted over a mark that foretells something" {
+  (button, x, y, mark) = each(
+    ("Cut", 0, 0, ".way"),
+    ("Cut", 0, 0, ".forecast"),
+    ("Cut", 7, 9, ".doomed"),
+    ("Cut", 7, 9, ".waking"),
+    ("Tie", 7, 11, ".held"),
+    ("Move torch", 16, 9, ".lifted"),
+  )
+  tab = open_tab("/")
+  tab.click(button)
+  aim_at(tab, x, y)
+  if mark == ".lifted" { tab.press("enter") }
+  for thing in [".piece", ".sconce", ".figure"] {
+    expect tab.count(css("{thing} ~ {mark}")) > 0 and tab.count(css("{mark} ~ {thing}")) == 0
+  }
+}
