@@ -126,8 +126,8 @@ pub view Board() {
     >
       <Scene game={if hand.lifted is none { evening.shown } else { @planned }}/>
       <Clippings fallen={hand.clippings}/>
-      if not evening.is_showing { <Plans/> }
       <Folk figures={evening.folk}/>
+      if not evening.is_showing { <Plans/> }
       if hand.cursor is some(cell) {
         <path
           id="cursor"
