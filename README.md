@@ -9,11 +9,18 @@ A turn-based puzzle in a web page. You're the caretaker of a dungeon that a gian
 
 It's written in Stet, whose pages are experimental. It has only been tried in Chromium.
 
+## Open questions for the owner
+
+- **Should a shoot turn away from a light the moment that it's smothered?** Today it heads there for the rest of that step, which changes about one new piece in 55 in random play. Far more rarely, a shoot sees through a slab that was broken in the same step. The dashed lines foretell both. Changing either would change how saved seasons replay.
+- **Should a mouse or a finger reach the whole sky?** A phone or a wide window shows none of it, so only the arrow keys can cut, tie or untie up there. No dungeon needs that for three stars. Always showing it would make the dungeon much smaller.
+- **Should the red crosses promise a way?** Today they mark one set of stems that's in the way, which may not be the cheapest to clear, and a cut there can take a stem that was needed for climbing. In an untended Old Gaol on day 10, the wizard has "1 stem in the way", and neither cutting nor tying it lets him through. The advice under the picture does say when a move opens or shuts a way.
+- **Should Skip ahead be a button of its own?** Today it turns back into End the day, so a late click ends another day, which Undo takes back.
+
 ## How to play
 
-You have three chores a day, to **cut** a stem, **tie** one or **move a torch**. Point at something to see what your tool would do, and click to do it. On a touch screen, tap once to see and again to do. On a keyboard, the arrows aim and Enter acts, and `?` opens the help. The arrows follow the beanstalk into the sky, and the picture makes room for them. A pointer reaches only as much sky as is showing.
+You have three chores a day, to **cut** a stem, **tie** one or **move a torch**. Point at something to see what your tool would do, and click to do it. On a touch screen, tap once to see and again to do. On a keyboard, the arrows aim and Enter acts, and `?` opens the help. The arrows follow the beanstalk into the sky, and the picture makes room or scrolls to keep them in sight. A pointer reaches only as much sky as is showing.
 
-When you end the day, each resident whose way is open takes it, and then the beanstalk grows along the dashed lines. Nothing is random. Undo goes back as far as you like, and the browser remembers each season.
+When you end the day, each resident whose way is open takes it, and then the beanstalk grows along the dashed lines. Nothing is random. Undo goes back as far as you like, and the browser remembers each season. Start over and Play again can't be undone, so they ask first. Tabs share their seasons, and all show the same dungeon.
 
 ## The rules
 
@@ -42,6 +49,7 @@ These hold for any dungeon and any moves, whenever the code returns. The claims 
 - **Nobody is turned back while there's a way,** in that same sense. A resident who's due walks if any such route exists, and an errand is missed just if there's none on its last day.
 - **A move is made just when the rules allow it,** and costs just its chores. A refused move changes nothing, and you never have more ties than twine. A tool acts only on the cell that it's aimed at, and can ask for any chore that's allowed.
 - **The stars** follow from the number of errands missed.
+- **The page starts a season over only after you've said yes.** Which moves that or Undo removes is only tested.
 
 ### Where the proofs stop
 
@@ -59,14 +67,12 @@ These feed the proved rules or settle what they leave open, and are only tested.
 - Which cell the pointer, a finger or the keys aim at, and Undo, saving, replaying the saved moves, and two tabs at once.
 - That each dungeon can be won with three stars. The tests play a perfect season of each on the page, and check that none needs a move above its plan.
 
-The red crosses show one set of stems that stands in a resident's way. There may be a cheaper way to clear it, and cutting at a cross can take away a stem that they needed to climb. The advice under the picture says when a move opens or shuts a way.
-
 ## The code
 
-- site/src/rules has the game, with no vars or views, and all the claims. Start with plant.stet, growth.stet, routes.stet and game.stet.
+- site/src/rules has the game, with no vars or views, and all the claims about it. Start with plant.stet, growth.stet, routes.stet and game.stet.
 - There, step.stet, turn.stet and way.stet word the rules for the claims, and are never run. Keep them apart from the code that they judge. lemmas/ has the longer proofs.
 - site/src/pictures draws it in SVG.
-- In site/src, season.stet keeps the moves, hand.stet the tool and its aim, and evening.stet the animation. The rest are the page's views.
+- In site/src, season.stet keeps the moves, hand.stet the tool and its aim, and evening.stet the animation. The rest are the page's views, and app.stet has the claims about starting over.
 
 The page uses Stet's look, icons, dialog, shortcuts and extra/zoomable, which holds the cutaway. It leaves out these parts:
 
