@@ -80,3 +80,17 @@ test "a visitor walks one way, down the ladder and along to the library" {
   wait(1500ms)
   expect tab.attribute(wizard, "transform") == "translate(300 220)"
 }
+
+test "a click that comes too late for Skip ahead doesn't end another day" {
+  tab = open_tab("/")
+  tab.click("End the day")
+  tab.point_at("Skip ahead", 40.0, 12.0)
+  wait(700ms)
+  tab.pointer_down()
+  tab.pointer_up()
+  wait(3s)
+  expect tab.is_visible("Day 2 of 10") and has_chores(tab, 3)
+  expect tab.texts(css(".news")) == ["Mungo the troll couldn't get through."]
+  tab.click("Undo")
+  expect tab.is_visible("Day 1 of 10")
+}
