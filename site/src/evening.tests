@@ -1,5 +1,6 @@
-import test_tabs { BrowserTab, css, open_tab, wait }
+import test_tabs { BrowserTab, becomes_true, css, open_blank_tab, open_tab, wait }
 import ./playing { end_day, has_chores, use_at }
+import ./season { visit_untended }
 
 with test_tabs
 
@@ -81,16 +82,52 @@ test "a visitor walks one way, down the ladder and along to the library" {
   expect tab.attribute(wizard, "transform") == "translate(300 220)"
 }
 
+fn click_here(tab: BrowserTab) {
+  tab.pointer_down()
+  tab.pointer_up()
+}
+
 test "a click that comes too late for Skip ahead doesn't end another day" {
   tab = open_tab("/")
   tab.click("End the day")
   tab.point_at("Skip ahead", 40.0, 12.0)
   wait(700ms)
-  tab.pointer_down()
-  tab.pointer_up()
+  click_here(tab)
   wait(3s)
   expect tab.is_visible("Day 2 of 10") and has_chores(tab, 3)
   expect tab.texts(css(".news")) == ["Mungo the troll couldn't get through."]
   tab.click("Undo")
   expect tab.is_visible("Day 1 of 10")
+}
+
+type Ending = by_itself | by_button | by_key
+
+test "for a second after any evening, a click where Skip ahead was changes nothing" {
+  set_time_limit(120s)
+  (width, height) = each((1366, 800), (1024, 700), (390, 800), (640, 360))
+  day = each(10, 1)
+  tab = open_blank_tab()
+  tab.resize(width, height)
+  for (ending, across, delay) in [
+    (Ending.by_itself, 0.9, 500ms),
+    (Ending.by_button, 0.1, 0ms),
+    (Ending.by_key, 0.5, 1s),
+  ] {
+    visit_untended(tab, "The Root Cellar", day)
+    tab.click("End the day")
+    button = tab.bounding_box("Skip ahead")
+    tab.point_at("Skip ahead", button.width * across, button.height * across)
+    match ending {
+      :by_itself => {}
+      :by_button => click_here(tab)
+      :by_key => tab.press("e")
+    }
+
+    expect becomes_true(3s, () => not tab.is_visible("Skip ahead"))
+    expect tab.is_visible(if day == 10 { "The season's end" } else { "Day 2 of 10" })
+    (screen, saved) = (tab.screen(), tab.stored(:local, "pruning-the-dungeon"))
+    wait(delay)
+    click_here(tab)
+    expect tab.stored(:local, "pruning-the-dungeon") == saved and tab.screen() == screen
+  }
 }

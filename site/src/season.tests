@@ -1,6 +1,14 @@
-import test_tabs { open_blank_tab, wait }
+import test_tabs { BrowserTab, open_blank_tab, wait }
 
 with test_tabs
+
+// Loads the page on a morning of a season in which the days have only been ended.
+pub fn visit_untended(tab: BrowserTab, title: Str, day: Int) {
+  var seasons = Saved { title }
+  seasons.records[title] = Record { moves: List.filled(day - 1, :end_day) }
+  tab.store(:local, "pruning-the-dungeon", json.encode(seasons))
+  tab.visit("/")
+}
 
 type LevelIndex = Int where 0 <= it < 3
 type Days = Int where 1 <= it <= 4
