@@ -20,7 +20,8 @@ h2 { margin: 0 0 0.5rem; font: 600 1.5rem var(--font-heading) }
 .news { margin: 0.8rem 0.2rem; font: italic 1.08rem / 1.35 var(--font-heading); color: var(--nameplate) }
 
 /* It has room for two lines, so that the picture doesn't move under the pointer when it wraps. */
-.advice { display: flex; align-items: center; height: 2.6em; margin: 0; font-size: 1.08rem; line-height: 1.3 }
+.caption { display: flex; align-items: center; gap: 0.5rem; height: 2.6em; font-size: 1.08rem }
+.advice { margin: 0; line-height: 1.3 }
 .advice.refused { color: var(--shut) }
 
 .touch-only { display: none; color: var(--gold) }
@@ -32,7 +33,12 @@ h2 { margin: 0 0 0.5rem; font: 600 1.5rem var(--font-heading) }
 @media (width <= 56rem) {
   .page { grid-template: auto 1fr / minmax(0, 1fr); height: auto; min-height: 100dvh; padding: 0.6rem }
   .workplace { grid-template: none / minmax(0, 1fr); align-content: start }
-  .advice { height: 3.9em; font-size: 1rem }
+  .caption { height: 3.9em; font-size: 1rem }
   aside { display: contents }
   h2 { order: -1; margin: 0; font-size: 1.2rem }
+}
+
+/* The evening's news has to fit beside Skip ahead. */
+@media (width <= 32rem) {
+  .evening .advice { font-size: 0.85rem; line-height: 1.15 }
 }

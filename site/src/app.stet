@@ -9,6 +9,7 @@ import ./masthead { Masthead }
 import ./roster { Roster }
 import ./rules/advice { news }
 import ./season
+import ./skip { LateClickShield, SkipAhead }
 import ./toolbar { Toolbar }
 
 // A season's moves can't be brought back, so they're forgotten only when the player has said yes.
@@ -24,6 +25,7 @@ view Page() {
     } else {
       <Workplace key={season.level_index}/>
     }
+    <LateClickShield/>
     if keys.shows_help { <Help on.close={keys.show_help(false)}/> }
     <dialog.ConfirmDialog/>
   </div>
@@ -34,12 +36,13 @@ view Workplace() {
 
   <main class="workplace">
     <Board/>
-    <p class="advice" class.refused={hand.is_refused} role="status">
-      <span>
+    <div class="caption" class.evening={evening.is_showing}>
+      <p class="advice" class.refused={hand.is_refused} role="status">
         {hand.advice}
         if hand.preview is not none { <b class="touch-only">" Tap again to do it."</b> }
-      </span>
-    </p>
+      </p>
+      if evening.is_showing { <SkipAhead/> }
+    </div>
     <Toolbar/>
     <aside>
       <h2>"Day {@game.day} of {@game.level.days}"</h2>

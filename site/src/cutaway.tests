@@ -78,7 +78,6 @@ test "the cutaway leads back to the last day, to a new season or on to the next 
   expect tab.is_visible("Day 1 of 10") and has_chores(tab, 3)
 }
 
-// In a window of this size, Play again appears where the end of Skip ahead was.
 test "a click that comes too late for Skip ahead doesn't forget the season" {
   set_time_limit(120s)
   tab = open_tab("/")

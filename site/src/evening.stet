@@ -1,5 +1,6 @@
 // Shows the residents running their errands. The day has already been ended and saved by then, so
 // this can be cut short at any moment.
+import page
 import ./pictures/figures { Figure, figures, walkers }
 import ./rules/game { Game }
 import ./season
@@ -9,6 +10,9 @@ const quiet_ms = 400.0
 
 var dusk: Game? = none
 var progress = 0.0
+
+// Where Skip ahead was in the window, for just over a second after it has gone.
+pub var skip_was_at: page.Rect? = none
 
 pub live is_showing = @dusk is not none
 
@@ -34,10 +38,23 @@ pub action show(before: Game) {
     @progress = min((now - start) / duration, 1.0)
   }
 
-  @dusk = none
+  bring_morning()
 }
 
 pub fn skip() {
   show.stop()
+  bring_morning()
+}
+
+fn bring_morning() {
+  if page.rect("#skip-ahead") is some(place) { remember_skip(place) }
   @dusk = none
+}
+
+action remember_skip(place: page.Rect) {
+  restart if running
+
+  @skip_was_at = place
+  await sleep(1100ms)
+  @skip_was_at = none
 }

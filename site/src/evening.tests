@@ -1,4 +1,4 @@
-import test_tabs { BrowserTab, becomes_true, css, open_blank_tab, open_tab, wait }
+import test_tabs { BrowserTab, becomes_true, css, open_blank_tab, open_tab, role, wait }
 import ./playing { end_day, has_chores, use_at }
 import ./season { visit_untended }
 
@@ -130,4 +130,53 @@ test "for a second after any evening, a click where Skip ahead was changes nothi
     click_here(tab)
     expect tab.stored(:local, "pruning-the-dungeon") == saved and tab.screen() == screen
   }
+}
+
+test "End the day stays put, only hurries the evening, and works as soon as it's morning" {
+  set_time_limit(120s)
+  (width, height) = each((1024, 700), (390, 900))
+  tab = open_tab("/")
+  tab.resize(width, height)
+  place = tab.bounding_box("End the day")
+  for day in 1..=2 {
+    expect not tab.is_visible("Skip ahead")
+    tab.click("End the day")
+    expect tab.bounding_box("End the day") == place and tab.is_visible("Skip ahead")
+    tab.click("End the day")
+    expect tab.is_visible("Day {day + 1} of 10")
+  }
+}
+
+test "a control that has come to where Skip ahead was works once the second is up" {
+  set_time_limit(120s)
+  tab = open_blank_tab()
+  tab.resize(1024, 700)
+  visit_untended(tab, "The Root Cellar", 10)
+  tab.click("End the day")
+  tab.point_at("Skip ahead", tab.bounding_box("Skip ahead").width - 8.0, 30.0)
+  for _ in 0..2 {
+    click_here(tab)
+    expect tab.is_visible("The season's end") and tab.count(role(:dialog)) == 0
+    wait(700ms)
+  }
+
+  click_here(tab)
+  expect tab.is_visible("Day 1 of 12")
+}
+
+// The first morning's news is shorter than the story, so a page that's scrolled to its end shifts.
+test "a late tap does nothing, though the picture has slid to where Skip ahead was" {
+  set_time_limit(120s)
+  tab = open_blank_tab()
+  tab.add_touch_screen()
+  tab.resize(390, 800)
+  tab.visit("/")
+  tab.scroll_by(css(".advice"), 0.0, 2000.0)
+  tab.tap("End the day")
+  place = tab.bounding_box("Skip ahead")
+  wait(700ms)
+  expect tab.bounding_box(css(".stage")).overlaps(place)
+  expect tab.bounding_box(css(".shield")) == place
+  for _ in 0..2 { tab.tap(css(".shield")) }
+  expect tab.is_visible("Day 2 of 10") and has_chores(tab, 3) and tab.count(css(".cursor")) == 0
 }

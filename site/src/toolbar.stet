@@ -36,8 +36,8 @@ pub view Toolbar() {
         "Undo"
       </button>
       <button class="primary" on.click={press_end_day(event)}>
-        <Icon name={if evening.is_showing { icons.fast_forward } else { icons.moon }}/>
-        if evening.is_showing { "Skip ahead" } else { "End the day" }
+        <Icon name={icons.moon}/>
+        "End the day"
       </button>
     </div>
   </div>
