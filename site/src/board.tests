@@ -3,6 +3,7 @@
 import test_tabs { BrowserTab, css, open_blank_tab, open_tab }
 import ./playing { aim_at, count_at, cursor, end_day, has_chores, has_torch }
 import ./rules/cell { Cell }
+import ./season { visit_untended }
 
 with test_tabs
 
@@ -89,4 +90,15 @@ test "the pointer still aims true once the arrows have brought the sky into the 
     point(tab, x, y)
     expect cursor(tab) == Cell(x, y)
   }
+}
+
+test "a click cuts a tip that's four rows into the sky" {
+  tab = open_blank_tab()
+  tab.resize(1366, 800)
+  visit_untended(tab, "The Old Gaol", 12)
+  (pieces, tips) = (tab.count(css(".piece")), tab.count(css(".tip")))
+  tab.click("Show the sky")
+  click(tab, 11, -4)
+  expect count_at(tab, 11, -4, "") == 0 and tab.count(css(".piece")) == pieces - 1
+  expect tab.count(css(".tip")) == tips - 1 + 5 and has_chores(tab, 2)
 }
