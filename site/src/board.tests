@@ -3,6 +3,8 @@
 import test_tabs { BrowserTab, css, open_blank_tab, open_tab }
 import ./playing { aim_at, count_at, cursor, end_day, has_chores, has_torch }
 import ./rules/cell { Cell }
+import ./rules/game { replay }
+import ./rules/levels { levels }
 import ./season { visit_untended }
 
 with test_tabs
@@ -22,6 +24,12 @@ fn drag(tab: BrowserTab, from: (Int, Int), to: (Int, Int)) {
 }
 
 fn click(tab: BrowserTab, x: Int, y: Int) { drag(tab, (x, y), (x, y)) }
+
+fn tap(tab: BrowserTab, x: Int, y: Int) {
+  (across, down) = spot(x, y)
+  tab.finger_down(css("#board"), across, down)
+  tab.finger_up()
+}
 
 test "a click cuts the piece under the pointer, in a window of any shape" {
   tab = open_tab("/")
@@ -54,10 +62,8 @@ test "a finger's first tap aims, and its second cuts" {
   tab = open_blank_tab()
   tab.add_touch_screen()
   tab.visit("/")
-  (across, down) = spot(7, 9)
   for pieces_left in [15, 12] {
-    tab.finger_down(css("#board"), across, down)
-    tab.finger_up()
+    tap(tab, 7, 9)
     expect tab.count(css(".piece")) == pieces_left
   }
 }
@@ -101,4 +107,22 @@ test "a click cuts a tip that's four rows into the sky" {
   click(tab, 11, -4)
   expect count_at(tab, 11, -4, "") == 0 and tab.count(css(".piece")) == pieces - 1
   expect tab.count(css(".tip")) == tips - 1 + 5 and has_chores(tab, 2)
+}
+
+test "a mouse or a finger can aim at every row of the beanstalk, in a window of any shape" {
+  set_time_limit(120s)
+  window = each((1366, 800), (1900, 620), (640, 360), (390, 800))
+  level = levels[each(0, 1)]
+  tab = open_blank_tab()
+  tab.resize(window.0, window.1)
+  visit_untended(tab, level.title, level.days)
+  if tab.is_visible("Show the sky") { tab.click("Show the sky") }
+  stems = replay(level, List.filled(level.days - 1, :end_day)).plant.pieces.keys()
+  for row, cell in Map.of(stems, stem => (stem.y, stem)) {
+    if row % 2 == 0 { point(tab, cell.x, cell.y) } else { tap(tab, cell.x, cell.y) }
+    expect cursor(tab) == cell
+  }
+
+  frame = tab.bounding_box(css(".stage"))
+  expect tab.bounding_boxes(css(".piece, .forecast")).all(drawn => drawn.y >= frame.y)
 }
