@@ -12,12 +12,13 @@ It's written in Stet, whose pages are experimental. It has only been tried in Ch
 ## Open questions for the owner
 
 - **Should a shoot turn away from a light the moment that it's smothered?** Today it heads there for the rest of that step, which changes about one new piece in 55 in random play. Far more rarely, a shoot sees through a slab that was broken in the same step. The dashed lines foretell both. Changing either would change how saved seasons replay.
-- **Should a mouse or a finger reach the whole sky?** A phone or a wide window shows none of it, so only the arrow keys can cut, tie or untie up there. No dungeon needs that for three stars. Always showing it would make the dungeon much smaller.
 - **Should the red crosses promise a way?** Today they mark one set of stems that's in the way, which may not be the cheapest to clear, and a cut there can take a stem that was needed for climbing. In an untended Old Gaol on day 10, the wizard has "1 stem in the way", and neither cutting nor tying it lets him through. The advice under the picture does say when a move opens or shuts a way.
 
 ## How to play
 
-You have three chores a day, to **cut** a stem, **tie** one or **move a torch**. Point at something to see what your tool would do, and click to do it. On a touch screen, tap once to see and again to do. On a keyboard, the arrows aim and Enter acts, and `?` opens the help. The arrows follow the beanstalk into the sky, and the picture makes room or scrolls to keep them in sight. A pointer reaches only as much sky as is showing.
+You have three chores a day, to **cut** a stem, **tie** one or **move a torch**. Point at something to see what your tool would do, and click to do it. On a touch screen, tap once to see and again to do. On a keyboard, the arrows aim and Enter acts, and `?` opens the help. The arrows follow the beanstalk into the sky, and the picture makes room or scrolls to keep them in sight.
+
+Show the sky is offered whenever a piece is above the plan. While it's on, the picture takes in the whole sky, and each tool works there as it does below. It isn't a move, isn't saved, and starts off in each dungeon that you open. If a cut empties the sky, it stays on until you press it again or the day changes, so that the picture doesn't jump under the pointer.
 
 When you end the day, each resident whose way is open takes it, and then the beanstalk grows along the dashed lines. Nothing is random. Undo goes back as far as you like, and the browser remembers each season. Start over and Play again can't be undone, so they ask first. Tabs share their seasons, and all show the same dungeon.
 

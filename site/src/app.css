@@ -16,7 +16,8 @@
 }
 
 aside { grid-area: 1 / 2 / -1; overflow-y: auto }
-h2 { margin: 0 0 0.5rem; font: 600 1.5rem var(--font-heading) }
+.day { display: flex; align-items: center; justify-content: space-between; padding-block: 0.15rem 0.35rem }
+h2 { margin: 0; font: 600 1.5rem var(--font-heading) }
 .news { margin: 0.8rem 0.2rem; font: italic 1.08rem / 1.35 var(--font-heading); color: var(--nameplate) }
 
 /* It has room for two lines, so that the picture doesn't move under the pointer when it wraps. */
@@ -35,7 +36,8 @@ h2 { margin: 0 0 0.5rem; font: 600 1.5rem var(--font-heading) }
   .workplace { grid-template: none / minmax(0, 1fr); align-content: start }
   .caption { height: 3.9em; font-size: 1rem }
   aside { display: contents }
-  h2 { order: -1; margin: 0; font-size: 1.2rem }
+  .day { order: -1; padding: 0 }
+  h2 { font-size: 1.2rem }
 }
 
 /* The evening's news has to fit beside Skip ahead. */

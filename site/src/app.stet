@@ -1,5 +1,5 @@
 import widgets/dialog
-import ./board { Board }
+import ./board { Board, SkyButton }
 import ./cutaway { Cutaway }
 import ./evening
 import ./hand
@@ -45,7 +45,10 @@ view Workplace() {
     </div>
     <Toolbar/>
     <aside>
-      <h2>"Day {@game.day} of {@game.level.days}"</h2>
+      <div class="day">
+        <h2>"Day {@game.day} of {@game.level.days}"</h2>
+        <SkyButton/>
+      </div>
       <Roster game={@game}/>
       <p class="news">
         {if @game.day == 1 { @game.level.story } else { news(@game) }}

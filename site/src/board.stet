@@ -8,6 +8,7 @@ import ./pictures/scene { Scene }
 import ./pictures/segments { joint_of }
 import ./pictures/stalk { Clippings }
 import ./rules/cell { Cell }
+import ./rules/dungeon { sky_height }
 import ./season
 
 live width = season.game.dungeon.width() * unit
@@ -16,7 +17,11 @@ live height = season.game.dungeon.height() * unit
 // The picture takes in this many rows above the plan, so that the arrow keys' cursor stays in it.
 // The pointer never changes that, or the picture would move under it.
 var sky_rows = 0
-live sky = @sky_rows * unit
+
+// Show the sky takes in all of it, with a row to spare for leaves, so that no cut moves the
+// picture.
+var shows_sky = false
+live sky = (if @shows_sky { sky_height + 1 } else { @sky_rows }) * unit
 
 live planned = hand.preview else season.game
 
@@ -102,6 +107,7 @@ pub view Board() {
   // On a phone the picture scrolls sideways, and the beanstalk starts near its middle.
   task center {
     @sky_rows = 0
+    @shows_sky = false
     await next_draw()
     Window.scroll("stage", max((@width * 7 / 10 - Window.size().0) / 2, 0), 0)
   }
@@ -138,6 +144,21 @@ pub view Board() {
       }
     </svg>
   </div>
+}
+
+// If a cut empties the sky while it's showing, the button stays for the rest of that day.
+pub view SkyButton() {
+  live is_needed = evening.shown.plant.top_row() < 0
+
+  task close_empty_sky {
+    restart on evening.shown.day
+
+    if not @is_needed { @shows_sky = false }
+  }
+
+  if @is_needed or @shows_sky {
+    <button aria-pressed={@shows_sky} on.click={@shows_sky = not @shows_sky}>"Show the sky"</button>
+  }
 }
 
 // What the evening and the night will bring, if the move that's aimed at is made.

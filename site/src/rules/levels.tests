@@ -75,7 +75,7 @@ test "every level can be played without missing an errand" {
   }
 }
 
-test "no level needs a move above its plan, which a phone or a wide window doesn't show" {
+test "no level needs a move above its plan, which the usual picture may not show" {
   for index, level in levels {
     var game = Game(level)
     for move in perfect_moves(index) {
