@@ -1,5 +1,9 @@
-import test_tabs { BrowserTab, css, open_tab }
-import ./playing { end_day, use_at }
+import test_tabs { BrowserTab, css, open_blank_tab, open_tab }
+import ./playing { end_day, play_all, use_at }
+import ./pictures/geometry { at }
+import ./rules/dungeon { Dungeon }
+import ./rules/levels { levels }
+import ./season { visit_untended }
 
 with test_tabs
 
@@ -82,4 +86,17 @@ test "the cross on a stem that has grown into the troll's den isn't hidden behin
 
   // This step fails if anything else is on top at that point.
   tab.point_at(css(".cross[transform='translate(980 620)']"), 5.0, 5.0)
+}
+
+test "clearing the wizard's crosses opens his way, though a cut takes a stem that he'd climb" {
+  set_time_limit(120s)
+  tab = open_blank_tab()
+  visit_untended(tab, "The Old Gaol", 10)
+  gaol = Dungeon(levels[1].plan)
+  crosses = gaol
+    .cells_where(_ => true)
+    .filter(cell => tab.count(css("[data-resident=wizard] .cross[transform='{at(cell)}']")) > 0)
+  expect card(tab, "wizard")[1] == "{crosses.size.with_noun("stem")} in the way"
+  play_all(tab, crosses.map(cell => if gaol.at(cell) == :door { :cut(cell) } else { :tie(cell) }))
+  expect card(tab, "wizard")[1] == "The way is open"
 }
