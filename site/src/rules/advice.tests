@@ -3,10 +3,10 @@ import random
 import ./levels { levels }
 
 type LevelIndex = Int where 0 <= it < 3
-type Pick = Int where 0 <= it < 1000
-type Step = cut(Pick) | tie(Pick) | untie(Pick) | move_torch(Pick, Pick) | end_day
+pub type Pick = Int where 0 <= it < 1000
+pub type Step = cut(Pick) | tie(Pick) | untie(Pick) | move_torch(Pick, Pick) | end_day
 
-fn move_for(game: Game, step: Step) -> Move {
+pub fn move_for(game: Game, step: Step) -> Move {
   stems = game.plant.pieces.keys()
   torches = game.dungeon.torches
   walls = game.dungeon.cells_where(tile => tile == :air)

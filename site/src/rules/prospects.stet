@@ -4,6 +4,8 @@ import ./dungeon { Dungeon }
 import ./errands { Errand, Resident }
 import ./game { Game }
 import ./routes { Overgrowth, find_route }
+import ./way { can_clear, is_cleared, is_way }
+import ./plant { Plant }
 
 // Only an open route is ever walked. The others show the player where a way could be made.
 pub type Prospect =
@@ -12,9 +14,34 @@ pub type Prospect =
   | too_thin(route: List<Cell>)
   | no_way
 
+spec fn is_open_with(game: Game, plant: Plant, errand: Errand, route: [Cell]) -> Bool {
+  is_way(game.dungeon, plant, route, game.level.cell_of(errand.from), game.level.cell_of(errand.to))
+}
+
 pub fn prospect(game: Game, errand: Errand) -> Prospect {
   claim (result is :open(_)) == (game.route_for(errand) is not none)
   claim if result is :open(route) { game.is_open(errand, route) }
+
+  // Clearing the crosses opens the route that's shown.
+  claim if result is :blocked(route, crosses) {
+    can_clear(game.dungeon, game.plant, crosses) and every after: Plant {
+      if is_cleared(game.dungeon, game.plant, crosses, after) {
+        is_open_with(game, after, errand, route)
+      }
+    }
+  }
+
+  // If there are no crosses, then none would have opened a way.
+  claim if result is :too_thin(_) | :no_way {
+    every crosses: List<Cell> {
+      every after: Plant {
+        if can_clear(game.dungeon, game.plant, crosses)
+            and is_cleared(game.dungeon, game.plant, crosses, after) {
+          every route: List<Cell> { not is_open_with(game, after, errand, route) }
+        }
+      }
+    }
+  }
 
   if game.route_for(errand) is some(route) { return :open(route) }
   (from, to) = (game.level.cell_of(errand.from), game.level.cell_of(errand.to))

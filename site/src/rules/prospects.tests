@@ -1,6 +1,9 @@
+import random
+import ./advice { Step, move_for }
 import ./game { Move, replay }
 import ./levels { levels, perfect_moves }
-import ./routes { is_obstacle }
+import ./routes { find_way, is_obstacle }
+import ./plant { Plant }
 
 fn cellar_after(moves: [Move]) -> Game { replay(levels[0], moves) }
 
@@ -32,4 +35,65 @@ test "a monster that has eaten has nothing due until its next meal" {
   game = cellar_after([:tie(Cell(7, 11)), :tie(Cell(12, 11)), :end_day])
   expect due_errands(game).is_empty()
   expect next_errand(game, :troll)?.first_day == 3
+}
+
+// Clears the crosses as a player with chores and twine to spare would.
+fn after_clearing(game: Game, crosses: [Cell]) -> Plant {
+  var plant = game.plant
+  for cell in crosses {
+    if game.dungeon.at(cell) == :door and plant.has(cell) { plant.cut(cell) }
+  }
+
+  for cell in crosses {
+    if plant.has(cell) { plant.tie(cell) }
+  }
+
+  plant
+}
+
+// Tries every choice of doors. A tie never shuts a way, so all that's left is tied.
+fn could_be_opened(game: Game, errand: Errand) -> Bool {
+  (from, to) = (game.level.cell_of(errand.from), game.level.cell_of(errand.to))
+  stems = game.plant.pieces.keys()
+  var choices: List<List<Cell>> = [stems.filter(cell => game.dungeon.at(cell) != :door)]
+  for door in stems.filter(cell => game.dungeon.at(cell) == :door) {
+    choices += choices.map(crosses => crosses + [door])
+  }
+
+  choices.any(
+    crosses => find_way(game.dungeon, after_clearing(game, crosses), from, to) is not none
+  )
+}
+
+fn check_crosses(game: Game) {
+  for errand in cast(game).filter_map(resident => next_errand(game, resident)) {
+    match prospect(game, errand) {
+      :open(_) => continue
+      :blocked(trail, crosses) => {
+        expect Set.of(crosses).size == crosses.size and crosses.all(cell => trail.has(cell))
+        expect trail.first() == game.level.cell_of(errand.from)
+        expect trail.last() == game.level.cell_of(errand.to)
+        plant = after_clearing(game, crosses)
+
+        // With every other cell shut, the trail itself has to be open.
+        var growth = Overgrowth(game.dungeon, plant)
+        growth.obstacles.extend(
+          trail.flat_map(cell => cell.neighbors()).filter(cell => not trail.has(cell))
+        )
+        expect find_route(game.dungeon, growth, trail[0], trail[trail.size - 1])?.size == trail.size
+      }
+      :too_thin(_) | :no_way => expect not could_be_opened(game, errand)
+    }
+  }
+}
+
+test "all season, the crosses open their trail, and are missing only if none would" (seed: u8) {
+  set_time_limit(120s)
+  var rng = random.new(seed), game = Game(levels[seed % 3])
+  while not game.is_over() {
+    (a, b) = (rng.below(1000), rng.below(1000))
+    steps: List<Step> = [:cut(a), :tie(a), :move_torch(a, b), :end_day, :end_day, :end_day]
+    check_crosses(game)
+    game.play(move_for(game, steps[rng.below(steps.size)])) catch _ { continue }
+  }
 }

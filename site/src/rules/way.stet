@@ -37,3 +37,27 @@ pub spec fn is_way(dungeon: Dungeon, plant: Plant, route: [Cell], from: Cell, to
     and (every cell in route { is_safe(dungeon, plant, cell) })
     and every i in 1..route.size { is_stride(dungeon, plant, route[i - 1], route[i]) }
 }
+
+// Each cross is on a stem, and none asks for a bean to be cut.
+pub spec fn can_clear(dungeon: Dungeon, plant: Plant, crosses: [Cell]) -> Bool {
+  every cross in crosses {
+    plant.has(cross) and (dungeon.at(cross) != :door or plant.pieces[cross].parent is not none)
+  }
+}
+
+// Whether a piece goes when each crossed stem that's in a doorway is cut.
+pub spec fn falls(dungeon: Dungeon, plant: Plant, crosses: [Cell], cell: Cell) -> Bool {
+  any cross in crosses { dungeon.at(cross) == :door and plant.bears(cross, cell) }
+}
+
+// The beanstalk after those cuts, with each other crossed stem that's left tied.
+pub spec fn is_cleared(dungeon: Dungeon, before: Plant, crosses: [Cell], after: Plant) -> Bool {
+  every cell: Cell {
+    if falls(dungeon, before, crosses, cell) {
+      not after.has(cell)
+    } else {
+      after.pieces.get(cell) == before.pieces.get(cell)
+        and after.ties.has(cell) == (before.ties.has(cell) or crosses.has(cell))
+    }
+  }
+}
