@@ -12,7 +12,6 @@ It's written in Stet, whose pages are experimental. It has only been tried in Ch
 ## Open questions for the owner
 
 - **Should a shoot turn away from a light the moment that it's smothered?** Today it heads there for the rest of that step, which changes about one new piece in 55 in random play. Far more rarely, a shoot sees through a slab that was broken in the same step. The dashed lines foretell both. Changing either would change how saved seasons replay.
-- **Should the red crosses promise a way?** Today they mark one set of stems that's in the way, which may not be the cheapest to clear, and a cut there can take a stem that was needed for climbing. In an untended Old Gaol on day 10, the wizard has "1 stem in the way", and neither cutting nor tying it lets him through. The advice under the picture does say when a move opens or shuts a way.
 
 ## How to play
 
@@ -34,6 +33,7 @@ The brief gives the idea. The numbers and the details are this game's own.
 - **Cuts** take the piece that you aim at and all that grew from it. A thick stem takes two chores, and a bean can't be cut.
 - **Ties.** A tied tip stops growing but still holds back its buds. Twine is limited, and untying is free.
 - **Routes.** A green stem blocks its cell unless it's tied, and any stem jams a door. A stem is thick, and can be climbed, once six pieces have grown beyond it. Residents can step across the hole in a broken slab. They go straight up or down by a ladder or a thick stem, and on the slant only by a thick stem that's clear of the stonework.
+- **Crosses** promise a way. Cut each of a resident's crossed stems that's in a doorway, then tie each other one that's left, and their dotted trail is open. That ignores your chores and twine, and may not be the cheapest way. The picture shows them once the errand is due, and the card counts them before then too. If a route looks merely blocked, but no cuts and ties would open one, there are no crosses and no trail.
 - **Stars.** You earn three for missing no errand, two for missing up to a quarter, and one for up to half.
 
 ## What's proved
@@ -49,6 +49,7 @@ These hold for any dungeon and any moves, whenever the code returns. The claims 
 - **A piece thickens by one for each piece that grows beyond it,** and by nothing else.
 - **Residents use only routes that are really open.** A route goes step by step from its start to its end. It never passes through stone, an untied green stem or a jammed door. Each cell has a floor, a ladder or a thick stem to hold the walker up, and each step up or down has a ladder or a thick stem to climb.
 - **Nobody is turned back while there's a way,** in that same sense. A resident who's due walks if any such route exists, and an errand is missed just if there's none on its last day.
+- **Clearing a resident's crosses opens their trail,** and no cross asks you to cut a bean. A shut way has no crosses only if no cuts and ties at all would open it. These claims describe the beanstalk after the clearing. That a run of real cuts and ties leaves it so is only tested.
 - **A move is made just when the rules allow it,** and costs just its chores. A refused move changes nothing, and you never have more ties than twine. A tool acts only on the cell that it's aimed at, and can ask for any chore that's allowed.
 - **The stars** follow from the number of errands missed.
 - **The page starts a season over only after you've said yes.** Which moves that or Undo removes is only tested.
@@ -66,7 +67,7 @@ These feed the proved rules or settle what they leave open, and are only tested.
 ## What's only tested
 
 - Everything on the screen: the drawings, the advice and forecasts, the cards, and the cutaway with its figures and stars.
-- Which cell the pointer, a finger or the keys aim at, and Undo, saving, replaying the saved moves, and two tabs at once.
+- Which cell the pointer, a finger or the keys aim at, Show the sky, a late click on Skip ahead, Undo, saving, replaying the saved moves, and two tabs at once.
 - That each dungeon can be won with three stars. The tests play a perfect season of each on the page, and check that none needs a move above its plan.
 
 ## The code

@@ -1,6 +1,8 @@
 import random
 import ./advice { Step, move_for }
+import ./errands { meals }
 import ./game { Move, replay }
+import ./level { Level }
 import ./levels { levels, perfect_moves }
 import ./routes { find_way, is_obstacle }
 import ./plant { Plant }
@@ -35,6 +37,22 @@ test "a monster that has eaten has nothing due until its next meal" {
   game = cellar_after([:tie(Cell(7, 11)), :tie(Cell(12, 11)), :end_day])
   expect due_errands(game).is_empty()
   expect next_errand(game, :troll)?.first_day == 3
+}
+
+test "a jammed door gets no cross if the only stem to climb grew through it" {
+  plan = """
+    .......
+    k......
+    #####~#
+    #..#..#
+    #..#..#
+    #aBD..#
+    #######
+    """
+  game = Game(Level { ..levels[0], plan, errands: meals(:troll, :den, [1]) })
+  but_for_the_door = Overgrowth { ..Overgrowth(game.dungeon, game.plant), obstacles: Set() }
+  expect find_route(game.dungeon, but_for_the_door, Cell(1, 5), Cell(0, 1)) is not none
+  expect prospect(game, game.level.errands[0]) == :no_way
 }
 
 // Clears the crosses as a player with chores and twine to spare would.

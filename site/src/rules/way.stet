@@ -39,7 +39,7 @@ pub spec fn is_way(dungeon: Dungeon, plant: Plant, route: [Cell], from: Cell, to
 }
 
 // Each cross is on a stem, and none asks for a bean to be cut.
-pub spec fn can_clear(dungeon: Dungeon, plant: Plant, crosses: [Cell]) -> Bool {
+spec fn can_clear(dungeon: Dungeon, plant: Plant, crosses: [Cell]) -> Bool {
   every cross in crosses {
     plant.has(cross) and (dungeon.at(cross) != :door or plant.pieces[cross].parent is not none)
   }
@@ -59,5 +59,34 @@ pub spec fn is_cleared(dungeon: Dungeon, before: Plant, crosses: [Cell], after: 
       after.pieces.get(cell) == before.pieces.get(cell)
         and after.ties.has(cell) == (before.ties.has(cell) or crosses.has(cell))
     }
+  }
+}
+
+pub spec fn is_opened_by(
+  dungeon: Dungeon,
+  plant: Plant,
+  crosses: [Cell],
+  route: [Cell],
+  from: Cell,
+  to: Cell,
+) -> Bool {
+  can_clear(dungeon, plant, crosses) and every after: Plant {
+    if is_cleared(dungeon, plant, crosses, after) { is_way(dungeon, after, route, from, to) }
+  }
+}
+
+// Whatever is cut or tied, the beans are left, and each piece that's left is unchanged.
+pub spec fn is_pruned(before: Plant, after: Plant) -> Bool {
+  (every cell, piece in after.pieces { before.pieces.get(cell) == piece })
+    and every cell, piece in before.pieces { piece.parent is not none or after.has(cell) }
+}
+
+pub spec fn is_shut(dungeon: Dungeon, plant: Plant, from: Cell, to: Cell) -> Bool {
+  every route: List<Cell> { not is_way(dungeon, plant, route, from, to) }
+}
+
+pub spec fn is_beyond_clearing(dungeon: Dungeon, plant: Plant, from: Cell, to: Cell) -> Bool {
+  every after: Plant {
+    if is_pruned(plant, after) { is_shut(dungeon, after, from, to) }
   }
 }
