@@ -100,3 +100,11 @@ test "clearing the wizard's crosses opens his way, though a cut takes a stem tha
   play_all(tab, crosses.map(cell => if gaol.at(cell) == :door { :cut(cell) } else { :tie(cell) }))
   expect card(tab, "wizard")[1] == "The way is open"
 }
+
+test "a card offers a hole once both slabs are broken" {
+  tab = open_blank_tab()
+  visit_untended(tab, "The Root Cellar", 8)
+  use_at(tab, 16, 8)
+  expect tab.count(css(".crack")) == 0 and tab.count(css(".way[data-resident=knight] *")) == 0
+  expect card(tab, "knight")[1] == "Needs a stem through a crack or hole"
+}
