@@ -1,7 +1,8 @@
 import test_tabs { BrowserTab, css, open_blank_tab, open_tab }
 import ./playing { end_day, play_all, use_at }
 import ./pictures/geometry { at }
-import ./rules/dungeon { Dungeon }
+import ./rules/dungeon { Dungeon, Tile }
+import ./rules/game { replay }
 import ./rules/levels { levels }
 import ./season { visit_untended }
 
@@ -107,4 +108,21 @@ test "a card offers a hole once both slabs are broken" {
   use_at(tab, 16, 8)
   expect tab.count(css(".crack")) == 0 and tab.count(css(".way[data-resident=knight] *")) == 0
   expect card(tab, "knight")[1] == "Needs a stem through a crack or hole"
+}
+
+test "after any cut on any day, a card that asks for a stem names an opening that's there" (
+  dungeon: u8,
+  days: u8,
+  pick: u8,
+) {
+  set_time_limit(120s)
+  level = levels[dungeon % 3]
+  morning = replay(level, List.filled(days % level.days, :end_day))
+  stems = morning.plant.pieces.keys()
+  game = morning.after(:cut(stems[pick % stems.size])) else morning
+  openings = [Tile.crack, Tile.hole].filter(tile => game.dungeon.tiles.any(row => row.has(tile)))
+  for errand in level.errands {
+    words = describe(prospect(game, errand))
+    expect not words.starts_with("Needs") or openings.any(tile => words.contains(tile.name))
+  }
 }
