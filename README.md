@@ -33,7 +33,7 @@ The brief gives the idea. The numbers and the details are this game's own.
 - **Cuts** take the piece that you aim at and all that grew from it. A thick stem takes two chores, and a bean can't be cut.
 - **Ties.** A tied tip stops growing but still holds back its buds. Twine is limited, and untying is free.
 - **Routes.** A green stem blocks its cell unless it's tied, and any stem jams a door. A stem is thick, and can be climbed, once six pieces have grown beyond it. Residents can step across the hole in a broken slab. They go straight up or down by a ladder or a thick stem, and on the slant only by a thick stem that's clear of the stonework.
-- **Crosses** promise a way. Cut each of a resident's crossed stems that's in a doorway, then tie each other one that's left, and their dotted trail is open. That ignores your chores and twine, and may not be the cheapest way. The picture shows them once the errand is due, and the card counts them before then too. If a route looks merely blocked, but no cuts and ties would open one, there are no crosses and no trail.
+- **Crosses** promise a way. Cut each of a resident's crossed stems that's in a doorway, then tie each other one that's left, and their dotted trail is open. That ignores your chores and twine, and may not be the cheapest way. The picture shows them once the errand is due, and the card counts them before then too. If a route looks merely blocked, but no cuts and ties would open one, there are no crosses and no trail, and the card says "Needs a stem through a crack or hole".
 - **Stars.** You earn three for missing no errand, two for missing up to a quarter, and one for up to half.
 
 ## What's proved

@@ -46,7 +46,7 @@ fn describe(outlook: Prospect) -> Text {
     :open(_) => "The way is open"
     :blocked(_, obstacles) => "{obstacles.size.with_noun("stem")} in the way"
     :too_thin(_) => "The stem is too thin to climb"
-    :no_way => "Needs a stem through a crack"
+    :no_way => "Needs a stem through a crack or hole"
   }
 }
 

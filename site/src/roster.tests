@@ -21,7 +21,8 @@ test "each card says where its resident is going, and what's in the way" {
   tab = open_tab("/")
   expect card(tab, "troll") == ["To the larder, by day 2", "1 stem in the way"]
   expect card(tab, "wizard") == ["To the library, days 4 to 5", "The way is open"]
-  expect card(tab, "knight") == ["To the treasury, days 8 to 10", "Needs a stem through a crack"]
+  expect card(tab, "knight")
+    == ["To the treasury, days 8 to 10", "Needs a stem through a crack or hole"]
   expect tab.count(css(".way")) == 1 and tab.count(css(".cross")) == 1
   expect tab.count(css(".cross[transform='translate(300 460)']")) == 1
   expect tab.attribute(css("[data-resident=knight] .errand"), "x") == "71"
