@@ -3,15 +3,11 @@
 A turn-based puzzle in a web page. You're the caretaker of a dungeon that a giant beanstalk is growing through, with monsters to feed and visitors to let in. Every tip that you cut wakes the buds behind it. There are three dungeons, and each season ends with a cutaway of the whole overgrown place.
 
     stet run --watch    # serves it at http://127.0.0.1:8080
-    stet test           # runs the tests, some of them in Chromium
+    stet test           # runs the tests, many of them in Chromium
     stet prove          # proves the claims
     stet release        # writes the site to site/dist
 
 It's written in Stet, whose pages are experimental. It has only been tried in Chromium.
-
-## Open questions for the owner
-
-- **Should a shoot turn away from a light the moment that it's smothered?** Today it heads there for the rest of that step, which changes about one new piece in 55 in random play. Far more rarely, a shoot sees through a slab that was broken in the same step. The dashed lines foretell both. Changing either would change how saved seasons replay.
 
 ## How to play
 
@@ -28,7 +24,7 @@ Skip ahead is offered only during the evening, and hurries to the morning. So do
 The brief gives the idea. The numbers and the details are this game's own.
 
 - **Buds.** Every second piece has a bud, and so does the stump of a cut. A bud sleeps while a living tip is at most nine pieces above it along the stem, and otherwise wakes and becomes a tip.
-- **Growth.** Each tip takes two steps a night, turning by at most a right angle, toward the brightest light that it can see. In the dark it heads up, and if it's boxed in it withers. It breaks through a cracked slab from either side, never clips a corner of the stonework, and stops nine rows above the plan. In each step the tips move in turn, by the lights that were shining when the step began, so one may find that another has just taken a cell or opened a slab.
+- **Growth.** Each tip takes two steps a night, turning by at most a right angle, toward the brightest light that it can see. In the dark it heads up, and if it's boxed in it withers. It breaks through a cracked slab from either side, never clips a corner of the stonework, and stops nine rows above the plan. In each step the tips move in turn, by the lights that were shining when the step began, so one may head for a light that another has just smothered, or find that another has just taken a cell or opened a slab.
 - **Light** comes from torches, the lantern on each door, cracks and the sun. It fades with distance, and stone and unbroken slabs stop it. Holes, ladders, doors and leaves don't, but a stem in a light's own cell smothers it. A torch hangs on a bare patch of wall below ground, and never in a hole.
 - **Cuts** take the piece that you aim at and all that grew from it. A thick stem takes two chores, and a bean can't be cut.
 - **Ties.** A tied tip stops growing but still holds back its buds. Twine is limited, and untying is free.
@@ -72,10 +68,10 @@ These feed the proved rules or settle what they leave open, and are only tested.
 
 ## The code
 
-- site/src/rules has the game, with no vars or views, and all the claims about it. Start with plant.stet, growth.stet, routes.stet and game.stet.
+- site/src/rules has the game, with no vars or views, and all the claims about it. Start with plant.stet, growth.stet, routes.stet and game.stet. clearing.stet chooses the crosses.
 - There, step.stet, turn.stet and way.stet word the rules for the claims, and are never run. Keep them apart from the code that they judge. lemmas/ has the longer proofs.
 - site/src/pictures draws it in SVG.
-- In site/src, season.stet keeps the moves, hand.stet the tool and its aim, and evening.stet the animation. The rest are the page's views, and app.stet has the claims about starting over.
+- In site/src, season.stet keeps the moves, hand.stet the tool and its aim, and evening.stet the animation and where Skip ahead last was. The rest are the page's views, and app.stet has the claims about starting over.
 
 The page uses Stet's look, icons, dialog, shortcuts and extra/zoomable, which holds the cutaway. It leaves out these parts:
 
