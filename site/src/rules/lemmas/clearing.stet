@@ -54,6 +54,8 @@ proof fn crosses_open_route(
   claim is_opened_by(dungeon, plant, crosses, route, from, to)
 
   prove every cell in crosses { not left.obstacles.has(cell) }
+
+  // No cut takes a stem that the route climbs.
   prove every cell in left.climbable { not falls(dungeon, plant, crosses, cell) }
   prove every cell in crosses {
     if dungeon.at(cell) == :door { falls(dungeon, plant, crosses, cell) }
