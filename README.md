@@ -17,7 +17,7 @@ Show the sky is offered whenever a piece is above the plan. While it's on, the p
 
 When you end the day, each resident whose way is open takes it, and then the beanstalk grows along the dashed lines. Nothing is random. Undo goes back as far as you like, and the browser remembers each season. Start over and Play again can't be undone, so they ask first. Tabs share their seasons, and all show the same dungeon.
 
-Skip ahead is offered only during the evening, and hurries to the morning. So do End the day and its key, which work as usual as soon as the morning shows. For a second after Skip ahead goes, a click where it was does nothing, even if the season's end has put another control there.
+Skip ahead is offered only during the evening, and hurries to the morning. So do End the day and its key, which work as usual as soon as the morning shows, though a double click counts once. For a second after Skip ahead goes, a click where it was does nothing, even if the season's end has put another control there.
 
 ## The rules
 
