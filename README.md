@@ -13,11 +13,36 @@ It's written in Stet, whose pages are experimental. It has only been tried in Ch
 
 You have three chores a day, to **cut** a stem, **tie** one or **move a torch**. Point at something to see what your tool would do, and click to do it. On a touch screen, tap once to see and again to do. On a keyboard, the arrows aim and Enter acts, and `?` opens the help. The arrows follow the beanstalk into the sky, and the picture makes room or scrolls to keep them in sight.
 
-Show the sky is offered whenever a piece is above the plan. While it's on, the picture takes in the whole sky, and each tool works there as it does below. It isn't a move, isn't saved, and starts off in each dungeon that you open. If a cut empties the sky, it stays on until you press it again or the day changes, so that the picture doesn't jump under the pointer.
+Show the sky is offered whenever a piece is above the plan, today or on the morning that you're looking at, leaving aside any move that you're aiming at. While it's on, the picture takes in the whole sky, and each tool works there as it does below. It isn't a move, isn't saved, and starts off in each dungeon that you open. If a cut or the slider empties the sky, it stays on until you press it again or today changes, so that the picture doesn't jump under the pointer.
 
 When you end the day, each resident whose way is open takes it, and then the beanstalk grows along the dashed lines. Nothing is random. Undo goes back as far as you like, and the browser remembers each season. Start over and Play again can't be undone, so they ask first. Tabs share their seasons, and all show the same dungeon.
 
 Skip ahead is offered only during the evening, and hurries to the morning. So do End the day and its key, which work as usual as soon as the morning shows, though a double click counts once. For a second after Skip ahead goes, a click where it was does nothing, even if the season's end has put another control there.
+
+On a phone of 390 by 800, the picture shrinks if it has to, so that the tools, the slider, the tally, Undo and End the day stay on screen with it, even with the sky showing. Arrows at its edges show that it scrolls sideways, and the advice says "Tap".
+
+### Look ahead
+
+The slider runs from today to five days on, but never past the season's last day, when it's disabled. The key `.` looks a day later, and `,` a day earlier. While a later day is chosen:
+
+- **The picture and the cards** show that morning, as it would be if you only ended days, with that night's dashed shoots. They're framed in blue, and the picture says "Looking at day 6". Growth that's still to come is pale. "Day 1 of 10", the chores, the twine and the news stay today's.
+- **The tally** counts the errands missed in the whole season by the end of that day. For the last day it adds the stars that you'd earn, without awarding them.
+- **Your tools work on today's dungeon.** A pale stem can't be cut or tied, and a click on one doesn't snap to a stem beside it. It doesn't stop you lifting or hanging a torch. The advice is about today's stems, and doesn't send you to the crosses, which may be on pale ones.
+- **Aiming at a move** shows that morning as the move would leave it, and the tally adds "instead of 3" if the count differs. What a cut would take today is still marked in red, and whatever would grow back there is pale. A refused move previews nothing.
+
+Changing the day keeps your aim and a lifted torch. A mouse stops aiming when it leaves the picture, so use the keys to watch its move play out. Neither aiming nor sliding shifts the picture or a control, except that the picture still makes room for the arrow keys.
+
+The chosen day stays through chores, Undo and nights. The evening shows what really happens, even if you move the slider, and the chosen day comes back in the morning. Once today reaches it, the slider rests at today until you move it. If Undo leaves it more than five days off, it becomes the farthest one allowed.
+
+Looking isn't a move and isn't saved, and each tab has its own. It goes back to today when you reload, start over or open another dungeon. Another tab's moves count as they would here, but its Start over counts as a long Undo.
+
+## What must always hold
+
+These bind every later change.
+
+- **Every saved season replays exactly as before.** Only its moves are saved, so nothing may change what a move or a night does in an existing dungeon.
+- **What Look ahead shows is exactly what happens** if you make the move that you're aiming at, if any, and then only end days.
+- **Looking ahead never changes your season or your best stars.**
 
 ## The rules
 
