@@ -1,4 +1,5 @@
-import test_tabs { BrowserTab, open_blank_tab, wait }
+import test_tabs { BrowserTab, css, open_blank_tab, wait }
+import ./playing { count_at, has_torch }
 
 with test_tabs
 
@@ -8,6 +9,15 @@ pub fn visit_untended(tab: BrowserTab, title: Str, day: Int) {
   seasons.records[title] = Record { moves: List.filled(day - 1, :end_day) }
   tab.store(:local, "pruning-the-dungeon", json.encode(seasons))
   tab.visit("/")
+}
+
+test "a season that was saved before Look ahead opens as it was left" {
+  text = `{"title":"The Root Cellar","records":{"The Root Cellar":{"moves":[{"tie":{"x":7,"y":11}},{"untie":{"x":7,"y":11}},{"cut":{"x":7,"y":9}},{"move_torch":[{"x":16,"y":9},{"x":12,"y":7}]},"end_day"],"best_stars":2}}}`
+  tab = open_blank_tab()
+  tab.store(:local, "pruning-the-dungeon", text)
+  tab.visit("/")
+  expect tab.is_visible("Day 2 of 10") and has_torch(tab, 12, 7) and count_at(tab, 7, 11, "") == 0
+  expect tab.count(css(".piece")) == 22 and tab.count(css(".earned")) == 2
 }
 
 type LevelIndex = Int where 0 <= it < 3

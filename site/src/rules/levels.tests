@@ -1,3 +1,5 @@
+import codec
+import sha256
 import ./cell { Cell }
 import ./dungeon { Dungeon, find_marks }
 import ./game { Game, Move }
@@ -73,6 +75,58 @@ test "every level can be played without missing an errand" {
     for move in perfect_moves(index) { game.play(move) }
     expect game.is_over() and game.outcomes.all(outcome => outcome is :walked(_, _))
   }
+}
+
+fn in_any_order(cells: [Cell]) -> Text { cells.map(cell => "{cell.x} {cell.y}").sorted().join(",") }
+
+// A digest of the game after each move.
+fn fingerprint(level: Level, moves: [Move]) -> Text {
+  var game = Game(level), hash = sha256.Sha256()
+  for move in moves {
+    game = game.after(move) else continue
+    plant = game.plant
+    for cell in plant.pieces.keys().sorted_by(cell => (cell.x, cell.y)) {
+      piece = plant.pieces[cell]
+      hash.add("{in_any_order([cell, piece.parent else cell])} {piece.girth};")
+    }
+
+    holes = game.dungeon.cells_where(tile => tile == :hole)
+    for cells in [
+      plant.tips.keys(),
+      plant.buds.keys(),
+      plant.ties.keys(),
+      game.dungeon.torches,
+      holes,
+    ] {
+      hash.add("{in_any_order(cells)};")
+    }
+
+    for outcome in game.outcomes {
+      hash.add(if outcome is :walked(day, _) { "walked {day};" } else { "{outcome == :missed};" })
+    }
+
+    hash.add("{game.day} {game.chores} {game.spare_twine()} {game.stars()};")
+  }
+
+  codec.hex(hash.digest()[..8])
+}
+
+// These were recorded before Look ahead was added. If one changes, so do players' saved seasons.
+test "a perfect, an untended and a muddled season of each level replay as they always have" {
+  set_time_limit(120s)
+  var found = List<Text>()
+  for index, level in levels {
+    perfect = perfect_moves(index)
+    for moves in [perfect, List.filled(level.days, Move.end_day), perfect[1..].list()] {
+      found.push(fingerprint(level, moves))
+    }
+  }
+
+  expect found == [
+    "6f4a42618fefa528", "16fa48bea2bea1e5", "a367fbf6a81fcbf3", "9626a046211128aa",
+    "66a5c7f1e99221e1", "f4532c409f81d985", "780596c1efd35e4c", "f220a7aa2b5ed9a2",
+    "1da7534df23c034a",
+  ]
 }
 
 test "no level needs a move above its plan, which the usual picture may not show" {
