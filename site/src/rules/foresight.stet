@@ -1,0 +1,47 @@
+// Later days, as they'd be if the caretaker did nothing more but end days.
+import ./game { Game, Move, replay }
+
+pub const days_ahead = 5
+
+pub fn farthest_day(game: Game) -> Int {
+  claim result <= game.day + 5 and result <= game.level.days
+  claim result == game.day + 5 or result == game.level.days
+
+  min(game.day + days_ahead, game.level.days)
+}
+
+// The later day to show when this one has been chosen, or none for today.
+pub fn day_to_show(game: Game, chosen: Int) -> Int? {
+  claim (result is none) == (chosen <= game.day or game.level.days <= game.day)
+  claim if result is some(day) { game.day < day <= game.day + 5 and day <= game.level.days }
+  claim if result is some(day) {
+    day == chosen or (day < chosen and (day == game.day + 5 or day == game.level.days))
+  }
+
+  day = min(chosen, farthest_day(game))
+  if day > game.day { day } else { none }
+}
+
+// One day, as it begins and once it has been ended.
+pub data Glimpse { morning: Game, next_morning: Game }
+
+pub fn glimpse(game: Game, day: Int) -> Glimpse {
+  require game.day <= day <= game.level.days
+  claim result.morning.day == day and result.next_morning.day == day + 1
+
+  var morning = game
+  while morning.day < day { morning = tomorrow(morning) }
+  next_morning = tomorrow(morning)
+  Glimpse { morning, next_morning }
+}
+
+fn tomorrow(game: Game) -> Game {
+  game.after(:end_day) else panic("any day of the season can be ended")
+}
+
+// `unaimed` is the same day without the move that's aimed at.
+pub fn tally(seen: Glimpse, unaimed: Glimpse) -> Text {
+  (missed, otherwise) = (seen.next_morning.missed_count(), unaimed.next_morning.missed_count())
+  count = "{missed} missed by the end of day {seen.morning.day}"
+  if missed == otherwise { count } else { "{count}, instead of {otherwise}" }
+}
