@@ -8,6 +8,7 @@
   --gold: #f2c879;
   --open: #8fe8ff;
   --shut: #ff8f80;
+  --ahead: #a9c8ff;
   --panel: #221d31;
   --portrait: #3d3654;
 

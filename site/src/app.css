@@ -15,7 +15,10 @@
   gap: 0.6rem 1rem;
 }
 
-aside { grid-area: 1 / 2 / -1; overflow-y: auto }
+aside { grid-area: 1 / 2 / -1; display: flex; flex-direction: column; min-height: 0 }
+
+/* Only this scrolls, so that a scroll bar which comes with longer cards shifts no control. */
+.residents { overflow-y: auto }
 .day { display: flex; align-items: center; justify-content: space-between; padding-block: 0.15rem 0.35rem }
 h2 { margin: 0; font: 600 1.5rem var(--font-heading) }
 .news { margin: 0.8rem 0.2rem; font: italic 1.08rem / 1.35 var(--font-heading); color: var(--nameplate) }

@@ -10,6 +10,7 @@ import ./roster { Roster }
 import ./rules/advice { news }
 import ./season
 import ./skip { LateClickShield, SkipAhead }
+import ./slider { LookAhead }
 import ./toolbar { Toolbar }
 
 // A season's moves can't be brought back, so they're forgotten only when the player has said yes.
@@ -49,10 +50,13 @@ view Workplace() {
         <h2>"Day {@game.day} of {@game.level.days}"</h2>
         <SkyButton/>
       </div>
-      <Roster game={@game}/>
-      <p class="news">
-        {if @game.day == 1 { @game.level.story } else { news(@game) }}
-      </p>
+      <LookAhead/>
+      <div class="residents">
+        <Roster game={hand.foreseen?.morning else @game} is_ahead={hand.foreseen is not none}/>
+        <p class="news">
+          {if @game.day == 1 { @game.level.story } else { news(@game) }}
+        </p>
+      </div>
     </aside>
   </main>
 }

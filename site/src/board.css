@@ -1,3 +1,21 @@
+.frame { position: relative; display: grid; grid-template: minmax(0, 1fr) / minmax(0, 1fr); min-height: 0; border-radius: 10px }
+.frame.ahead { outline: 3px dashed var(--ahead) }
+
+/* It lies over the bottom row, which is all stone, so it hides no stem. */
+.looking {
+  position: absolute;
+  inset: auto 50% -0.3rem auto;
+  translate: 50%;
+  margin: 0;
+  padding: 0.15rem 0.9rem;
+  border-radius: 1rem;
+  background: var(--ahead);
+  font: 700 1.1rem / 1.25 var(--font-heading);
+  white-space: nowrap;
+  color: var(--ink);
+  pointer-events: none;
+}
+
 .stage { min-height: 0; overflow: auto hidden; border-radius: 10px; background: var(--mortar) }
 svg { display: block; width: 100%; height: 100%; user-select: none; outline-offset: -2px }
 svg.usable { cursor: pointer }

@@ -1,6 +1,7 @@
 // The dungeon as something to point at.
 import ./evening
 import ./hand
+import ./pictures/figures { figures }
 import ./pictures/folk { Folk, Ways }
 import ./pictures/geometry { Point, at, unit }
 import ./pictures/previews { CutPreview, Forecast, HeldBuds, LiftedTorch }
@@ -24,6 +25,9 @@ var shows_sky = false
 live sky = (if @shows_sky { sky_height + 1 } else { @sky_rows }) * unit
 
 live planned = hand.preview else season.game
+
+// At today, the only move that's drawn as if it were made is a torch's.
+live pictured = hand.foreseen?.morning else if hand.lifted is none { evening.shown } else { @planned }
 
 // What a press began on, and what letting go of it in the same cell should do.
 data Press { cell: Cell, should_act: Bool }
@@ -112,37 +116,40 @@ pub view Board() {
     Window.scroll("stage", max((@width * 7 / 10 - Window.size().0) / 2, 0), 0)
   }
 
-  <div id="stage" class="stage">
-    <svg
-      id="board"
-      class.usable={hand.intent is not none and not hand.is_refused}
-      viewBox="0 {-@sky} {@width} {@sky + @height}"
-      style.--least-width="{@width * 7 / 10}px"
-      preserveAspectRatio="xMidYMax meet"
-      role="application"
-      aria-label="The dungeon"
-      aria-description="Aim with the arrow keys, and press Enter to use your tool."
-      tabindex="0"
-      on.pointerdown={begin_press(event)}
-      on.pointermove={hand.aim(cell_of(event))}
-      on.pointerup={end_press(event)}
-      on.pointercancel={@press = none}
-      on.pointerleave={if not event.touch { hand.aim(none) }}
-      on.keydown={press_key(event)}
-    >
-      <Scene game={if hand.lifted is none { evening.shown } else { @planned }}/>
-      <Clippings fallen={hand.clippings}/>
-      <Folk figures={evening.folk}/>
-      if not evening.is_showing { <Plans/> }
-      if hand.cursor is some(cell) {
-        <path
-          id="cursor"
-          class="cursor"
-          transform={at(cell)}
-          d="M-19-10v-9h9M10-19h9v9M19 10v9h-9M-10 19h-9v-9"
-        />
-      }
-    </svg>
+  <div class="frame" class.ahead={hand.foreseen is not none}>
+    <div id="stage" class="stage">
+      <svg
+        id="board"
+        class.usable={hand.intent is not none and not hand.is_refused}
+        viewBox="0 {-@sky} {@width} {@sky + @height}"
+        style.--least-width="{@width * 7 / 10}px"
+        preserveAspectRatio="xMidYMax meet"
+        role="application"
+        aria-label="The dungeon"
+        aria-description="Aim with the arrow keys, and press Enter to use your tool."
+        tabindex="0"
+        on.pointerdown={begin_press(event)}
+        on.pointermove={hand.aim(cell_of(event))}
+        on.pointerup={end_press(event)}
+        on.pointercancel={@press = none}
+        on.pointerleave={if not event.touch { hand.aim(none) }}
+        on.keydown={press_key(event)}
+      >
+        <Scene game={@pictured}/>
+        <Clippings fallen={hand.clippings}/>
+        <Folk figures={if hand.foreseen is some(seen) { figures(seen.morning) } else { evening.folk }}/>
+        if not evening.is_showing { <Plans/> }
+        if hand.cursor is some(cell) {
+          <path
+            id="cursor"
+            class="cursor"
+            transform={at(cell)}
+            d="M-19-10v-9h9M10-19h9v9M19 10v9h-9M-10 19h-9v-9"
+          />
+        }
+      </svg>
+    </div>
+    if hand.foreseen is some(seen) { <p class="looking">"Looking at day {seen.morning.day}"</p> }
   </div>
 }
 
@@ -161,10 +168,13 @@ pub view SkyButton() {
   }
 }
 
-// What the evening and the night will bring, if the move that's aimed at is made.
+// What the pictured day's evening and night will bring, if the move that's aimed at is made.
 view Plans() {
-  <Forecast game={@planned}/>
-  <Ways game={@planned}/>
+  live game = hand.foreseen?.morning else @planned
+  live tomorrow = hand.foreseen?.next_morning else @planned.after(:end_day) else @planned
+
+  <Forecast game={@game} tomorrow={@tomorrow}/>
+  <Ways game={@game}/>
   if hand.preview is some(after) {
     match hand.move {
       some(:cut(_)) => <CutPreview before={season.game} after={after}/>

@@ -1,10 +1,12 @@
 // The caretaker's hand: the tool in it, and the cell that it's over.
 import widgets/dialog
+import ./ahead
 import ./evening
 import ./pictures/previews { extra_segments }
 import ./pictures/segments { Segment }
 import ./rules/advice { describe_move, news, suggestion }
 import ./rules/cell { Cell }
+import ./rules/foresight { Glimpse }
 import ./rules/game { Game, Move }
 import ./rules/level { Level }
 import ./rules/tools { Intent, Tool }
@@ -36,6 +38,9 @@ pub live move: Move? = if @intent is some(:play(move)) { move } else { none }
 
 // The game as that move would leave it.
 pub live preview: Game? = if @move is some(move) { season.game.after(move) } else { none }
+
+// The later day that's on the screen. An evening always shows what really happens.
+pub live foreseen: Glimpse? = if evening.is_showing { none } else { ahead.unaimed }
 
 pub live is_refused = @move is not none and @preview is none
 
@@ -114,6 +119,7 @@ pub fn start_over() {
   detail = "This season's moves will be forgotten. Your best stars are kept."
   if await dialog.confirm("Start {level.title} over?", detail: detail, accept: "Yes, start over") {
     stop_everything()
+    ahead.stop_looking()
     season.start_over(level)
   }
 }

@@ -47,6 +47,12 @@ pub fn end_day(tab: BrowserTab) {
   tab.click("Skip ahead")
 }
 
+pub fn look_at(tab: BrowserTab, day: Int) { tab.type("Look ahead", "{day}") }
+
+pub fn card(tab: BrowserTab, resident: Str) -> List<Text> {
+  tab.texts(css("li[data-resident={resident}] p"))
+}
+
 // Makes each move with the page's own controls.
 pub fn play_all(tab: BrowserTab, moves: [Move]) {
   for move in moves {

@@ -12,6 +12,8 @@ li {
   background: var(--panel);
 }
 
+.ahead li { border-style: dashed; background: #1b2540 }
+.ahead li:not(.due) { border-color: var(--ahead) }
 li.due { border-color: var(--gold) }
 li > svg:first-child { border-radius: 50%; background: var(--portrait) }
 h3 { margin: 0; font: 600 1.1rem var(--font-heading) }

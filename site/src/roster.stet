@@ -4,8 +4,8 @@ import ./rules/errands { Errand, Outcome, Resident }
 import ./rules/game { Game }
 import ./rules/prospects { Prospect, cast, errands_of, next_errand, prospect }
 
-pub view Roster(game: Game) {
-  <ul class="roster" aria-label="Residents">
+pub view Roster(game: Game, is_ahead: Bool) {
+  <ul class="roster" class.ahead={is_ahead} aria-label="Residents">
     for resident in cast(game) key resident { <Card game={game} resident={resident}/> }
   </ul>
 }

@@ -1,5 +1,5 @@
 import test_tabs { BrowserTab, css, open_blank_tab, open_tab }
-import ./playing { end_day, play_all, use_at }
+import ./playing { card, end_day, play_all, use_at }
 import ./pictures/geometry { at }
 import ./rules/dungeon { Dungeon, Tile }
 import ./rules/game { replay }
@@ -7,10 +7,6 @@ import ./rules/levels { levels }
 import ./season { visit_untended }
 
 with test_tabs
-
-fn card(tab: BrowserTab, resident: Str) -> List<Text> {
-  tab.texts(css("li[data-resident={resident}] p"))
-}
 
 fn standing_at(tab: BrowserTab, resident: Str) -> Text? {
   figure = css(".figure[data-resident={resident}]")

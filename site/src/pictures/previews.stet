@@ -11,11 +11,9 @@ pub fn extra_segments(plant: Plant, other: Plant) -> List<Segment> {
   segments(plant).filter(segment => not other.has(segment.cell))
 }
 
-// Tonight's growth, as it will be if nothing more is done today.
-pub view Forecast(game: Game) {
-  live tomorrow = game.after(:end_day) else game
-
-  for segment in extra_segments(@tomorrow.plant, game.plant) {
+// One night's growth.
+pub view Forecast(game: Game, tomorrow: Game) {
+  for segment in extra_segments(tomorrow.plant, game.plant) {
     <g
       class="forecast"
       class.jams={game.dungeon.at(segment.cell) == :door}
