@@ -135,7 +135,7 @@ pub view Board() {
         on.pointerleave={if not event.touch { hand.aim(none) }}
         on.keydown={press_key(event)}
       >
-        <Scene game={@pictured}/>
+        <Scene game={@pictured} standing={if hand.foreseen is none { none } else { @planned.plant }}/>
         <Clippings fallen={hand.clippings}/>
         <Folk figures={if hand.foreseen is some(seen) { figures(seen.morning) } else { evening.folk }}/>
         if not evening.is_showing { <Plans/> }

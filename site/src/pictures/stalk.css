@@ -20,6 +20,19 @@
 .feeler { fill: none; stroke: #eaff6b; stroke-width: 2; stroke-linecap: round }
 .tied .halo, .tied .feeler { display: none }
 
+/* Growth to come is washed out. A thick stem is still wide, bare and browner than a green one. */
+.outlines .stem.pale { stroke: #4d5a58 }
+.stems .stem.pale { stroke: #bcdcc0 }
+.stems .stem.pale.thick { stroke: #bdbda0 }
+.pale .grain { stroke: #8a8e76 }
+.pale .pegs { stroke: #eceedb }
+.pale .leaf { fill: #c4e2c6; fill-opacity: 0.6; stroke: #5f7a68 }
+.pale .leaf.dark { fill: #a5c9b0 }
+.pale :is(.tendril, .feeler) { stroke: #d5e8cf }
+.pale .bud { fill: #f0d8e3; stroke: #8a6f7d }
+.pale .halo { fill: #f6fadc }
+.pale .shoot { fill: #f6fadc; stroke: #76805c }
+
 .bean path { fill: #b0304a; stroke: #3a0d1a; stroke-width: 1.6 }
 .bean .roots { fill: none; stroke: #c9b98a; stroke-width: 2.5; stroke-linecap: round }
 .bean .shine { fill: none; stroke: #f2a9b4; stroke-width: 2; stroke-linecap: round }
@@ -38,6 +51,13 @@
   .leaves, .bud, .tip > * { animation: unfurl 0.4s 0.3s ease-out backwards }
   .pod, .flower, .pollen { animation: unfurl 0.4s 0.7s ease-out backwards }
   .last :is(.leaves, .bud, .tip > *) { animation-delay: 0.6s }
+}
+
+/* A later morning appears at once. Taking its animations off would replay them on the way back. */
+:global(.ahead) :is(.stem, .leaves, .bud, .tip > *) {
+  animation-duration: 0s !important;
+  animation-delay: 0s !important;
+  transition: none;
 }
 
 @keyframes lengthen { from { stroke-dashoffset: 1.5 } }

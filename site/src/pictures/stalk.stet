@@ -1,24 +1,29 @@
 // The beanstalk. Green stems are leafy, and thick ones are bare, with pegs to climb by.
+import ../rules/cell { Cell }
 import ../rules/plant { Plant }
 import ./geometry { at, wobble }
 import ./segments { Segment, joint_of, segments }
 
 const leaf = "M0 0C1-9 11-12 17-7C21-4 24-1 27 0C24 1 21 4 17 7C11 12 1 9 0 0zM0 0h19"
 
-pub view Stalk(plant: Plant) {
-  live all = segments(plant)
+fn is_to_come(standing: Plant?, cell: Cell) -> Bool { standing?.has(cell) == false }
+
+// If `standing` is given, each piece that it lacks is drawn pale, and behind the rest.
+pub view Stalk(plant: Plant, standing: Plant? = none) {
+  live all = segments(plant).sorted_by(segment => not is_to_come(standing, segment.cell))
 
   <g class="outlines">
-    for segment in @all { <Stroke segment={segment} extra_width={3.5}/> }
+    for segment in @all { <Stroke segment={segment} extra_width={3.5} is_pale={is_to_come(standing, segment.cell)}/> }
   </g>
   <g class="stems">
-    for segment in @all { <Stroke segment={segment} extra_width={0.0}/> }
+    for segment in @all { <Stroke segment={segment} extra_width={0.0} is_pale={is_to_come(standing, segment.cell)}/> }
   </g>
   for segment in @all {
     <g
       class="piece"
       class.thick={segment.is_thick}
       class.last={segment.is_last}
+      class.pale={is_to_come(standing, segment.cell)}
       class.tied={plant.ties.has(segment.cell)}
       data-cell="{segment.cell.x} {segment.cell.y}"
       transform={segment.placement()}
@@ -63,11 +68,12 @@ pub view Clippings(fallen: [Segment]) {
   }
 }
 
-view Stroke(segment: Segment, extra_width: F64) {
+view Stroke(segment: Segment, extra_width: F64, is_pale: Bool) {
   <path
     class="stem"
     class.thick={segment.is_thick}
     class.last={segment.is_last}
+    class.pale={is_pale}
     d={segment.path}
     pathLength="1"
     stroke-width={segment.width + extra_width}
