@@ -1,7 +1,9 @@
-// The control for looking ahead.
+// The control for looking ahead, and the tally of what would be missed.
 import ./ahead
 import ./evening
-import ./rules/foresight { farthest_day }
+import ./hand
+import ./masthead { Stars }
+import ./rules/foresight { farthest_day, tally }
 
 pub view LookAhead() {
   live today = evening.shown.day
@@ -21,5 +23,15 @@ pub view LookAhead() {
       on.input={ahead.choose(value)}
     />
     <span class="reading" aria-hidden="true">{@reading}</span>
+    <p aria-live="polite">
+      if hand.foreseen is some(seen) and ahead.unaimed is some(unaimed) {
+        <span class="tally">{tally(seen, unaimed)}</span>
+        if seen.next_morning.is_over() { " " <Stars count={seen.next_morning.stars()}/> }
+      } else if @farthest == @today {
+        <span class="muted">"This is the season's last day."</span>
+      } else if ahead.day is none {
+        <span class="muted">"Slide to see the days to come."</span>
+      }
+    </p>
   </div>
 }
