@@ -1,4 +1,5 @@
 // The dungeon as something to point at.
+import ./ahead
 import ./evening
 import ./hand
 import ./pictures/figures { figures }
@@ -27,7 +28,8 @@ live sky = (if @shows_sky { sky_height + 1 } else { @sky_rows }) * unit
 live planned = hand.preview else season.game
 
 // At today, the only move that's drawn as if it were made is a torch's.
-live pictured = hand.foreseen?.morning else if hand.lifted is none { evening.shown } else { @planned }
+live pictured = hand.foreseen?.morning
+  else if hand.lifted is none { evening.shown } else { @planned }
 
 // What a press began on, and what letting go of it in the same cell should do.
 data Press { cell: Cell, should_act: Bool }
@@ -43,13 +45,15 @@ fn point_of(event: PointerEvent) -> Point {
   }
 }
 
-// A stem is narrow, so the shears and the twine snap to one that's close by.
+// A stem is narrow, so the shears and the twine snap to one that's close by. They don't snap from
+// growth to come, or a click on that would cut something else.
 fn cell_of(event: PointerEvent) -> Cell {
   point = point_of(event)
   cell = point.cell()
   is_for_torch =
     hand.tool == :torch or hand.lifted is not none or season.game.dungeon.torches.has(cell)
-  if is_for_torch or is_target(cell) { return cell }
+  is_grown_later = ahead.unaimed?.morning.plant.has(cell) else false
+  if is_for_torch or is_target(cell) or is_grown_later { return cell }
   nearby =
     cell.neighbors().filter(other => is_target(other) and (joint_of(other) - point).length() < 32.0)
   nearby.min_by(other => (joint_of(other) - point).length()) else cell
@@ -135,9 +139,14 @@ pub view Board() {
         on.pointerleave={if not event.touch { hand.aim(none) }}
         on.keydown={press_key(event)}
       >
-        <Scene game={@pictured} standing={if hand.foreseen is none { none } else { @planned.plant }}/>
+        <Scene
+          game={@pictured}
+          standing={if hand.foreseen is none { none } else { @planned.plant }}
+        />
         <Clippings fallen={hand.clippings}/>
-        <Folk figures={if hand.foreseen is some(seen) { figures(seen.morning) } else { evening.folk }}/>
+        <Folk
+          figures={if hand.foreseen is some(seen) { figures(seen.morning) } else { evening.folk }}
+        />
         if not evening.is_showing { <Plans/> }
         if hand.cursor is some(cell) {
           <path
@@ -153,9 +162,10 @@ pub view Board() {
   </div>
 }
 
-// If a cut empties the sky while it's showing, the button stays for the rest of that day.
+// If a cut or the slider empties the sky while it's showing, the button stays for the rest of that
+// day.
 pub view SkyButton() {
-  live is_needed = evening.shown.plant.top_row() < 0
+  live is_needed = (ahead.unaimed?.morning else evening.shown).plant.top_row() < 0
 
   task close_empty_sky {
     restart on evening.shown.day

@@ -1,7 +1,7 @@
 // These use a real pointer. The first dungeon's tips are at (7, 11) and (12, 11), and there's a
 // torch at (16, 9).
 import test_tabs { BrowserTab, css, open_blank_tab, open_tab }
-import ./playing { aim_at, count_at, cursor, end_day, has_chores, has_torch }
+import ./playing { aim_at, count_at, cursor, end_day, has_chores, has_torch, look_at }
 import ./rules/cell { Cell }
 import ./rules/game { replay }
 import ./rules/levels { levels }
@@ -200,4 +200,63 @@ test "a cut that empties the sky doesn't move the picture, until it's asked to o
   }
 
   expect view_box(tab) == usual_gaol and not tab.is_visible("Show the sky")
+}
+
+test "case 2: growth to come can't be cut or tied, and a torch hangs where it will be" {
+  tab = open_tab("/")
+  look_at(tab, 6)
+  for tool in ["Cut", "Tie"] {
+    tab.click(tool)
+    click(tab, 18, 11)
+    expect count_at(tab, 18, 11, ".pale") == 1 and has_chores(tab, 3) and tab.is_disabled("Undo")
+  }
+
+  expect count_at(tab, 15, 9, ".pale") == 1
+  click(tab, 16, 9)
+  click(tab, 15, 9)
+  expect has_torch(tab, 15, 9) and not has_torch(tab, 16, 9) and has_chores(tab, 2)
+}
+
+test "a click on a pale stem doesn't snap to one of today's beside it" {
+  tab = open_tab("/")
+  tab.point_at(css("#board"), 276.0, 460.0)
+  expect cursor(tab) == Cell(7, 11)
+  look_at(tab, 6)
+  tab.point_at(css("#board"), 277.0, 460.0)
+  tab.pointer_down()
+  tab.pointer_up()
+  expect count_at(tab, 6, 11, ".pale") == 1 and has_chores(tab, 3)
+}
+
+test "case 6: Show the sky is offered for a later morning, whose tips can't be cut" {
+  set_time_limit(120s)
+  tab = open_blank_tab()
+  visit_untended(tab, "The Old Gaol", 7)
+  for day in [7, 10, 11, 12] {
+    look_at(tab, day)
+    expect tab.is_visible("Show the sky") == (day >= 11) and view_box(tab) == usual_gaol
+  }
+
+  tab.click("Show the sky")
+  with_sky = view_box(tab)
+  click(tab, 11, -4)
+  expect count_at(tab, 11, -4, ".pale .tip") == 1 and has_chores(tab, 3)
+  end_day(tab)
+  expect view_box(tab) == with_sky
+  look_at(tab, 8)
+  expect view_box(tab) == with_sky
+  end_day(tab)
+  expect view_box(tab) == usual_gaol and not tab.is_visible("Show the sky")
+}
+
+test "an aimed move doesn't take Show the sky away, until it's made" {
+  set_time_limit(120s)
+  tab = open_blank_tab()
+  visit_untended(tab, "The Root Cellar", 5)
+  look_at(tab, 9)
+  tab.click("Tie")
+  point(tab, 15, 5)
+  expect tab.count(css(".piece[data-cell*='-']")) == 0 and tab.is_visible("Show the sky")
+  click(tab, 15, 5)
+  expect not tab.is_visible("Show the sky")
 }

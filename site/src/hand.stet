@@ -55,7 +55,7 @@ pub live advice: Text = match @intent {
   some(:lift_torch(_)) => "Pick up this torch, and hang it where you want the shoots to go."
   _ if @lifted is not none =>
     "Choose a bare patch of wall for the torch, or put it back where it was."
-  else => suggestion(season.game, @tool)
+  else => suggestion(season.game, @tool, is_ahead: ahead.day is not none)
 }
 
 pub fn choose(tool: Tool) {

@@ -1,6 +1,6 @@
 // Whatever the page foretells, these tests then make happen.
 import test_tabs { BrowserTab, css, open_tab }
-import ./playing { aim_at, count_at, has_chores, has_torch, use_at }
+import ./playing { aim_at, count_at, has_chores, has_torch, look_at, use_at }
 
 with test_tabs
 
@@ -73,6 +73,17 @@ test "a torch isn't said to draw a tied tip, and twine isn't said to clear a doo
   playing.end_day(tab)
   aim_at(tab, 6, 11)
   expect said(tab) == "Tie this stem. It will still jam the door."
+}
+
+test "while a later day is chosen, the advice names neither its crosses nor its dashes" {
+  tab = open_tab("/")
+  for mark in ["red cross", "dashed shoots"] {
+    expect said(tab).contains(mark)
+    look_at(tab, 6)
+    expect said(tab).starts_with("Pale stems haven't grown yet. Point at one of today's")
+    look_at(tab, 1)
+    use_at(tab, 7, 11)
+  }
 }
 
 // An SVG is painted in the order of its markup.

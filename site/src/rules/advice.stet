@@ -71,9 +71,14 @@ fn changed_ways(before: Game, after: Game) -> Text {
   text
 }
 
-// What to say when nothing is aimed at.
-pub fn suggestion(game: Game, tool: Tool) -> Text {
+// What to say when nothing is aimed at. A later day's crosses and dashes aren't today's, and may be
+// on stems that haven't grown.
+pub fn suggestion(game: Game, tool: Tool, is_ahead: Bool) -> Text {
   if game.chores == 0 { return "That's all your chores. End the day, or undo one." }
+  if is_ahead and tool != :torch {
+    return "Pale stems haven't grown yet. Point at one of today's to see what your tool would change."
+  }
+
   if due_errands(game).any(errand => prospect(game, errand) is :blocked(_, _)) and tool != :torch {
     return "The stems with a red cross are in someone's way. Point at one to see what your tool would do."
   }
