@@ -5,6 +5,7 @@ import ./keys { commands }
 import ./pictures/scenery { Torch }
 import ./pictures/stalk { Stalk }
 import ./rules/cell { Cell }
+import ./rules/foresight { days_ahead }
 import ./rules/game { chores_a_day }
 import ./rules/plant { Plant, thick_girth, tip_reach }
 
@@ -50,6 +51,10 @@ pub view Help(on.close) {
         "Lead a shoot up to a cracked slab, and it breaks through. A stem is thick enough to climb once {thick_girth} pieces have grown beyond it."
       </Topic>
     </div>
+    <p>
+      <b>"Look ahead"</b>
+      " shows a morning up to {days_ahead} days on, as it would be if you only ended days, and counts the errands that you'd miss. Pale stems haven't grown yet. Your tools still work on today's stems, so aim at a move to see how it would turn out. Use the slider, or keep your aim and press the comma key for a day earlier and the full stop for a day later."
+    </p>
     <details>
       <summary>"Keys"</summary>
       <p>"On the picture, the arrow keys aim and Enter uses your tool."</p>

@@ -1,14 +1,17 @@
 // The keys that work anywhere on the page.
 import widgets/shortcuts { Command }
+import ./ahead
 import ./hand
 import ./rules/tools { Tool }
 
-pub type Shortcut = choose(Tool) | end_day | undo | let_go | help
+pub type Shortcut = choose(Tool) | look(days: Int) | end_day | undo | let_go | help
 
 pub const commands: List<Command<Shortcut>> = [
   Command { id: :choose(:shears), label: "Cut", keys: "1" },
   Command { id: :choose(:twine), label: "Tie", keys: "2" },
   Command { id: :choose(:torch), label: "Move torch", keys: "3" },
+  Command { id: :look(1), label: "Look a day later", keys: "." },
+  Command { id: :look(-1), label: "Look a day earlier", keys: "," },
   Command { id: :end_day, label: "End the day", keys: "e" },
   Command { id: :undo, label: "Undo", keys: "mod+z" },
   Command { id: :let_go, label: "Put a torch back", keys: "escape" },
@@ -25,6 +28,7 @@ pub fn press(event: KeyEvent) {
   if event.repeat { return }
   match @listener.press(event, commands) else return {
     :choose(tool) => hand.choose(tool)
+    :look(days) => ahead.choose(ahead.slider_day + days)
     :end_day => hand.end_day()
     :undo => hand.undo()
     :let_go => hand.let_go()

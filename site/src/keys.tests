@@ -1,4 +1,5 @@
 import test_tabs { BrowserTab, css, open_tab, wait }
+import ./ahead { days }
 import ./playing { aim_at, count_at, cursor, end_day, has_chores, has_torch, use_at }
 import ./rules/cell { Cell }
 import ./rules/game { replay }
@@ -20,6 +21,30 @@ test "a whole day can be played by keys" {
   expect tab.is_visible("Day 2 of 10")
   tab.press("ctrl+z")
   expect tab.is_visible("Day 1 of 10")
+}
+
+test "a key for each direction moves the slider between its ends, and keeps the aim and the torch" {
+  tab = open_tab("/")
+  use_at(tab, 16, 9)
+  aim_at(tab, 12, 7)
+  for (key, stops) in [(".", [2, 3, 4, 5, 6, 6]), (",", [5, 4, 3, 2, 1, 1])] {
+    for day in stops {
+      tab.press(key)
+      expect days(tab) == (1, day) and cursor(tab) == Cell(12, 7) and has_torch(tab, 12, 7)
+    }
+  }
+
+  tab.press(".")
+  tab.press("enter")
+  expect days(tab) == (1, 2) and has_torch(tab, 12, 7) and has_chores(tab, 2)
+}
+
+test "the help explains Look ahead, and lists its keys" {
+  tab = open_tab("/")
+  tab.click("How to play")
+  expect tab.has_text(css("dialog p"), "Look ahead shows a morning up to 5 days on")
+  tab.click("Keys")
+  expect tab.is_visible("Look a day later") and tab.is_visible("Look a day earlier")
 }
 
 test "the game's keys do nothing while the help is open" {
