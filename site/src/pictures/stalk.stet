@@ -6,33 +6,54 @@ import ./segments { Segment, joint_of, segments }
 
 const leaf = "M0 0C1-9 11-12 17-7C21-4 24-1 27 0C24 1 21 4 17 7C11 12 1 9 0 0zM0 0h19"
 
-fn is_to_come(standing: Plant?, cell: Cell) -> Bool { standing?.has(cell) == false }
+// All that one piece's drawing depends on, so that it's redrawn only when that changes.
+data Drawing {
+  key cell: Cell,
+  segment: Segment,
+  is_pale: Bool,
+  is_tied: Bool,
+  is_tip: Bool,
+  has_bud: Bool,
+}
+
+fn drawings(plant: Plant, standing: Plant) -> List<Drawing> {
+  all = segments(plant).map(segment => Drawing {
+    cell: segment.cell,
+    segment,
+    is_pale: not standing.has(segment.cell),
+    is_tied: plant.ties.has(segment.cell),
+    is_tip: plant.tips.has(segment.cell),
+    has_bud: plant.buds.has(segment.cell),
+  })
+  all.sorted_by(drawing => not drawing.is_pale)
+}
 
 // If `standing` is given, each piece that it lacks is drawn pale, and behind the rest.
 pub view Stalk(plant: Plant, standing: Plant? = none) {
-  live all = segments(plant).sorted_by(segment => not is_to_come(standing, segment.cell))
+  live all = drawings(plant, standing else plant)
 
   <g class="outlines">
-    for segment in @all { <Stroke segment={segment} extra_width={3.5} is_pale={is_to_come(standing, segment.cell)}/> }
+    for drawing in @all { <Stroke drawing={drawing} extra_width={3.5}/> }
   </g>
   <g class="stems">
-    for segment in @all { <Stroke segment={segment} extra_width={0.0} is_pale={is_to_come(standing, segment.cell)}/> }
+    for drawing in @all { <Stroke drawing={drawing} extra_width={0.0}/> }
   </g>
-  for segment in @all {
+  for drawing in @all {
+    segment = drawing.segment
     <g
       class="piece"
       class.thick={segment.is_thick}
       class.last={segment.is_last}
-      class.pale={is_to_come(standing, segment.cell)}
-      class.tied={plant.ties.has(segment.cell)}
+      class.pale={drawing.is_pale}
+      class.tied={drawing.is_tied}
       data-cell="{segment.cell.x} {segment.cell.y}"
       transform={segment.placement()}
     >
       if segment.is_thick { <Bark segment={segment}/> } else { <Leaves segment={segment}/> }
-      if plant.ties.has(segment.cell) { <Twine/> }
-      if plant.tips.has(segment.cell) {
+      if drawing.is_tied { <Twine/> }
+      if drawing.is_tip {
         <Tip is_side_shoot={not segment.is_last}/>
-      } else if plant.buds.has(segment.cell) {
+      } else if drawing.has_bud {
         <path class="bud" d="M0 3c-8-2-6-10 0-14 6 4 8 12 0 14z"/>
       }
     </g>
@@ -68,12 +89,13 @@ pub view Clippings(fallen: [Segment]) {
   }
 }
 
-view Stroke(segment: Segment, extra_width: F64, is_pale: Bool) {
+view Stroke(drawing: Drawing, extra_width: F64) {
+  segment = drawing.segment
   <path
     class="stem"
     class.thick={segment.is_thick}
     class.last={segment.is_last}
-    class.pale={is_pale}
+    class.pale={drawing.is_pale}
     d={segment.path}
     pathLength="1"
     stroke-width={segment.width + extra_width}
