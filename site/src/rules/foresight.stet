@@ -30,13 +30,14 @@ pub fn glimpse(game: Game, day: Int) -> Glimpse {
   claim result.morning.day == day and result.next_morning.day == day + 1
 
   var morning = game
-  while morning.day < day { morning = tomorrow(morning) }
-  next_morning = tomorrow(morning)
+  while morning.day < day { end_day(edit morning) }
+  var next_morning = copy morning
+  end_day(edit next_morning)
   Glimpse { morning, next_morning }
 }
 
-fn tomorrow(game: Game) -> Game {
-  game.after(:end_day) else panic("any day of the season can be ended")
+fn end_day(edit game: Game) {
+  game.play(:end_day) catch _ { panic("any day of the season can be ended") }
 }
 
 // `unaimed` is the same day without the move that's aimed at.
