@@ -40,10 +40,16 @@ h2 { margin: 0; font: 600 1.5rem var(--font-heading) }
   .caption { height: 3.9em; font-size: 1rem }
   aside { display: contents }
   .day { order: -1; padding: 0 }
+  .residents { order: 2 }
   h2 { font-size: 1.2rem }
 }
 
-/* The evening's news has to fit beside Skip ahead. */
 @media (width <= 32rem) {
+  .page { gap: 0.3rem; padding-top: 0.3rem }
+  .workplace { gap: 0.35rem }
+  .day { height: 2rem }
+  .caption { font-size: 0.93rem }
+
+  /* The evening's news has to fit beside Skip ahead. */
   .evening .advice { font-size: 0.85rem; line-height: 1.15 }
 }

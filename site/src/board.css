@@ -18,7 +18,7 @@
 
 .stage { min-height: 0; overflow: auto hidden; border-radius: 10px; background: var(--mortar) }
 svg { display: block; width: 100%; height: 100%; user-select: none; outline-offset: -2px }
-svg.usable { cursor: pointer }
+svg.usable { cursor: pointer; -webkit-tap-highlight-color: transparent }
 
 /* A finger drags a torch on a wide screen, and scrolls on a narrow one. */
 @media (width > 56rem) {
@@ -31,6 +31,11 @@ svg.usable { cursor: pointer }
 
 @media (width <= 44rem) {
   svg { min-width: var(--least-width) }
+}
+
+/* On a phone it takes no more than the masthead, the advice and the controls leave. */
+@media (width <= 32rem) {
+  svg { max-height: max(100svh - 23.5rem, 18rem) }
 }
 
 .cursor { fill: none; stroke: white; stroke-width: 2.5; stroke-linecap: round; opacity: 0.3 }

@@ -1,7 +1,7 @@
 // These use a real pointer. The first dungeon's tips are at (7, 11) and (12, 11), and there's a
 // torch at (16, 9).
 import test_tabs { BrowserTab, css, open_blank_tab, open_tab }
-import ./playing { aim_at, count_at, cursor, end_day, has_chores, has_torch, look_at }
+import ./playing { aim_at, count_at, cursor, end_day, has_chores, has_torch, look_at, tap }
 import ./rules/cell { Cell }
 import ./rules/game { replay }
 import ./rules/levels { levels }
@@ -24,12 +24,6 @@ fn drag(tab: BrowserTab, from: (Int, Int), to: (Int, Int)) {
 }
 
 fn click(tab: BrowserTab, x: Int, y: Int) { drag(tab, (x, y), (x, y)) }
-
-fn tap(tab: BrowserTab, x: Int, y: Int) {
-  (across, down) = spot(x, y)
-  tab.finger_down(css("#board"), across, down)
-  tab.finger_up()
-}
 
 test "a click cuts the piece under the pointer, in a window of any shape" {
   tab = open_tab("/")

@@ -42,6 +42,11 @@ pub fn use_at(tab: BrowserTab, x: Int, y: Int) {
   tab.press("enter")
 }
 
+pub fn tap(tab: BrowserTab, x: Int, y: Int) {
+  tab.finger_down(css("#board"), F64(x * 40 + 20), F64(y * 40 + 20))
+  tab.finger_up()
+}
+
 pub fn end_day(tab: BrowserTab) {
   tab.click("End the day")
   tab.click("Skip ahead")

@@ -28,3 +28,9 @@ p { margin: 0; font-size: 0.93rem; line-height: 1.35; color: var(--muted-foregro
 .errand.waiting { fill: #8b83a6 }
 .errand.walked { fill: #6fc743 }
 .errand.missed { fill: #e5383b }
+
+/* Here the whole page scrolls, so a card that changed its height could shift the picture. */
+@media (width <= 56rem) {
+  li > div { align-content: center; height: 4rem }
+  p { font-size: min(0.93rem, 3.8vw); white-space: nowrap }
+}

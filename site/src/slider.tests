@@ -1,7 +1,7 @@
 // What the page shows of a later day. The numbered cases are the ticket's.
 import test_tabs { BrowserTab, css, open_blank_tab, open_tab }
 import ./ahead { days }
-import ./playing { aim_at, card, count_at, end_day, has_chores, has_torch, look_at, use_at }
+import ./playing { aim_at, card, count_at, end_day, has_chores, has_torch, look_at, tap, use_at }
 import ./season { visit_untended }
 
 with test_tabs
@@ -138,4 +138,96 @@ test "an aimed move's morning, tally and stars are what making it and ending day
   }
 
   expect count.starts_with("{missed} missed by the end of day {day}")
+}
+
+fn phone(title: Str, day: Int) -> BrowserTab {
+  tab = open_blank_tab()
+  tab.add_touch_screen()
+  tab.resize(390, 800)
+  visit_untended(tab, title, day)
+  tab
+}
+
+const controls = ".stage, .toolbar button, .supply, .look-ahead input"
+
+fn fits_phone(tab: BrowserTab) -> Bool {
+  tab.bounding_boxes(css("h1, {controls}, .look-ahead p > span")).all(
+    box => box.x >= 0.0
+      and box.x + box.width <= 390.0
+      and box.y >= 0.0
+      and box.y + box.height <= 800.0
+  )
+}
+
+test "case 7: a finger keeps its aim while it slides, and one more tap makes the cut" {
+  tab = phone("The Root Cellar", 1)
+  look_at(tab, 6)
+  tap(tab, 7, 9)
+  expect tally_says(tab, "2 missed by the end of day 6, instead of 3") and fits_phone(tab)
+  track = tab.bounding_box("Look ahead")
+  tab.finger_down("Look ahead", track.width - 8.0, track.height / 2.0)
+  tab.finger_move("Look ahead", track.width * 0.22, track.height / 2.0)
+  tab.finger_up()
+  expect tally_says(tab, "0 missed by the end of day 2, instead of 1")
+  tap(tab, 7, 9)
+  expect pieces(tab) - pale_pieces(tab) == 12 and has_chores(tab, 2)
+}
+
+test "case 8: with the sky showing, a phone has every control on screen, and can tie a tip there" {
+  tab = phone("The Old Gaol", 12)
+  tab.tap("Show the sky")
+  expect tab.is_disabled("Look ahead") and fits_phone(tab)
+  tab.tap("Tie")
+  for _ in 0..2 { tap(tab, 11, -4) }
+  expect count_at(tab, 11, -4, ".tied") == 1 and fits_phone(tab)
+}
+
+test "a phone has the controls and the longest tally on screen in every dungeon" {
+  set_time_limit(120s)
+  (title, last_day, x, y) = each(
+    ("The Root Cellar", 10, 12, 8),
+    ("The Old Gaol", 12, 11, 11),
+    ("The Dragon's Keep", 14, 16, 14),
+  )
+  tab = phone(title, last_day - 5)
+  expect fits_phone(tab)
+  look_at(tab, last_day)
+  if tab.is_visible("Show the sky") { tab.tap("Show the sky") }
+  tap(tab, x, y)
+  expect fits_phone(tab)
+
+  // By then no cut changes the count in the Keep.
+  expect tab.has_text(css(".tally"), "instead of") == (last_day < 14)
+}
+
+test "neither aiming nor sliding shifts the picture or a control, even at the foot of the page" {
+  set_time_limit(120s)
+  (width, height) = each((1366, 800), (1024, 560), (700, 1100), (390, 1000), (360, 900))
+  tab = open_blank_tab()
+  tab.resize(width, height)
+  visit_untended(tab, "The Root Cellar", 5)
+  aim_at(tab, 11, 6)
+  tab.scroll_by(css(".advice"), 0.0, 2000.0)
+  fixed = css("#board, header button, {controls}")
+  places = tab.bounding_boxes(fixed)
+  for key in [".", ".", ".", ".", ".", "down", "down", ",", "up", ",", ",", ",", ","] {
+    tab.press(key)
+    expect tab.bounding_boxes(fixed) == places
+  }
+
+  expect not tab.overflows_horizontally(css("html"))
+}
+
+test "the slider stays in its place on the last day" {
+  set_time_limit(120s)
+  (width, height) = each((1366, 800), (390, 800))
+  tab = open_blank_tab()
+  tab.resize(width, height)
+  visit_untended(tab, "The Root Cellar", 9)
+  look_at(tab, 10)
+  place = tab.bounding_box("Look ahead")
+  end_day(tab)
+  tab.press(".")
+  expect tab.is_disabled("Look ahead") and tab.bounding_box("Look ahead") == place
+  expect days(tab) == (10, 10)
 }

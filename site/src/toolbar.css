@@ -10,7 +10,16 @@ button { min-height: 2.6rem }
 .supply i.full { background: var(--gold) }
 .supply i:not(.full) { opacity: 0.4 }
 
+@media (width <= 56rem) {
+  .toolbar { order: 1 }
+}
+
+/* The supplies are stacked beside Undo and End the day, which saves a row. */
 @media (width <= 32rem) {
+  .toolbar { display: grid; grid-template-columns: auto minmax(0, 1fr); gap: 0 0.4rem }
   .segmented, .turn { display: flex; width: 100% }
+  .segmented { grid-column: 1 / -1; margin-bottom: 0.35rem }
+  .turn { grid-area: 2 / 2 / 4 }
+  .turn button { min-width: 0; padding-inline: 0.35rem }
   .segmented button, .primary { flex: 1 }
 }
