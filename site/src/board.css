@@ -4,10 +4,10 @@
 /* It lies over the bottom row, which is all stone, so it hides no stem. */
 .looking {
   position: absolute;
-  inset: auto 50% -0.3rem auto;
+  inset: auto 50% -0.35rem auto;
   translate: 50%;
   margin: 0;
-  padding: 0.15rem 0.9rem;
+  padding: 0.05rem 0.9rem;
   border-radius: 1rem;
   background: var(--ahead);
   font: 700 1.1rem / 1.25 var(--font-heading);
@@ -16,7 +16,7 @@
   pointer-events: none;
 }
 
-.stage { min-height: 0; overflow: auto hidden; border-radius: 10px; background: var(--mortar) }
+.stage { position: relative; min-height: 0; overflow: auto hidden; border-radius: 10px; background: var(--mortar) }
 svg { display: block; width: 100%; height: 100%; user-select: none; outline-offset: -2px }
 svg.usable { cursor: pointer; -webkit-tap-highlight-color: transparent }
 
@@ -36,6 +36,25 @@ svg.usable { cursor: pointer; -webkit-tap-highlight-color: transparent }
 /* On a phone it takes no more than the masthead, the advice and the controls leave. */
 @media (width <= 32rem) {
   svg { max-height: max(100svh - 23.5rem, 18rem) }
+}
+
+/* The arrows stick to the frame's edges, and each is clipped away at its own end of the picture. */
+.edges {
+  display: none;
+  position: absolute;
+  inset: 0;
+  justify-content: space-between;
+  min-width: var(--least-width);
+  clip-path: inset(0 1.6rem);
+  pointer-events: none;
+}
+
+.more { position: sticky; display: grid; place-items: center; width: 1.6rem; font-size: 1.3rem; color: white }
+.more.left { left: 0; background: linear-gradient(to left, #0000, #000a) }
+.more.right { right: 0; background: linear-gradient(to right, #0000, #000a) }
+
+@media (width <= 44rem) {
+  .edges { display: flex }
 }
 
 .cursor { fill: none; stroke: white; stroke-width: 2.5; stroke-linecap: round; opacity: 0.3 }

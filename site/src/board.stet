@@ -1,4 +1,5 @@
 // The dungeon as something to point at.
+import icons { Icon }
 import ./ahead
 import ./evening
 import ./hand
@@ -121,12 +122,11 @@ pub view Board() {
   }
 
   <div class="frame" class.ahead={hand.foreseen is not none}>
-    <div id="stage" class="stage">
+    <div id="stage" class="stage" style.--least-width="{@width * 7 / 10}px">
       <svg
         id="board"
         class.usable={hand.intent is not none and not hand.is_refused}
         viewBox="0 {-@sky} {@width} {@sky + @height}"
-        style.--least-width="{@width * 7 / 10}px"
         preserveAspectRatio="xMidYMax meet"
         role="application"
         aria-label="The dungeon"
@@ -157,6 +157,10 @@ pub view Board() {
           />
         }
       </svg>
+      <div class="edges" role="img" aria-label="The picture scrolls sideways">
+        <div class="more left"><Icon name={icons.chevrons_left}/></div>
+        <div class="more right"><Icon name={icons.chevrons_right}/></div>
+      </div>
     </div>
     if hand.foreseen is some(seen) { <p class="looking">"Looking at day {seen.morning.day}"</p> }
   </div>

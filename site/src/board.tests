@@ -1,6 +1,6 @@
 // These use a real pointer. The first dungeon's tips are at (7, 11) and (12, 11), and there's a
 // torch at (16, 9).
-import test_tabs { BrowserTab, css, open_blank_tab, open_tab }
+import test_tabs { BoundingBox, BrowserTab, css, open_blank_tab, open_tab }
 import ./playing { aim_at, count_at, cursor, end_day, has_chores, has_torch, look_at, tap }
 import ./rules/cell { Cell }
 import ./rules/game { replay }
@@ -253,4 +253,20 @@ test "an aimed move doesn't take Show the sky away, until it's made" {
   expect tab.count(css(".piece[data-cell*='-']")) == 0 and tab.is_visible("Show the sky")
   click(tab, 15, 5)
   expect not tab.is_visible("Show the sky")
+}
+
+test "arrows show at each edge that has more of the picture beyond it" {
+  tab = open_blank_tab()
+  tab.resize(390, 800)
+  tab.visit("/")
+  for (distance, left, right) in [(0.0, true, true), (-900.0, false, true), (900.0, true, false)] {
+    tab.scroll_by(css(".stage"), distance, 0.0)
+    (stage, picture) = (tab.bounding_box(css(".stage")), tab.bounding_box(css("#board")))
+    unclipped = BoundingBox { ..picture, x: picture.x + 27.0, width: picture.width - 54.0 }
+    arrows = tab.bounding_boxes(css(".more"))
+    expect arrows.map(arrow => arrow.overlaps(stage) and arrow.overlaps(unclipped)) == [left, right]
+  }
+
+  tab.resize(1366, 800)
+  expect not tab.is_visible(css(".more"))
 }

@@ -17,6 +17,8 @@ pub var cursor: Cell? = none
 pub var clippings: List<Segment> = []
 var picked_torch: Cell? = none
 
+var is_touch = Window.matches_media("(hover: none)")
+
 // After a cut or a tie, the hand rests until it's aimed somewhere else. Otherwise a new tie would
 // be shown as it would look untied, and a double click would undo it.
 pub var is_resting = false
@@ -55,7 +57,7 @@ pub live advice: Text = match @intent {
   some(:lift_torch(_)) => "Pick up this torch, and hang it where you want the shoots to go."
   _ if @lifted is not none =>
     "Choose a bare patch of wall for the torch, or put it back where it was."
-  else => suggestion(season.game, @tool, is_ahead: ahead.day is not none)
+  else => suggestion(season.game, @tool, is_ahead: ahead.day is not none, is_touch: @is_touch)
 }
 
 pub fn choose(tool: Tool) {

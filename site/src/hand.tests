@@ -1,5 +1,5 @@
 // Whatever the page foretells, these tests then make happen.
-import test_tabs { BrowserTab, css, open_tab }
+import test_tabs { BrowserTab, css, open_blank_tab, open_tab }
 import ./playing { aim_at, count_at, has_chores, has_torch, look_at, use_at }
 
 with test_tabs
@@ -84,6 +84,17 @@ test "while a later day is chosen, the advice names neither its crosses nor its 
     look_at(tab, 1)
     use_at(tab, 7, 11)
   }
+}
+
+test "a finger is told to tap, and never to point" {
+  tab = open_blank_tab()
+  tab.add_touch_screen()
+  tab.visit("/")
+  expect said(tab).contains("in someone's way. Tap one to see")
+  use_at(tab, 7, 11)
+  expect said(tab).contains("tonight's growth. Tap a stem to see")
+  look_at(tab, 6)
+  expect said(tab).contains("grown yet. Tap one of today's")
 }
 
 // An SVG is painted in the order of its markup.

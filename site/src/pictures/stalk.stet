@@ -25,6 +25,7 @@ fn drawings(plant: Plant, standing: Plant) -> List<Drawing> {
     is_tip: plant.tips.has(segment.cell),
     has_bud: plant.buds.has(segment.cell),
   })
+
   all.sorted_by(drawing => not drawing.is_pale)
 }
 
@@ -91,6 +92,7 @@ pub view Clippings(fallen: [Segment]) {
 
 view Stroke(drawing: Drawing, extra_width: F64) {
   segment = drawing.segment
+
   <path
     class="stem"
     class.thick={segment.is_thick}

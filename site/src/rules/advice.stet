@@ -73,18 +73,19 @@ fn changed_ways(before: Game, after: Game) -> Text {
 
 // What to say when nothing is aimed at. A later day's crosses and dashes aren't today's, and may be
 // on stems that haven't grown.
-pub fn suggestion(game: Game, tool: Tool, is_ahead: Bool) -> Text {
+pub fn suggestion(game: Game, tool: Tool, is_ahead: Bool, is_touch: Bool) -> Text {
+  aim_at = if is_touch { "Tap" } else { "Point at" }
   if game.chores == 0 { return "That's all your chores. End the day, or undo one." }
   if is_ahead and tool != :torch {
-    return "Pale stems haven't grown yet. Point at one of today's to see what your tool would change."
+    return "Pale stems haven't grown yet. {aim_at} one of today's to see what your tool would change."
   }
 
   if due_errands(game).any(errand => prospect(game, errand) is :blocked(_, _)) and tool != :torch {
-    return "The stems with a red cross are in someone's way. Point at one to see what your tool would do."
+    return "The stems with a red cross are in someone's way. {aim_at} one to see what your tool would do."
   }
 
   match tool {
-    :shears => "The dashed shoots are tonight's growth. Point at a stem to see what a cut would do."
+    :shears => "The dashed shoots are tonight's growth. {aim_at} a stem to see what a cut would do."
     :twine => "Tie a tip to stop it without waking its buds, or tie a stem out of the way."
     :torch => "Pick up a torch. Shoots bend toward the brightest light that they can see."
   }
