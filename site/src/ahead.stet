@@ -12,7 +12,13 @@ pub live slider_day = @day else evening.shown.day
 // That day, leaving aside any move that's aimed at.
 pub live unaimed: Glimpse? = if @day is some(day) { glimpse(evening.shown, day) } else { none }
 
-pub fn choose(day: Int) { @chosen = day_to_show(evening.shown, day) }
+pub fn choose(day: Int) {
+  // The season and the best stars are kept in storage, and nowhere else.
+  claim never uses Storage.set
+
+  @chosen = day_to_show(evening.shown, day)
+}
+
 pub fn stop_looking() { @chosen = none }
 
 // Once a night or Undo has moved the slider, it doesn't spring back. These are tasks because

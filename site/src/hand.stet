@@ -67,6 +67,8 @@ pub fn choose(tool: Tool) {
 }
 
 pub fn aim(cell: Cell?) {
+  claim never uses Storage.set
+
   if cell != @cursor { @is_resting = false }
   @cursor = cell
 }
