@@ -270,3 +270,18 @@ test "arrows show at each edge that has more of the picture beyond it" {
   tab.resize(1366, 800)
   expect not tab.is_visible(css(".more"))
 }
+
+test "a resting mouse keeps its aim while the keys change the day, and looking saves nothing" {
+  tab = open_blank_tab()
+  visit_untended(tab, "The Root Cellar", 5)
+  saved = tab.stored(:local, "pruning-the-dungeon")
+  point(tab, 12, 8)
+  doomed = tab.count(css(".doomed"))
+  for day in 6..=10 {
+    tab.press(".")
+    expect tab.is_visible("Looking at day {day}") and tab.count(css(".doomed")) == doomed
+  }
+
+  expect doomed > 0 and tab.has_text(css(".tally"), "instead of")
+  expect tab.stored(:local, "pruning-the-dungeon") == saved
+}
