@@ -25,7 +25,7 @@ On a phone of 390 by 800, the picture shrinks if it has to, so that the tools, t
 
 The slider runs from today to five days on, but never past the season's last day, when it's disabled. The key `.` looks a day later, and `,` a day earlier. While a later day is chosen:
 
-- **The picture and the cards** show that morning, as it would be if you only ended days, with that night's dashed shoots. They're framed in blue, and the picture says "Looking at day 6". Growth that's still to come is pale. "Day 1 of 10", the chores, the twine and the news stay today's.
+- **The picture and the cards** show that morning, as it would be if you only ended days, with that night's dashed shoots. They're marked in blue, and the picture says "Looking at day 6". Growth that's still to come is pale. "Day 1 of 10", the chores, the twine and the news stay today's.
 - **The tally** counts the errands missed in the whole season by the end of that day. For the last day it adds the stars that you'd earn, without awarding them.
 - **Your tools work on today's dungeon.** A pale stem can't be cut or tied, and a click on one doesn't snap to a stem beside it. It doesn't stop you lifting or hanging a torch. The advice is about today's stems, and doesn't send you to the crosses, which may be on pale ones.
 - **Aiming at a move** shows that morning as the move would leave it, and the tally adds "instead of 3" if the count differs. What a cut would take today is still marked in red, and whatever would grow back there is pale. A refused move previews nothing.
@@ -73,6 +73,8 @@ These hold for any dungeon and any moves, whenever the code returns. The claims 
 - **Clearing a resident's crosses opens their trail,** and no cross asks you to cut a bean. A shut way has no crosses only if no cuts and ties at all would open it. These claims describe the beanstalk after the clearing. That a run of real cuts and ties leaves it so is only tested.
 - **A move is made just when the rules allow it,** and costs just its chores. A refused move changes nothing, and you never have more ties than twine. A tool acts only on the cell that it's aimed at, and can ask for any chore that's allowed.
 - **The stars** follow from the number of errands missed.
+- **A later day is worked out by ending days, and nothing else.** Its morning, and the game after its evening, are just what that many plays of End the day give. Every piece that it starts from still stands, and no settled errand changes. The day is after today, at most five days on and within the season, and is the chosen one if that's allowed. That the page starts it from the move that you're aiming at, and draws it, is only tested.
+- **Choosing a day or aiming writes nothing to the browser's storage,** where the season and the best stars are. That the slider and its keys do no more than choose a day is only tested.
 - **The page starts a season over only after you've said yes.** Which moves that or Undo removes is only tested.
 
 ### Where the proofs stop
@@ -89,17 +91,20 @@ These feed the proved rules or settle what they leave open, and are only tested.
 
 - Everything on the screen: the drawings, the advice and forecasts, the cards, and the cutaway with its figures and stars.
 - Which cell the pointer, a finger or the keys aim at, Show the sky, a late click on Skip ahead, Undo, saving, replaying the saved moves, and two tabs at once.
+- Look ahead on the page: the pale growth, the tally, how the chosen day follows nights, Undo and other tabs, and the phone's layout. The tests compare an aimed move's picture, cards, tally and stars with what then happens.
+- That saved seasons replay as before. Three seasons of each dungeon are compared, move by move, with digests that were recorded before Look ahead.
 - That each dungeon can be won with three stars. The tests play a perfect season of each on the page, and check that none needs a move above its plan.
 
 ## The code
 
-- site/src/rules has the game, with no vars or views, and all the claims about it. Start with plant.stet, growth.stet, routes.stet and game.stet. clearing.stet chooses the crosses.
+- site/src/rules has the game, with no vars or views, and all the claims about it. Start with plant.stet, growth.stet, routes.stet and game.stet. clearing.stet chooses the crosses, and foresight.stet works out a later day.
 - There, step.stet, turn.stet and way.stet word the rules for the claims, and are never run. Keep them apart from the code that they judge. lemmas/ has the longer proofs.
 - site/src/pictures draws it in SVG.
-- In site/src, season.stet keeps the moves, hand.stet the tool and its aim, and evening.stet the animation and where Skip ahead last was. The rest are the page's views, and app.stet has the claims about starting over.
+- In site/src, season.stet keeps the moves, hand.stet the tool and its aim, ahead.stet the chosen day, and evening.stet the animation and where Skip ahead last was. The rest are the page's views, and app.stet has the claims about starting over.
 
 The page uses Stet's look, icons, dialog, shortcuts and extra/zoomable, which holds the cutaway. It leaves out these parts:
 
 - extra/undo keeps copies of a value, which a reload would lose. Here the saved list of moves is already the history.
 - extra/zoomable isn't around the board, where a drag has to move a torch and the arrow keys have to aim. On a phone the board scrolls instead.
+- widgets/range_slider has two thumbs, so Look ahead is the browser's own slider.
 - Toasts and tooltips would cover the stems that they describe, so advice and news have fixed places of their own.
