@@ -21,13 +21,23 @@ Skip ahead is offered only during the evening, and hurries to the morning. So do
 
 On a phone of 390 by 800, the picture shrinks if it has to, so that the tools, the slider, the tally, Undo and End the day stay on screen with it, even with the sky showing. Arrows at its edges show that it scrolls sideways, and the advice says "Tap".
 
+### Twine
+
+A new tie lasts three nights. One made on day 1 holds through the evenings and nights of days 1, 2 and 3, and is gone on the morning of day 4. It's then just as if you had untied it: the twine is spare again, and no chore is spent. Tying that piece again costs a chore as usual, and gives three fresh nights.
+
+- **The advice** for a new tie says which morning it will hold until. If that's past the last day, it says that it will hold for the rest of the season.
+- **Each knot shows how many nights it has left,** counting tonight, and looks frayed on its last day.
+- **The morning's news** says how many ties frayed. The knots and the twine don't change until the evening is over.
+- **Ties that were saved before twine frayed never do,** since a saved season has to replay as it was played. Their knots show ∞. Any tie that you make now lasts three nights, even in such a season, or on a piece that had an old one.
+- **The cutaway** shows the knots' nights on the season's days, but not at its end. All the twine rots as soon as you leave, however new it is.
+
 ### Look ahead
 
 The slider runs from today to five days on, but never past the season's last day, when it's disabled. The key `.` looks a day later, and `,` a day earlier. While a later day is chosen:
 
-- **The picture and the cards** show that morning, as it would be if you only ended days, with that night's dashed shoots. They're marked in blue, and the picture says "Looking at day 6". Growth that's still to come is pale. "Day 1 of 10", the chores, the twine and the news stay today's.
+- **The picture and the cards** show that morning, as it would be if you only ended days, with that night's dashed shoots. They're marked in blue, and the picture says "Looking at day 6". Growth that's still to come is pale, the knots are as they'd be by then, and a card says "day 6 or never" on an errand's last day. "Day 1 of 10", the chores, the twine and the news stay today's.
 - **The tally** counts the errands missed in the whole season by the end of that day. For the last day it adds the stars that you'd earn, without awarding them.
-- **Your tools work on today's dungeon.** A pale stem can't be cut or tied, and a click on one doesn't snap to a stem beside it. It doesn't stop you lifting or hanging a torch. The advice is about today's stems, and doesn't send you to the crosses, which may be on pale ones.
+- **Your tools work on today's dungeon.** A pale stem can't be cut or tied, and a click on one doesn't snap to a stem beside it. It doesn't stop you lifting or hanging a torch. You can untie a knot that holds today, even if it's gone by that morning. The advice is about today's stems, and doesn't send you to the crosses, which may be on pale ones.
 - **Aiming at a move** shows that morning as the move would leave it, and the tally adds "instead of 3" if the count differs. What a cut would take today is still marked in red, and whatever would grow back there is pale. A refused move previews nothing.
 
 Changing the day keeps your aim and a lifted torch. A mouse stops aiming when it leaves the picture, so use the keys to watch its move play out. Neither aiming nor sliding shifts the picture or a control, except that the picture still makes room for the arrow keys.
@@ -40,9 +50,12 @@ Looking isn't a move and isn't saved, and each tab has its own. It goes back to 
 
 These bind every later change.
 
-- **Every saved season replays exactly as before.** Only its moves are saved, so nothing may change what a move or a night does in an existing dungeon.
+- **Every saved season replays exactly as before.** Only its moves are saved, so nothing may change what a saved move or a night does in an existing dungeon. A new rule needs a new kind of move, as fraying twine has.
 - **What Look ahead shows is exactly what happens** if you make the move that you're aiming at, if any, and then only end days.
 - **Looking ahead never changes your season or your best stars.**
+- **A new tie holds for exactly three nights,** unless you untie it or cut it away first, or the season ends.
+- **Fraying removes the tie and returns its twine, and changes nothing else.**
+- **Each dungeon can be won with three stars.**
 
 ## The rules
 
@@ -52,7 +65,7 @@ The brief gives the idea. The numbers and the details are this game's own.
 - **Growth.** Each tip takes two steps a night, turning by at most a right angle, toward the brightest light that it can see. In the dark it heads up, and if it's boxed in it withers. It breaks through a cracked slab from either side, never clips a corner of the stonework, and stops nine rows above the plan. In each step the tips move in turn, by the lights that were shining when the step began, so one may head for a light that another has just smothered, or find that another has just taken a cell or opened a slab.
 - **Light** comes from torches, the lantern on each door, cracks and the sun. It fades with distance, and stone and unbroken slabs stop it. Holes, ladders, doors and leaves don't, but a stem in a light's own cell smothers it. A torch hangs on a bare patch of wall below ground, and never in a hole.
 - **Cuts** take the piece that you aim at and all that grew from it. A thick stem takes two chores, and a bean can't be cut.
-- **Ties.** A tied tip stops growing but still holds back its buds. Twine is limited, and untying is free.
+- **Ties.** A tied tip stops growing but still holds back its buds. Twine is limited, and untying is free. A tie frays away once the beanstalk has grown for its third night.
 - **Routes.** A green stem blocks its cell unless it's tied, and any stem jams a door. A stem is thick, and can be climbed, once six pieces have grown beyond it. Residents can step across the hole in a broken slab. They go straight up or down by a ladder or a thick stem, and on the slant only by a thick stem that's clear of the stonework.
 - **Crosses** promise a way. Cut each of a resident's crossed stems that's in a doorway, then tie each other one that's left, and their dotted trail is open. That ignores your chores and twine, and may not be the cheapest way. The picture shows them once the errand is due, and the card counts them before then too. If a route looks merely blocked, but no cuts and ties would open one, there are no crosses and no trail, and the card says "Needs a stem through a crack or hole".
 - **Stars.** You earn three for missing no errand, two for missing up to a quarter, and one for up to half.
