@@ -1,5 +1,5 @@
 import test_tabs { BrowserTab, css, open_blank_tab, wait }
-import ./playing { count_at, has_torch }
+import ./playing { count_at, end_day, has_torch }
 
 with test_tabs
 
@@ -18,6 +18,22 @@ test "a season that was saved before Look ahead opens as it was left" {
   tab.visit("/")
   expect tab.is_visible("Day 2 of 10") and has_torch(tab, 12, 7) and count_at(tab, 7, 11, "") == 0
   expect tab.count(css(".piece")) == 22 and tab.count(css(".earned")) == 2
+}
+
+// Loads a Root Cellar as it was saved before twine frayed, on day 5, with both tips tied on day 1.
+pub fn visit_with_old_ties(tab: BrowserTab) {
+  text = `{"title":"The Root Cellar","records":{"The Root Cellar":{"moves":[{"tie":{"x":7,"y":11}},{"tie":{"x":12,"y":11}},"end_day","end_day","end_day","end_day"],"best_stars":0}}}`
+  tab.store(:local, "pruning-the-dungeon", text)
+  tab.visit("/")
+}
+
+test "ties that were saved before twine frayed still hold, to the end of their season" {
+  tab = open_blank_tab()
+  visit_with_old_ties(tab)
+  expect tab.is_visible("Day 5 of 10") and tab.count(css(".piece")) == 15
+  for _ in 0..6 { end_day(tab) }
+  expect tab.is_visible("A beanstalk of 15 pieces") and tab.count(css(".piece.tied")) == 2
+  expect tab.texts(css("dd"))[..2] == ["5 of 5", "1 of 2"] and tab.count(css("nav .earned")) == 2
 }
 
 type LevelIndex = Int where 0 <= it < 3
