@@ -6,11 +6,13 @@ import ./rules/prospects { Prospect, cast, errands_of, next_errand, prospect }
 
 pub view Roster(game: Game, is_ahead: Bool) {
   <ul class="roster" class.ahead={is_ahead} aria-label="Residents">
-    for resident in cast(game) key resident { <Card game={game} resident={resident}/> }
+    for resident in cast(game) key resident {
+      <Card game={game} resident={resident} is_ahead={is_ahead}/>
+    }
   </ul>
 }
 
-view Card(game: Game, resident: Resident) {
+view Card(game: Game, resident: Resident, is_ahead: Bool) {
   live next = next_errand(game, resident)
 
   <li data-resident={resident.name} class.due={@next?.is_due(game.day) else false}>
@@ -19,7 +21,7 @@ view Card(game: Game, resident: Resident) {
       <h3>{resident.title}</h3>
       if @next is some(errand) {
         outlook = prospect(game, errand)
-        <p>{appointment(errand, game.day)}</p>
+        <p>{appointment(errand, game.day, is_ahead)}</p>
         <p class="prospect" class.open={outlook is :open(_)}>{describe(outlook)}</p>
       } else {
         <p>{summary(game, resident)}</p>
@@ -29,9 +31,9 @@ view Card(game: Game, resident: Resident) {
   </li>
 }
 
-fn appointment(errand: Errand, day: Int) -> Text {
+fn appointment(errand: Errand, day: Int, is_ahead: Bool) -> Text {
   when = if day == errand.last_day {
-    "today or never"
+    if is_ahead { "day {day} or never" } else { "today or never" }
   } else if errand.is_due(day) {
     "by day {errand.last_day}"
   } else {

@@ -1,5 +1,5 @@
 import test_tabs { BrowserTab, css, open_blank_tab, open_tab }
-import ./playing { card, end_day, play_all, use_at }
+import ./playing { card, end_day, look_at, play_all, use_at }
 import ./pictures/geometry { at }
 import ./rules/dungeon { Dungeon, Tile }
 import ./rules/game { replay }
@@ -47,6 +47,18 @@ test "a meal that's blocked on its last day is marked as missed" {
   expect tab.count(css(".errand.missed")) == 0
   end_day(tab)
   expect tab.count(css("[data-resident=troll] .errand.missed")) == 1
+}
+
+test "a later day's card names an errand's last day, and only today's calls it today" {
+  tab = open_tab("/")
+  look_at(tab, 2)
+  expect card(tab, "troll")[0] == "To the larder, day 2 or never"
+  end_day(tab)
+  expect card(tab, "troll")[0] == "To the larder, today or never"
+  look_at(tab, 5)
+  expect card(tab, "troll")[0] == "To the larder, by day 6"
+  look_at(tab, 6)
+  expect card(tab, "troll")[0] == "To the larder, day 6 or never"
 }
 
 test "a visitor turns up on their day, and stays where they were going" {

@@ -10,9 +10,10 @@ fn pieces(tab: BrowserTab) -> Int { tab.count(css(".piece")) }
 fn tally_says(tab: BrowserTab, words: Str) -> Bool { tab.texts(css(".tally")) == [words] }
 fn pale_pieces(tab: BrowserTab) -> Int { tab.count(css(".piece.pale")) }
 
-// Where each drawn thing of some kinds is, and what the cards say.
+// Where each drawn thing of some kinds is, and what the cards say, with today named by its number.
 fn morning(tab: BrowserTab) -> List<Text> {
-  var found = tab.texts(css(".roster p"))
+  today = "day {days(tab).0}"
+  var found = tab.texts(css(".roster p")).map(line => line.replace("today", today))
   for kind in [
     ".piece", ".piece.thick", ".piece.tied", ".tip", ".bud", ".hole", ".lamp.out", ".sconce",
     ".sconce.out", ".glow", ".forecast", ".trail.open", ".trail.shut", ".cross", ".figure",
