@@ -63,7 +63,7 @@ pub fn play_all(tab: BrowserTab, moves: [Move]) {
   for move in moves {
     match move {
       :cut(cell) => use_tool(tab, "Cut", [cell])
-      :tie(cell) | :untie(cell) => use_tool(tab, "Tie", [cell])
+      :fraying_tie(cell) | :tie(cell) | :untie(cell) => use_tool(tab, "Tie", [cell])
       :move_torch(from, to) => use_tool(tab, "Move torch", [from, to])
       :end_day => end_day(tab)
     }

@@ -15,7 +15,7 @@ pub fn describe_move(game: Game, move: Move) -> Text {
   after = game.after(move) else panic("a move that isn't refused can be made")
   effect = match move {
     :cut(cell) => describe_cut(game, after, cell)
-    :tie(cell) => describe_tie(game, cell)
+    :tie(cell) | :fraying_tie(cell) => describe_tie(game, cell)
     :untie(_) => "Untie this, and have the twine back. It takes no chore."
     :move_torch(_, to) => "Hang the torch here. It will be the brightest light for {shoots_drawn(after, to).with_noun("shoot")}."
     :end_day => "End the day."
@@ -55,8 +55,8 @@ fn describe_tie(game: Game, cell: Cell) -> Text {
 
 fn shoots_drawn(after: Game, torch: Cell) -> Int {
   shining = lights(after.dungeon, after.plant)
-  growing = after.plant.tips.difference(after.plant.ties)
-  growing.count(tip => brightest_seen(after.dungeon, shining, tip)?.cell == torch)
+  after.plant.growing_tips()
+    .count(tip => brightest_seen(after.dungeon, shining, tip)?.cell == torch)
 }
 
 fn changed_ways(before: Game, after: Game) -> Text {

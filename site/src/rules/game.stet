@@ -6,7 +6,7 @@ import ./dungeon { Dungeon }
 import ./errands { Errand, Outcome }
 import ./growth { grow_overnight }
 import ./level { Level }
-import ./plant { Plant }
+import ./plant { Plant, tie_nights }
 import ./routes { find_way }
 import ./step { is_in_bounds, is_night }
 import ./turn { Turn, is_allowed, price }
@@ -18,7 +18,16 @@ pub const saw_cost = 2
 // The rows of a plan above this one are out of doors.
 pub const ground_row = 2
 
-pub type Move = cut(Cell) | tie(Cell) | untie(Cell) | move_torch(from: Cell, to: Cell) | end_day
+// Twine makes a `fraying_tie`. A plain `tie` never frays, and is only found in seasons that were
+// saved before twine did, which have to replay as they were played.
+pub type Move =
+  | cut(Cell)
+  | fraying_tie(Cell)
+  | tie(Cell)
+  | untie(Cell)
+  | move_torch(from: Cell, to: Cell)
+  | end_day
+
 pub Move is Json
 
 pub table Refusal | reason: Str {
@@ -79,7 +88,7 @@ pub fn Game.cost(self, move: Move) -> Size {
 
   match move {
     :cut(cell) if @plant.is_thick(cell) => saw_cost
-    :cut(_) | :tie(_) | :move_torch(_, _) => 1
+    :cut(_) | :fraying_tie(_) | :tie(_) | :move_torch(_, _) => 1
     :untie(_) | :end_day => 0
   }
 }
@@ -90,10 +99,10 @@ pub fn Game.refusal(self, move: Move) -> Refusal? {
 
   if @is_over() { return :season_over }
   match move {
-    :cut(cell) | :tie(cell) if not @plant.has(cell) => :no_stem
+    :cut(cell) | :fraying_tie(cell) | :tie(cell) if not @plant.has(cell) => :no_stem
     :cut(cell) if @plant.pieces[cell].parent is none => :root
-    :tie(cell) if @plant.ties.has(cell) => :already_tied
-    :tie(_) if @spare_twine() == 0 => :no_twine
+    :fraying_tie(cell) | :tie(cell) if @plant.ties.has(cell) => :already_tied
+    :fraying_tie(_) | :tie(_) if @spare_twine() == 0 => :no_twine
     :untie(cell) if not @plant.ties.has(cell) => :not_tied
     :move_torch(from, _) if not @dungeon.torches.has(from) => :no_torch
     :move_torch(_, to) if not @can_hang_torch(to) => :nowhere_to_hang
@@ -131,7 +140,10 @@ pub fn Game.play(edit self, move: Move) {
   }
 
   // Work uses up chores, and only a new day brings them back.
-  claim if succeeds and move is :cut(_) | :tie(_) | :move_torch(_, _) { @chores < old @chores }
+  claim if succeeds and move is :cut(_) | :fraying_tie(_) | :tie(_) | :move_torch(_, _) {
+    @chores < old @chores
+  }
+
   claim if move is :untie(_) { @chores == old @chores }
 
   // Errands are settled only when a day ends, and by the dungeon as it stood before the night.
@@ -153,7 +165,8 @@ pub fn Game.play(edit self, move: Move) {
 
       @plant.wake_buds()
     }
-    :tie(cell) => @plant.tie(cell)
+    :fraying_tie(cell) => @plant.tie(cell, :fraying(tie_nights))
+    :tie(cell) => @plant.tie(cell, :lasting)
     :untie(cell) => @plant.untie(cell)
     :move_torch(from, to) =>
       @dungeon.torches = @dungeon.torches.map(torch => if torch == from { to } else { torch })
@@ -176,6 +189,7 @@ pub fn Game.after(self, move: Move) -> Game? {
 fn Game.end_day(edit self) {
   @outcomes = List.filled_by(@outcomes.size, i => @outcome_tonight(i))
   grow_overnight(edit @dungeon, edit @plant)
+  @plant.fray_ties()
   @day += 1
   @chores = chores_a_day
 }

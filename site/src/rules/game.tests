@@ -68,6 +68,31 @@ test "a cut gives back the twine that was beyond it" {
   expect played([:tie(tip), :cut(tip)]).spare_twine() == 1
 }
 
+test "a new tie holds a tip for three nights, and is then just as if it had been untied" {
+  nights = List.filled(3, Move.end_day)
+  for done, left in [3, 2, 1] {
+    expect played([:fraying_tie(tip)] + nights[..done]).plant.ties[tip] == :fraying(left)
+  }
+
+  game = played([:fraying_tie(tip)] + nights)
+  expect game.plant.pieces.size == 3 and game.spare_twine() == 1 and game.chores == 3
+  expect game == played([:tie(tip)] + nights + [:untie(tip)])
+  expect game.after(:end_day)?.plant.pieces.size == 5
+}
+
+test "a tie lets a resident past on its third evening, and not on the next" {
+  level = Level { ..cellar, errands: meals(:troll, :den, [3, 4]), head_start: 0 }
+  game = replay(level, [:fraying_tie(bean), :end_day, :end_day, :end_day, :end_day])
+  expect game.outcomes[0] is :walked(3, _) and game.outcomes[1] == :waiting
+}
+
+test "tying a piece again costs a chore and gives three fresh nights, whichever knot it had" {
+  first = each(Move.fraying_tie(tip), Move.tie(tip))
+  expect played([first, :end_day]).refusal(:fraying_tie(tip)) == :already_tied
+  game = played([first, :end_day, :untie(tip), :fraying_tie(tip)])
+  expect game.chores == 2 and game.plant.ties[tip] == :fraying(3)
+}
+
 test "a thick stem takes two chores to saw" {
   var game = Game(Level { ..cellar, head_start: 9 })
   trunk = Cell(4, 5)
@@ -111,7 +136,7 @@ test "nothing can be done after the last day" {
 
 test "a replay skips a saved move that's refused, and makes the ones after it" {
   game = replay(cellar, [:cut(bean), :tie(tip), :tie(bean), :end_day])
-  expect game.day == 2 and game.plant.ties == Set.of([tip])
+  expect game.day == 2 and game.plant.ties.keys() == [tip]
 }
 
 test "a replay survives any saved moves at all" (moves: List<Move>) {

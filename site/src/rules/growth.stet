@@ -77,7 +77,7 @@ pub fn grow(edit dungeon: Dungeon, edit plant: Plant) {
   claim identical(plant.ties, old plant.ties)
 
   // A tied tip stays alive, and nothing new grows from anything that's tied.
-  claim every tie in plant.ties {
+  claim every tie, _ in plant.ties {
     if (old plant).tips.has(tie) { plant.tips.has(tie) }
   }
 
@@ -93,7 +93,7 @@ pub fn grow(edit dungeon: Dungeon, edit plant: Plant) {
 
   shining = lights(dungeon, plant)
   proof step_begins(dungeon, plant)
-  growing = plant.tips.difference(plant.ties)
+  growing = plant.growing_tips()
   for tip in growing {
     spec so_far = Step(old dungeon, old plant, dungeon, plant)
 

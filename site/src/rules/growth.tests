@@ -43,7 +43,7 @@ test "a tip that's boxed in withers, which wakes its buds" {
 
 test "a tied tip stays where it is" {
   var dungeon = Dungeon("...\n...\n..."), plant = Plant([Cell(0, 2), Cell(2, 2)])
-  plant.tie(Cell(0, 2))
+  plant.tie(Cell(0, 2), :fraying(3))
   grow(edit dungeon, edit plant)
   expect plant.pieces.size == 3 and plant.tips == Set.of([Cell(0, 2), Cell(1, 1)])
 }

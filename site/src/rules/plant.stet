@@ -18,12 +18,18 @@ pub data Piece { parent: Cell?, depth: Size, girth: Size = 0 }
 
 pub fn Piece.is_thick(self) -> Bool { @girth >= thick_girth }
 
+// A new tie holds for this many nights.
+pub const tie_nights = 3
+
+// A knot's nights include tonight. Only one that was saved before twine frayed is lasting.
+pub type Knot = fraying(nights: Int) | lasting
+
 pub type Plant {
   pub readonly pieces: Map<Cell, Piece> = Map(),
   pub readonly tips: Set<Cell> = Set(),
   // These are the buds that are still asleep. One that wakes becomes a tip.
   pub readonly buds: Set<Cell> = Set(),
-  pub readonly ties: Set<Cell> = Set(),
+  pub readonly ties: Map<Cell, Knot> = Map(),
 }
   // Nothing floats: each piece grows from a neighbor that's one step nearer to a root.
   claim every cell, piece in @pieces {
@@ -38,7 +44,7 @@ pub type Plant {
   claim every _, piece in @pieces { (piece.parent is none) == (piece.depth == 0) }
   claim every cell in @tips { @pieces.has(cell) }
   claim every cell in @buds { @pieces.has(cell) }
-  claim every cell in @ties { @pieces.has(cell) }
+  claim every cell, _ in @ties { @pieces.has(cell) }
 
 pub fn Plant.new(roots: [Cell]) -> Plant {
   claim every cell: Cell {
@@ -58,6 +64,8 @@ fn Plant.add_root(edit self, root: Cell) {
 
 pub fn Plant.has(self, cell: Cell) -> Bool { @pieces.has(cell) }
 pub fn Plant.is_thick(self, cell: Cell) -> Bool { @pieces.get(cell)?.is_thick() else false }
+
+pub fn Plant.growing_tips(self) -> Set<Cell> { @tips.filter(tip => not @ties.has(tip)) }
 
 pub fn Plant.top_row(self) -> Int {
   claim every cell, _ in @pieces { result <= cell.y }
@@ -204,14 +212,22 @@ pub fn Plant.wither(edit self, tip: Cell) {
   @tips.swap_remove(tip)
 }
 
-pub fn Plant.tie(edit self, cell: Cell) {
+pub fn Plant.tie(edit self, cell: Cell, knot: Knot) {
   require @has(cell)
 
-  @ties.add(cell)
+  @ties[cell] = knot
 }
 
 pub fn Plant.untie(edit self, cell: Cell) { @ties.swap_remove(cell) }
 pub fn Plant.untie_all(edit self) { @ties.clear() }
+
+// Takes a night off each knot that frays, and removes those that have had their last.
+pub fn Plant.fray_ties(edit self) {
+  @ties.retain((_, knot) => knot != :fraying(1))
+  for _, edit knot in @ties {
+    if knot is :fraying(nights) { knot = :fraying(nights - 1) }
+  }
+}
 
 // The piece in `cell`, and all that grew from it.
 pub fn Plant.growth_from(self, cell: Cell) -> Set<Cell> {
@@ -245,7 +261,10 @@ pub fn Plant.cut(edit self, cell: Cell) {
 
   claim every other, piece in @pieces { (old @pieces).get(other) == piece }
   claim every other: Cell { @tips.has(other) == ((old @tips).has(other) and @has(other)) }
-  claim every other: Cell { @ties.has(other) == ((old @ties).has(other) and @has(other)) }
+  claim every other: Cell {
+    @ties.get(other) == if @has(other) { (old @ties).get(other) } else { none }
+  }
+
   claim every other: Cell {
     @buds.has(other)
       == (((old @buds).has(other) and @has(other)) or (old @pieces)[cell].parent == other)
@@ -264,6 +283,6 @@ pub fn Plant.cut(edit self, cell: Cell) {
   @pieces.retain((other, _) => not fallen.has(other))
   @tips.remove_all(fallen)
   @buds.remove_all(fallen)
-  @ties.remove_all(fallen)
+  @ties.retain((other, _) => not fallen.has(other))
   if stump is some(wound) { @buds.add(wound) }
 }

@@ -48,16 +48,16 @@ test "a cut takes the branches and ties beyond it, and leaves the others" {
   above_fork.cut(Cell(5, 0))
   expect above_fork.pieces.keys().map(cell => cell.x) == [0, 1, 2, 3, 4, 4, 4]
 
-  below_fork.tie(Cell(2, 0))
-  below_fork.tie(Cell(4, -1))
+  below_fork.tie(Cell(2, 0), :fraying(3))
+  below_fork.tie(Cell(4, -1), :fraying(3))
   below_fork.cut(Cell(3, 0))
   expect below_fork.pieces.keys() == [Cell(0, 0), Cell(1, 0), Cell(2, 0)]
-  expect below_fork.ties == Set.of([Cell(2, 0)])
+  expect below_fork.ties.keys() == [Cell(2, 0)]
 }
 
 test "a tied tip still holds back its buds, and a withered one doesn't" {
   var plant = straight_stem(5)
-  plant.tie(Cell(5, 0))
+  plant.tie(Cell(5, 0), :fraying(3))
   plant.wake_buds()
   expect columns(plant.buds) == [2, 4]
   plant.wither(Cell(5, 0))

@@ -63,7 +63,7 @@ fn after_clearing(game: Game, crosses: [Cell]) -> Plant {
   }
 
   for cell in crosses {
-    if plant.has(cell) { plant.tie(cell) }
+    if plant.has(cell) { plant.tie(cell, :fraying(3)) }
   }
 
   plant

@@ -25,14 +25,14 @@ const corridor = """
 test "a green stem blocks the floor until it's tied back, but not if it's overhead" {
   var plant = stem_through([(1, 1)])
   expect route_in(corridor, plant) is none
-  plant.tie(Cell(1, 1))
+  plant.tie(Cell(1, 1), :fraying(3))
   expect route_in(corridor, plant)?.size == 7
   expect route_in(corridor, stem_through([(1, 0)]))?.size == 7
 }
 
 test "a stem jams a door even if it's tied or thick" {
   var tied = stem_through([(3, 1)])
-  tied.tie(Cell(3, 1))
+  tied.tie(Cell(3, 1), :fraying(3))
   expect route_in(corridor, tied) is none
 
   rest = [(4, 1), (5, 0), (6, 0), (7, 0), (8, 0), (9, 0), (9, 1)]

@@ -17,7 +17,7 @@ pub fn intent(game: Game, tool: Tool, lifted: Cell?, cell: Cell) -> Intent? {
   claim if result is some(:play(move)) {
     match move {
       :cut(at) => at == cell and tool == :shears and lifted is none
-      :tie(at) | :untie(at) => at == cell and tool == :twine and lifted is none
+      :fraying_tie(at) | :tie(at) | :untie(at) => at == cell and tool == :twine and lifted is none
       :move_torch(from, to) => lifted == from and to == cell
       :end_day => false
     }

@@ -2,6 +2,7 @@
 // is run, and none of it calls the code that it judges.
 import ./cell { Cell }
 import ./game { Game, Move }
+import ./plant { Knot, Plant }
 import ./step { is_night }
 
 pub spec fn price(game: Game, move: Move) -> Int {
@@ -11,7 +12,7 @@ pub spec fn price(game: Game, move: Move) -> Int {
     } else {
       1
     }
-    :tie(_) | :move_torch(_, _) => 1
+    :fraying_tie(_) | :tie(_) | :move_torch(_, _) => 1
     :untie(_) | :end_day => 0
   }
 }
@@ -28,7 +29,7 @@ pub spec fn is_allowed(game: Game, move: Move) -> Bool {
   plant = game.plant
   game.day <= game.level.days and price(game, move) <= game.chores and match move {
     :cut(cell) => plant.pieces.get(cell) is some(piece) and piece.parent is not none
-    :tie(cell) =>
+    :fraying_tie(cell) | :tie(cell) =>
       plant.has(cell) and not plant.ties.has(cell) and plant.ties.size < game.level.twine
     :untie(cell) => plant.ties.has(cell)
     :move_torch(from, to) => game.dungeon.torches.has(from) and is_bare_wall(game, to)
@@ -57,18 +58,18 @@ spec fn Turn.is_cut_at(self, cut: Cell) -> Bool {
       after.buds.has(cell) == (has_bud and is_held)
         and after.tips.has(cell)
           == ((before.tips.has(cell) and after.has(cell)) or (has_bud and not is_held))
-        and after.ties.has(cell) == (before.ties.has(cell) and after.has(cell))
+        and after.ties.get(cell) == if after.has(cell) { before.ties.get(cell) } else { none }
     }
 }
 
-spec fn Turn.changes_one_tie(self, cell: Cell, is_tied: Bool) -> Bool {
+spec fn Turn.changes_one_tie(self, cell: Cell, knot: Knot?) -> Bool {
   (before, after) = (@before.plant, @after.plant)
   identical(@after.dungeon, @before.dungeon)
     and identical(after.pieces, before.pieces)
     and identical(after.tips, before.tips)
     and identical(after.buds, before.buds)
     and every other: Cell {
-      after.ties.has(other) == if other == cell { is_tied } else { before.ties.has(other) }
+      after.ties.get(other) == if other == cell { knot } else { before.ties.get(other) }
     }
 }
 
@@ -82,13 +83,37 @@ spec fn Turn.moves_one_torch(self, from: Cell, to: Cell) -> Bool {
     }
 }
 
+// Each knot that frays has a night less, or is gone if that was its last. Nothing else differs.
+spec fn is_frayed_from(after: Plant, grown: Plant) -> Bool {
+  identical(after.pieces, grown.pieces)
+    and identical(after.tips, grown.tips)
+    and identical(after.buds, grown.buds)
+    and every cell: Cell {
+      match grown.ties.get(cell) {
+        none | some(:fraying(1)) => not after.ties.has(cell)
+        some(:fraying(nights)) =>
+          after.ties.get(cell) is some(:fraying(left)) and left == nights - 1
+        some(:lasting) => after.ties.get(cell) == :lasting
+      }
+    }
+}
+
+// Every tie holds through the night's growth, and only then frays.
+spec fn Turn.passes_a_night(self) -> Bool {
+  any grown: Plant {
+    is_night(@before.dungeon, @before.plant, @after.dungeon, grown)
+      and is_frayed_from(@after.plant, grown)
+  }
+}
+
 pub spec fn Turn.does_just(self, move: Move) -> Bool {
   match move {
     :cut(cell) => @is_cut_at(cell)
-    :tie(cell) => @changes_one_tie(cell, true)
-    :untie(cell) => @changes_one_tie(cell, false)
+    :fraying_tie(cell) => @changes_one_tie(cell, :fraying(3))
+    :tie(cell) => @changes_one_tie(cell, :lasting)
+    :untie(cell) => @changes_one_tie(cell, none)
     :move_torch(from, to) => @moves_one_torch(from, to)
-    :end_day => is_night(@before.dungeon, @before.plant, @after.dungeon, @after.plant)
+    :end_day => @passes_a_night()
   }
 }
 
