@@ -192,7 +192,10 @@ view Plans() {
   if hand.preview is some(after) {
     match hand.move {
       some(:cut(_)) => <CutPreview before={season.game} after={after}/>
-      some(:tie(cell)) if after.plant.tips.has(cell) => <HeldBuds plant={after.plant} tip={cell}/>
+      some(:fraying_tie(cell)) if after.plant.tips.has(cell) => <HeldBuds
+        plant={after.plant}
+        tip={cell}
+      />
       else => {}
     }
   }

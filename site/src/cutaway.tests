@@ -14,11 +14,24 @@ fn finished(first_day: [Move]) -> BrowserTab {
   tab
 }
 
-// With both tips tied, nothing grows. Mungo always eats, and the knight has nothing to climb.
-const tie_both: List<Move> = [:tie(Cell(7, 11)), :tie(Cell(12, 11))]
+// With both tips tied again as they fray, nothing grows. Mungo always eats, and the knight has
+// nothing to climb.
+fn kept_tied() -> BrowserTab {
+  tab = open_tab("/")
+  for day in 1..=10 {
+    if day % 3 == 1 {
+      play_all(tab, [:fraying_tie(Cell(7, 11)), :fraying_tie(Cell(12, 11))])
+    }
+
+    end_day(tab)
+  }
+
+  tab
+}
 
 test "the season ends with a cutaway, and a count of how it went" {
-  tab = finished(tie_both)
+  set_time_limit(120s)
+  tab = kept_tied()
   expect tab.is_visible("A few grumbles") and tab.count(css(".rating .earned")) == 2
   expect tab.texts(css("dd")) == ["5 of 5", "1 of 2", "0", "0", "0"]
   expect tab.is_visible("A beanstalk of 15 pieces") and tab.count(css(".piece")) == 15
@@ -53,7 +66,8 @@ test "the slider shows any morning, and takes over from a replay" {
 }
 
 test "running wild grows the beanstalk on, and leaves the verdict alone" {
-  tab = finished(tie_both)
+  set_time_limit(120s)
+  tab = kept_tied()
   tab.click("Let it run wild")
   wait(700ms)
   expect tab.is_visible("1 night after you left") and tab.count(css(".piece")) == 20

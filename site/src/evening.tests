@@ -1,5 +1,5 @@
 import test_tabs { BrowserTab, becomes_true, css, open_blank_tab, open_tab, role, wait }
-import ./playing { end_day, has_chores, use_at }
+import ./playing { count_at, end_day, has_chores, has_twine, use_at }
 import ./season { visit_untended }
 
 with test_tabs
@@ -41,6 +41,16 @@ test "a troll whose way is shut stays at home, and the news says so" {
   expect tab.texts(css(".news")) == ["Mungo the troll couldn't get through."]
   end_day(tab)
   expect tab.texts(css(".news")) == ["Mungo the troll went hungry."]
+}
+
+test "a knot and its twine stay through its last evening, and go in the morning" {
+  tab = dinner_time()
+  tab.click("Skip ahead")
+  end_day(tab)
+  tab.click("End the day")
+  expect count_at(tab, 7, 11, ".tied") == 1 and has_twine(tab, 1)
+  tab.click("Skip ahead")
+  expect count_at(tab, 7, 11, ".tied") == 0 and has_twine(tab, 2)
 }
 
 test "Undo in the middle of the evening brings back the day" {

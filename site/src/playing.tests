@@ -15,6 +15,10 @@ pub fn has_chores(tab: BrowserTab, count: Int) -> Bool {
   tab.count(css("[aria-label='Chores: {count} of 3 left']")) == 1
 }
 
+pub fn has_twine(tab: BrowserTab, count: Int) -> Bool {
+  tab.count(css("[aria-label^='Twine: {count} of']")) == 1
+}
+
 pub fn cursor(tab: BrowserTab) -> Cell {
   transform = tab.attribute(css(".cursor"), "transform") else panic("there's no cursor")
   numbers =
@@ -63,7 +67,8 @@ pub fn play_all(tab: BrowserTab, moves: [Move]) {
   for move in moves {
     match move {
       :cut(cell) => use_tool(tab, "Cut", [cell])
-      :fraying_tie(cell) | :tie(cell) | :untie(cell) => use_tool(tab, "Tie", [cell])
+      :fraying_tie(cell) | :untie(cell) => use_tool(tab, "Tie", [cell])
+      :tie(_) => panic("the page can't make a tie that lasts")
       :move_torch(from, to) => use_tool(tab, "Move torch", [from, to])
       :end_day => end_day(tab)
     }

@@ -107,7 +107,12 @@ test "clearing the wizard's crosses opens his way, though a cut takes a stem tha
     .cells_where(_ => true)
     .filter(cell => tab.count(css("[data-resident=wizard] .cross[transform='{at(cell)}']")) > 0)
   expect card(tab, "wizard")[1] == "{crosses.size.with_noun("stem")} in the way"
-  play_all(tab, crosses.map(cell => if gaol.at(cell) == :door { :cut(cell) } else { :tie(cell) }))
+  play_all(tab, crosses.map(cell => if gaol.at(cell) == :door {
+    :cut(cell)
+  } else {
+    :fraying_tie(cell)
+  }))
+
   expect card(tab, "wizard")[1] == "The way is open"
 }
 

@@ -1,14 +1,19 @@
 import test_tabs { BrowserTab, css, open_blank_tab, wait }
-import ./playing { count_at, end_day, has_torch }
+import ./playing { count_at, end_day, has_torch, play_all }
+import ./rules/cell { Cell }
 
 with test_tabs
 
-// Loads the page on a morning of a season in which the days have only been ended.
-pub fn visit_untended(tab: BrowserTab, title: Str, day: Int) {
+pub fn visit_season(tab: BrowserTab, title: Str, moves: [Move]) {
   var seasons = Saved { title }
-  seasons.records[title] = Record { moves: List.filled(day - 1, :end_day) }
+  seasons.records[title] = Record { moves }
   tab.store(:local, "pruning-the-dungeon", json.encode(seasons))
   tab.visit("/")
+}
+
+// Loads the page on a morning of a season in which the days have only been ended.
+pub fn visit_untended(tab: BrowserTab, title: Str, day: Int) {
+  visit_season(tab, title, List.filled(day - 1, Move.end_day))
 }
 
 test "a season that was saved before Look ahead opens as it was left" {
@@ -34,6 +39,16 @@ test "ties that were saved before twine frayed still hold, to the end of their s
   for _ in 0..6 { end_day(tab) }
   expect tab.is_visible("A beanstalk of 15 pieces") and tab.count(css(".piece.tied")) == 2
   expect tab.texts(css("dd"))[..2] == ["5 of 5", "1 of 2"] and tab.count(css("nav .earned")) == 2
+}
+
+test "a tie that's made in an old season frays, even where an old one was" {
+  tab = open_blank_tab()
+  visit_with_old_ties(tab)
+  play_all(tab, [:untie(Cell(7, 11)), :fraying_tie(Cell(7, 11)), :end_day, :end_day])
+  tab.reload()
+  expect count_at(tab, 7, 11, ".tied") == 1
+  end_day(tab)
+  expect count_at(tab, 7, 11, ".tied") == 0 and count_at(tab, 12, 11, ".tied") == 1
 }
 
 type LevelIndex = Int where 0 <= it < 3

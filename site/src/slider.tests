@@ -1,8 +1,9 @@
-// What the page shows of a later day. The numbered cases are the ticket's.
+// What the page shows of a later day. The numbered cases are from Look ahead's ticket.
 import test_tabs { BrowserTab, css, open_blank_tab, open_tab }
 import ./ahead { days }
 import ./playing { aim_at, card, count_at, end_day, has_chores, has_torch, look_at, tap, use_at }
-import ./season { visit_untended }
+import ./rules/cell { Cell }
+import ./season { visit_season, visit_untended }
 
 with test_tabs
 
@@ -47,15 +48,23 @@ test "case 1: day 6 of a new Root Cellar is what ending five days gives" {
   expect days(tab) == (6, 6) and morning(tab) == foreseen and pale_pieces(tab) == 0
 }
 
-test "cases 3 to 5: a tie and a torch are tried ahead, and the chosen day follows the season" {
-  set_time_limit(120s)
+test "case 3: a tie is tried ahead, and frays on the way" {
   tab = open_tab("/")
   look_at(tab, 6)
   tab.click("Tie")
   aim_at(tab, 7, 11)
-  expect pieces(tab) == 25 and tally_says(tab, "1 missed by the end of day 6, instead of 3")
+  expect pieces(tab) == 33 and tally_says(tab, "1 missed by the end of day 6, instead of 3")
   expect tab.count(css("[aria-label='Twine: 2 of 2 left']")) == 1 and has_chores(tab, 3)
   tab.press("enter")
+  expect pieces(tab) == 33 and tally_says(tab, "1 missed by the end of day 6")
+}
+
+// These cases need a tie that holds all season, so they start from one that's saved.
+test "cases 3 to 5: a torch is tried ahead, and the chosen day follows the season" {
+  set_time_limit(120s)
+  tab = open_blank_tab()
+  visit_season(tab, "The Root Cellar", [:tie(Cell(7, 11))])
+  look_at(tab, 6)
   expect pieces(tab) == 25 and tally_says(tab, "1 missed by the end of day 6")
   use_at(tab, 16, 9)
   aim_at(tab, 12, 7)

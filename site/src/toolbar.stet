@@ -29,7 +29,7 @@ pub view Toolbar() {
       }
     </div>
     <Supply name="Chores" left={evening.shown.chores} total={chores_a_day}/>
-    <Supply name="Twine" left={season.game.spare_twine()} total={season.game.level.twine}/>
+    <Supply name="Twine" left={evening.shown.spare_twine()} total={season.game.level.twine}/>
     <div class="turn">
       <button class="ghost" disabled={season.moves.is_empty()} on.click={hand.undo()}>
         <Icon name={icons.undo_2}/>

@@ -12,7 +12,8 @@ pub fn move_for(game: Game, step: Step) -> Move {
   walls = game.dungeon.cells_where(tile => tile == :air)
   match step {
     :cut(pick) => :cut(stems[pick % stems.size])
-    :tie(pick) => :tie(stems[pick % stems.size])
+    :tie(pick) if pick >= 750 => :tie(stems[pick % stems.size])  // An old season may have these.
+    :tie(pick) => :fraying_tie(stems[pick % stems.size])
     :untie(pick) => :untie(game.plant.ties.keys().get(pick % 3) else stems[0])
     :move_torch(torch, wall) => :move_torch(torches[torch % torches.size], walls[wall % walls.size])
     :end_day => :end_day

@@ -13,7 +13,7 @@ test "a look goes five days on, but not past the season's last day" {
 
 test "the tally takes in the day's own evening, and mentions the other count only if it differs" {
   game = untended(1)
-  tied = game.after(:tie(Cell(7, 11))) else panic("the tip can be tied")
+  tied = game.after(:fraying_tie(Cell(7, 11))) else panic("the tip can be tied")
   unaimed = glimpse(game, 6)
   expect unaimed.morning.missed_count() == 2
   expect tally(unaimed, unaimed) == "3 missed by the end of day 6"

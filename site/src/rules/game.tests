@@ -51,21 +51,21 @@ test "a monster waits a day for its meal, and then misses it" {
 }
 
 test "a monster eats once, on the first evening that its way is open" {
-  game = played([:tie(bean), :end_day, :end_day])
+  game = played([:fraying_tie(bean), :end_day, :end_day])
   expect game.outcomes[0] == :walked(1, List.filled_by(10, i => Cell(10 - i, 6)))
   expect game.outcomes[1] == :waiting
 }
 
 test "there are three chores a day, and untying is free" {
-  var game = played([:tie(tip), :untie(tip), :move_torch(torch, Cell(8, 4)), :cut(tip)])
-  expect game.chores == 0 and game.refusal(:tie(bean)) == :no_chores
+  var game = played([:fraying_tie(tip), :untie(tip), :move_torch(torch, Cell(8, 4)), :cut(tip)])
+  expect game.chores == 0 and game.refusal(:fraying_tie(bean)) == :no_chores
   game.play(:end_day)
   expect game.chores == 3 and game.day == 2
 }
 
 test "a cut gives back the twine that was beyond it" {
-  expect played([:tie(tip)]).refusal(:tie(bean)) == :no_twine
-  expect played([:tie(tip), :cut(tip)]).spare_twine() == 1
+  expect played([:fraying_tie(tip)]).refusal(:fraying_tie(bean)) == :no_twine
+  expect played([:fraying_tie(tip), :cut(tip)]).spare_twine() == 1
 }
 
 test "a new tie holds a tip for three nights, and is then just as if it had been untied" {
@@ -97,16 +97,17 @@ test "a thick stem takes two chores to saw" {
   var game = Game(Level { ..cellar, head_start: 9 })
   trunk = Cell(4, 5)
   expect game.after(:cut(trunk))?.chores == 1
-  game.play(:tie(bean))
+  game.play(:fraying_tie(bean))
   game.play(:move_torch(torch, Cell(10, 3)))
   expect game.refusal(:cut(trunk)) == :too_thick
 }
 
 test "a move that makes no sense is refused" {
-  game = played([:tie(tip)])
+  game = played([:fraying_tie(tip)])
   expect game.refusal(:cut(bean)) == :root
-  expect game.refusal(:cut(torch)) == :no_stem and game.refusal(:tie(torch)) == :no_stem
-  expect game.refusal(:tie(tip)) == :already_tied and game.refusal(:untie(bean)) == :not_tied
+  expect game.refusal(:cut(torch)) == :no_stem and game.refusal(:fraying_tie(torch)) == :no_stem
+  expect game.refusal(:fraying_tie(tip)) == :already_tied
+    and game.refusal(:untie(bean)) == :not_tied
   expect game.refusal(:move_torch(tip, Cell(5, 5))) == :no_torch
   for cell in [tip, torch, Cell(2, 6), Cell(1, 4), Cell(2, 4), Cell(5, 1), Cell(99, 4)] {
     expect game.refusal(:move_torch(torch, cell)) == :nowhere_to_hang

@@ -5,9 +5,55 @@ import ./dungeon { Dungeon, find_marks }
 import ./game { Game, Move }
 import ./routes { Overgrowth, find_route }
 
-// For each level, a season in which no errand is missed, with a line for each day. A search found
-// them, so some of the moves are odd.
+// For each level, a season in which no errand is missed, with a line for each day. The first is the
+// ticket's case 6. A search found the others, so some of the moves are odd.
 const perfect_seasons: List<Text> = [
+  """
+    fraying_tie 7 11, torch 16 9 12 7, end
+    end
+    end
+    fraying_tie 7 11, end
+    end
+    end
+    fraying_tie 7 11, end
+    end
+    end
+    end
+    """,
+  """
+    cut 13 12, end
+    fraying_tie 11 10, cut 12 10, end
+    cut 16 13, end
+    end
+    end
+    end
+    end
+    end
+    end
+    end
+    end
+    cut 8 -1, end
+    """,
+  """
+    cut 8 14, cut 15 14, end
+    torch 10 4 14 3, cut 17 14, fraying_tie 16 14, end
+    end
+    cut 17 12, end
+    fraying_tie 16 12, end
+    end
+    end
+    end
+    torch 14 3 20 12, end
+    torch 15 14 18 7, end
+    end
+    end
+    end
+    end
+    """,
+]
+
+// These were perfect before twine frayed, and players may have saved ones like them.
+const old_seasons: List<Text> = [
   """
     tie 7 11, tie 12 11, end
     cut 11 7, torch 16 9 15 7, end
@@ -52,8 +98,11 @@ const perfect_seasons: List<Text> = [
     """,
 ]
 
-pub fn perfect_moves(level_index: Int) -> List<Move> {
-  perfect_seasons[level_index].replace("\n", ",").split(',').map(text => parse_move(text.trim()))
+pub fn perfect_moves(level_index: Int) -> List<Move> { parse_season(perfect_seasons[level_index]) }
+fn old_moves(level_index: Int) -> List<Move> { parse_season(old_seasons[level_index]) }
+
+fn parse_season(season: Str) -> List<Move> {
+  season.replace("\n", ",").split(',').map(text => parse_move(text.trim()))
 }
 
 fn parse_move(text: Str) -> Move {
@@ -62,6 +111,7 @@ fn parse_move(text: Str) -> Move {
   cells = numbers.chunks(2).map(pair => Cell(pair[0], pair[1]))
   match verb {
     "cut" => :cut(cells[0])
+    "fraying_tie" => :fraying_tie(cells[0])
     "tie" => :tie(cells[0])
     "untie" => :untie(cells[0])
     "torch" => :move_torch(cells[0], cells[1])
@@ -69,11 +119,14 @@ fn parse_move(text: Str) -> Move {
   }
 }
 
-test "every level can be played without missing an errand" {
+test "every level can be played without missing an errand, with twine that frays" {
   for index, level in levels {
-    var game = Game(level)
-    for move in perfect_moves(index) { game.play(move) }
-    expect game.is_over() and game.outcomes.all(outcome => outcome is :walked(_, _))
+    expect not perfect_moves(index).any(move => move is :tie(_))
+    for moves in [perfect_moves(index), old_moves(index)] {
+      var game = Game(level)
+      for move in moves { game.play(move) }
+      expect game.is_over() and game.outcomes.all(outcome => outcome is :walked(_, _))
+    }
   }
 }
 
@@ -116,7 +169,7 @@ test "a perfect, an untended and a muddled season of each level replay as they a
   set_time_limit(120s)
   var found = List<Text>()
   for index, level in levels {
-    perfect = perfect_moves(index)
+    perfect = old_moves(index)
     for moves in [perfect, List.filled(level.days, Move.end_day), perfect[1..].list()] {
       found.push(fingerprint(level, moves))
     }
@@ -129,11 +182,27 @@ test "a perfect, an untended and a muddled season of each level replay as they a
   ]
 }
 
+// These were recorded when twine began to fray.
+test "a perfect and a muddled season of each level, with fraying ties, replay as they always have" {
+  set_time_limit(120s)
+  var found = List<Text>()
+  for index, level in levels {
+    muddled =
+      old_moves(index).map(move => if move is :tie(cell) { :fraying_tie(cell) } else { move })
+    for moves in [perfect_moves(index), muddled] { found.push(fingerprint(level, moves)) }
+  }
+
+  expect found == [
+    "4604b1ec03c3d9fe", "5ab1930d120a1de0", "02a3d62c3896d367", "0de40517f871b1f2",
+    "e3bc16be201cf337", "2da6fe14ec9112a9",
+  ]
+}
+
 test "no level needs a move above its plan, which the usual picture may not show" {
   for index, level in levels {
     var game = Game(level)
     for move in perfect_moves(index) {
-      if move is :cut(cell) | :tie(cell) | :untie(cell) and cell.y < 0 { continue }
+      if move is :cut(cell) | :fraying_tie(cell) | :untie(cell) and cell.y < 0 { continue }
       game.play(move)
     }
 
@@ -142,9 +211,10 @@ test "no level needs a move above its plan, which the usual picture may not show
 }
 
 test "on any day of a season, snipping a tip leaves every tip that isn't beyond it alive" {
+  is_old = each(false, true)
   for index, level in levels {
     var game = Game(level)
-    for move in perfect_moves(index) {
+    for move in if is_old { old_moves(index) } else { perfect_moves(index) } {
       game.play(move)
       if move != :end_day or game.is_over() { continue }
       for tip in game.plant.tips {
@@ -215,11 +285,11 @@ test "no two blocks of stonework meet only at a corner, whichever slabs are brok
   }
 }
 
-test "after the first level, tying tips on the first day isn't enough for two stars" {
-  for level in levels[1..] {
+test "tying tips on the first day isn't enough for two stars" {
+  for level in levels {
     var game = Game(level)
     for tip in game.plant.tips.keys()[..min(game.plant.tips.size, level.twine)].list() {
-      game.play(:tie(tip))
+      game.play(:fraying_tie(tip))
     }
 
     while not game.is_over() { game.play(:end_day) }

@@ -34,7 +34,7 @@ test "the knight's way goes from none, through too thin, to open" {
 }
 
 test "a monster that has eaten has nothing due until its next meal" {
-  game = cellar_after([:tie(Cell(7, 11)), :tie(Cell(12, 11)), :end_day])
+  game = cellar_after([:fraying_tie(Cell(7, 11)), :fraying_tie(Cell(12, 11)), :end_day])
   expect due_errands(game).is_empty()
   expect next_errand(game, :troll)?.first_day == 3
 }

@@ -11,7 +11,7 @@ test "a survey adds up the cuts, and skips one that was refused" {
 }
 
 test "when the caretaker has gone, the twine rots and the beanstalk only grows" {
-  survey = Survey(levels[0], [:tie(Cell(7, 11)), :tie(Cell(12, 11)), :end_day])
+  survey = Survey(levels[0], [:fraying_tie(Cell(7, 11)), :fraying_tie(Cell(12, 11)), :end_day])
   sizes = survey.mornings.map(game => game.plant.pieces.size)
   expect sizes[..3] == [15, 15, 20] and sizes.is_sorted()
 }

@@ -13,13 +13,14 @@ pub type Intent = play(Move) | lift_torch(Cell) | put_torch_back
 
 // Any tool lifts a torch that's in the open. It takes the torch tool to reach one behind a stem.
 pub fn intent(game: Game, tool: Tool, lifted: Cell?, cell: Cell) -> Intent? {
-  // A move is always made with the tool in hand, at the cell that's aimed at.
+  // A move is always made with the tool in hand, at the cell that's aimed at. It's never a tie
+  // that lasts.
   claim if result is some(:play(move)) {
     match move {
       :cut(at) => at == cell and tool == :shears and lifted is none
-      :fraying_tie(at) | :tie(at) | :untie(at) => at == cell and tool == :twine and lifted is none
+      :fraying_tie(at) | :untie(at) => at == cell and tool == :twine and lifted is none
       :move_torch(from, to) => lifted == from and to == cell
-      :end_day => false
+      :tie(_) | :end_day => false
     }
   }
 
@@ -28,8 +29,8 @@ pub fn intent(game: Game, tool: Tool, lifted: Cell?, cell: Cell) -> Intent? {
     result == some(:play(:cut(cell)))
   }
 
-  claim if lifted is none and tool == :twine and is_allowed(game, :tie(cell)) {
-    result == some(:play(:tie(cell)))
+  claim if lifted is none and tool == :twine and is_allowed(game, :fraying_tie(cell)) {
+    result == some(:play(:fraying_tie(cell)))
   }
 
   claim if lifted is none and tool == :twine and is_allowed(game, :untie(cell)) {
@@ -56,7 +57,7 @@ pub fn intent(game: Game, tool: Tool, lifted: Cell?, cell: Cell) -> Intent? {
   match tool {
     :shears if has_stem => :play(:cut(cell))
     :twine if game.plant.ties.has(cell) => :play(:untie(cell))
-    :twine if has_stem => :play(:tie(cell))
+    :twine if has_stem => :play(:fraying_tie(cell))
     else => none
   }
 }
