@@ -7,7 +7,7 @@ import ./help { Help }
 import ./keys
 import ./masthead { Masthead }
 import ./roster { Roster }
-import ./rules/advice { news }
+import ./rules/advice { morning_news }
 import ./season
 import ./skip { LateClickShield, SkipAhead }
 import ./slider { LookAhead }
@@ -54,7 +54,7 @@ view Workplace() {
       <div class="residents">
         <Roster game={hand.foreseen?.morning else @game} is_ahead={hand.foreseen is not none}/>
         <p class="news">
-          {if @game.day == 1 { @game.level.story } else { news(@game) }}
+          {if @game.day == 1 { @game.level.story } else { morning_news(@game) }}
         </p>
       </div>
     </aside>

@@ -49,8 +49,15 @@ test "a knot and its twine stay through its last evening, and go in the morning"
   end_day(tab)
   tab.click("End the day")
   expect count_at(tab, 7, 11, ".tied") == 1 and has_twine(tab, 1)
+  expect tab.texts(css(".advice, .news"))
+    == ["Mungo the troll had dinner.", "It was a quiet evening."]
   tab.click("Skip ahead")
   expect count_at(tab, 7, 11, ".tied") == 0 and has_twine(tab, 2)
+  expect tab.texts(css(".news")) == ["Mungo the troll had dinner. 1 tie frayed."]
+  use_at(tab, 7, 11)
+  expect tab.texts(css(".news")) == ["Mungo the troll had dinner. 1 tie frayed."]
+  end_day(tab)
+  expect tab.texts(css(".news")) == ["Wizard Fennel reached the library."]
 }
 
 test "Undo in the middle of the evening brings back the day" {

@@ -4,7 +4,7 @@ import ./ahead
 import ./evening
 import ./pictures/previews { extra_segments }
 import ./pictures/segments { Segment }
-import ./rules/advice { describe_move, news, suggestion }
+import ./rules/advice { describe_move, evening_news, suggestion }
 import ./rules/cell { Cell }
 import ./rules/foresight { Glimpse, glimpse }
 import ./rules/game { Game, Move }
@@ -52,7 +52,7 @@ pub live foreseen: Glimpse? = match (ahead.day, @preview) {
 pub live is_refused = @move is not none and @preview is none
 
 pub live advice: Text = match @intent {
-  _ if evening.is_showing => news(season.game)
+  _ if evening.is_showing => evening_news(season.game)
   some(:play(move)) => describe_move(season.game, move)
   some(:lift_torch(_)) => "Pick up this torch, and hang it where you want the shoots to go."
   _ if @lifted is not none =>

@@ -1,6 +1,7 @@
 // Whatever the page foretells, these tests then make happen.
 import test_tabs { BrowserTab, css, open_blank_tab, open_tab }
 import ./playing { aim_at, count_at, has_chores, has_torch, look_at, use_at }
+import ./season { visit_untended }
 
 with test_tabs
 
@@ -41,6 +42,25 @@ test "aiming the twine at a tip shows the buds that it holds" {
   expect said(tab).ends_with("It takes no chore. Mungo the troll will be shut out.")
 }
 
+test "aiming the twine says which morning the tie will hold until, if the season has it" {
+  (title, day, x, y, words) = each(
+    ("The Root Cellar", 1, 7, 11, "It will hold until the morning of day 4."),
+    ("The Root Cellar", 7, 6, 11, "It will hold until the morning of day 10."),
+    ("The Root Cellar", 8, 10, 11, "It will hold for the rest of the season."),
+    ("The Old Gaol", 9, 9, 15, "It will hold until the morning of day 12."),
+    ("The Old Gaol", 12, 9, 15, "It will hold for the rest of the season."),
+  )
+  tab = open_blank_tab()
+  visit_untended(tab, title, day)
+  tab.click("Tie")
+  tab.press(".")
+  aim_at(tab, x, y)
+  expect said(tab).contains(words)
+  tab.press("enter")
+  aim_at(tab, x, y)
+  expect said(tab).starts_with("Untie this") and not said(tab).contains("will hold")
+}
+
 test "the forecast is just what grows in the night, and warns of a door" {
   tab = open_tab("/")
 
@@ -72,7 +92,8 @@ test "a torch isn't said to draw a tied tip, and twine isn't said to clear a doo
   expect said(tab).ends_with("the brightest light for 1 shoot.")
   playing.end_day(tab)
   aim_at(tab, 6, 11)
-  expect said(tab) == "Tie this stem. It will still jam the door."
+  expect said(tab)
+    == "Tie this stem. It will still jam the door. It will hold until the morning of day 5."
 }
 
 test "while a later day is chosen, the advice names neither its crosses nor its dashes" {

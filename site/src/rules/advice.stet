@@ -2,6 +2,7 @@
 import ./cell { Cell }
 import ./game { Game, Move }
 import ./light { brightest_seen, lights }
+import ./plant { tie_nights }
 import ./prospects { due_errands, prospect }
 import ./tools { Tool }
 
@@ -15,7 +16,8 @@ pub fn describe_move(game: Game, move: Move) -> Text {
   after = game.after(move) else panic("a move that isn't refused can be made")
   effect = match move {
     :cut(cell) => describe_cut(game, after, cell)
-    :tie(cell) | :fraying_tie(cell) => describe_tie(game, cell)
+    :fraying_tie(cell) => "{describe_tie(game, cell)} {how_long_it_holds(game)}"
+    :tie(cell) => describe_tie(game, cell)
     :untie(_) => "Untie this, and have the twine back. It takes no chore."
     :move_torch(_, to) => "Hang the torch here. It will be the brightest light for {shoots_drawn(after, to).with_noun("shoot")}."
     :end_day => "End the day."
@@ -50,6 +52,15 @@ fn describe_tie(game: Game, cell: Cell) -> Text {
     "Tie this stem, though it's already thick enough to climb over."
   } else {
     "Tie this stem back, so that residents can squeeze past."
+  }
+}
+
+fn how_long_it_holds(game: Game) -> Text {
+  morning = game.day + tie_nights
+  if morning > game.level.days {
+    "It will hold for the rest of the season."
+  } else {
+    "It will hold until the morning of day {morning}."
   }
 }
 
@@ -91,8 +102,14 @@ pub fn suggestion(game: Game, tool: Tool, is_ahead: Bool, is_touch: Bool) -> Tex
   }
 }
 
+// What happened yesterday evening, and then in the night.
+pub fn morning_news(game: Game) -> Text {
+  evening = evening_news(game)
+  if game.frayed == 0 { evening } else { "{evening} {game.frayed.with_noun("tie")} frayed." }
+}
+
 // What happened yesterday evening.
-pub fn news(game: Game) -> Text {
+pub fn evening_news(game: Game) -> Text {
   var lines = List<Text>()
   for i, errand in game.level.errands {
     who = errand.resident

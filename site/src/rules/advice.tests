@@ -37,6 +37,7 @@ fn play_and_check(edit game: Game, step: Step) {
   if move == :end_day {
     walkers = next.walks_on(game.day).map(((errand, _)) => "{errand.resident.name}")
     expect walkers.sorted() == cards_say_open(game)
+    expect morning_news(next).contains("frayed") == (next.spare_twine() > game.spare_twine())
   }
 
   for errand in due_errands(next) {

@@ -51,6 +51,8 @@ pub type Game {
   pub readonly chores: Int = chores_a_day,
   // There's one for each of the level's errands.
   pub readonly outcomes: List<Outcome>,
+  // How many ties frayed last night.
+  pub readonly frayed: Int = 0,
 }
   claim 0 <= @chores <= chores_a_day
   claim @plant.ties.size <= @level.twine
@@ -189,7 +191,7 @@ pub fn Game.after(self, move: Move) -> Game? {
 fn Game.end_day(edit self) {
   @outcomes = List.filled_by(@outcomes.size, i => @outcome_tonight(i))
   grow_overnight(edit @dungeon, edit @plant)
-  @plant.fray_ties()
+  @frayed = @plant.fray_ties()
   @day += 1
   @chores = chores_a_day
 }

@@ -76,7 +76,7 @@ test "a new tie holds a tip for three nights, and is then just as if it had been
 
   game = played([:fraying_tie(tip)] + nights)
   expect game.plant.pieces.size == 3 and game.spare_twine() == 1 and game.chores == 3
-  expect game == played([:tie(tip)] + nights + [:untie(tip)])
+  expect game == Game { ..played([:tie(tip)] + nights + [:untie(tip)]), frayed: 1 }
   expect game.after(:end_day)?.plant.pieces.size == 5
 }
 

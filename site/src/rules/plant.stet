@@ -221,12 +221,16 @@ pub fn Plant.tie(edit self, cell: Cell, knot: Knot) {
 pub fn Plant.untie(edit self, cell: Cell) { @ties.swap_remove(cell) }
 pub fn Plant.untie_all(edit self) { @ties.clear() }
 
-// Takes a night off each knot that frays, and removes those that have had their last.
-pub fn Plant.fray_ties(edit self) {
+// Takes a night off each knot that frays, and removes those that have had their last. Returns how
+// many those were.
+pub fn Plant.fray_ties(edit self) -> Int {
+  tied = @ties.size
   @ties.retain((_, knot) => knot != :fraying(1))
   for _, edit knot in @ties {
     if knot is :fraying(nights) { knot = :fraying(nights - 1) }
   }
+
+  tied - @ties.size
 }
 
 // The piece in `cell`, and all that grew from it.
