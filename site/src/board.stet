@@ -9,7 +9,7 @@ import ./pictures/geometry { Point, at, unit }
 import ./pictures/previews { CutPreview, Forecast, HeldBuds, LiftedTorch }
 import ./pictures/scene { Scene }
 import ./pictures/segments { joint_of }
-import ./pictures/stalk { Clippings }
+import ./pictures/stalk { Clippings, KnotTags }
 import ./rules/cell { Cell }
 import ./rules/dungeon { sky_height }
 import ./season
@@ -121,7 +121,7 @@ pub view Board() {
     Window.scroll("stage", max((@width * 7 / 10 - Window.size().0) / 2, 0), 0)
   }
 
-  <div class="frame" class.ahead={hand.foreseen is not none}>
+  <div class="frame" class.ahead={hand.foreseen is not none} class.whole-sky={@shows_sky}>
     <div id="stage" class="stage" style.--least-width="{@width * 7 / 10}px">
       <svg
         id="board"
@@ -148,6 +148,7 @@ pub view Board() {
           figures={if hand.foreseen is some(seen) { figures(seen.morning) } else { evening.folk }}
         />
         if not evening.is_showing { <Plans/> }
+        <KnotTags plant={@pictured.plant}/>
         if hand.cursor is some(cell) {
           <path
             id="cursor"

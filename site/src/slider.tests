@@ -11,14 +11,15 @@ fn pieces(tab: BrowserTab) -> Int { tab.count(css(".piece")) }
 fn tally_says(tab: BrowserTab, words: Str) -> Bool { tab.texts(css(".tally")) == [words] }
 fn pale_pieces(tab: BrowserTab) -> Int { tab.count(css(".piece.pale")) }
 
-// Where each drawn thing of some kinds is, and what the cards say, with today named by its number.
+// Where each drawn thing of some kinds is, and what the cards and knots say, with today named by
+// its number.
 fn morning(tab: BrowserTab) -> List<Text> {
   today = "day {days(tab).0}"
-  var found = tab.texts(css(".roster p")).map(line => line.replace("today", today))
+  var found = tab.texts(css(".roster p, .knot")).map(line => line.replace("today", today))
   for kind in [
     ".piece", ".piece.thick", ".piece.tied", ".tip", ".bud", ".hole", ".lamp.out", ".sconce",
     ".sconce.out", ".glow", ".forecast", ".trail.open", ".trail.shut", ".cross", ".figure",
-    ".bubble", ".errand.walked", ".errand.missed", "li.due",
+    ".bubble", ".knot", ".twine.frayed", ".errand.walked", ".errand.missed", "li.due",
   ] {
     if tab.count(css(kind)) == 0 { continue }
     found.extend(tab.bounding_boxes(css(kind)).map(box => "{kind} {box.x.round()} {box.y.round()}"))
@@ -119,6 +120,7 @@ test "an aimed move's morning, tally and stars are what making it and ending day
     ("The Root Cellar", 1, 5, "Cut", [(7, 9)].list()),
     ("The Root Cellar", 5, 10, "Move torch", [(6, 4), (20, 4)].list()),
     ("The Old Gaol", 7, 12, "Cut", [(9, 14)].list()),
+    ("The Dragon's Keep", 2, 4, "Tie", [(18, 15)].list()),
     ("The Dragon's Keep", 2, 7, "Tie", [(18, 15)].list()),
   )
   tab = open_blank_tab()

@@ -7,7 +7,7 @@ import ./folk { Folk }
 import ./geometry { middle, unit }
 import ./scene { Scene }
 import ./scenery { Cloud }
-import ./stalk { Blossom }
+import ./stalk { Blossom, KnotTags }
 
 // How much the picture has to shrink for the top of the beanstalk to fit in its frame.
 fn zoom(game: Game, frame_height: Int) -> F64 {
@@ -36,6 +36,8 @@ pub view Plate(game: Game, sights: [Sight]) {
       <Blossom plant={game.plant}/>
       <CloudBank width={@width}/>
       <Folk figures={figures(game)}/>
+      // Once the season is over, the twine rots however many nights it has left.
+      if not game.is_over() { <KnotTags plant={game.plant}/> }
       for sight in sights {
         for cell in sight.cells key cell {
           <g class="callout" data-letter={sight.letter} transform={middle(cell).translation()}>

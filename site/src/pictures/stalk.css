@@ -13,6 +13,17 @@
 .leaves { transition: scale 0.3s }
 .tied .leaves { scale: 0.8 0.35 }
 .twine { fill: none; stroke: #f6e3b4; stroke-width: 2.4; stroke-linecap: round }
+.twine.frayed { stroke: #ffa64d; stroke-width: 2 }
+
+.knot :is(circle, path) { fill: #f6e3b4; stroke: var(--ink); stroke-width: 1.5 }
+.knot.frayed path { fill: #ffa64d }
+.knot text { font: 700 18px system-ui, sans-serif; text-anchor: middle; dominant-baseline: central; fill: var(--ink) }
+
+/* A phone's picture is small, and smaller still with the sky, so its tags take more of it. */
+@media (width <= 56rem) {
+  .knot > * { scale: 1.35 }
+  :global(.whole-sky) .knot > * { scale: 1.8 }
+}
 
 .bud { fill: #f59ac0; stroke: #57163a; stroke-width: 1.4 }
 .halo { fill: #eaff6b; opacity: 0.22 }

@@ -1,17 +1,20 @@
 // The beanstalk. Green stems are leafy, and thick ones are bare, with pegs to climb by.
 import ../rules/cell { Cell }
-import ../rules/plant { Plant }
+import ../rules/plant { Knot, Plant }
 import ./geometry { at, wobble }
 import ./segments { Segment, joint_of, segments }
 
 const leaf = "M0 0C1-9 11-12 17-7C21-4 24-1 27 0C24 1 21 4 17 7C11 12 1 9 0 0zM0 0h19"
+
+const ragged_tag =
+  "M0-14l3 4 5-1 1 5 4 2-2 4 2 4-4 2-1 5-5-1-3 4-3-4-5 1-1-5-4-2 2-4-2-4 4-2 1-5 5 1z"
 
 // All that one piece's drawing depends on, so that it's redrawn only when that changes.
 data Drawing {
   key cell: Cell,
   segment: Segment,
   is_pale: Bool,
-  is_tied: Bool,
+  knot: Knot?,
   is_tip: Bool,
   has_bud: Bool,
 }
@@ -21,7 +24,7 @@ fn drawings(plant: Plant, standing: Plant) -> List<Drawing> {
     cell: segment.cell,
     segment,
     is_pale: not standing.has(segment.cell),
-    is_tied: plant.ties.has(segment.cell),
+    knot: plant.ties.get(segment.cell),
     is_tip: plant.tips.has(segment.cell),
     has_bud: plant.buds.has(segment.cell),
   })
@@ -46,12 +49,12 @@ pub view Stalk(plant: Plant, standing: Plant? = none) {
       class.thick={segment.is_thick}
       class.last={segment.is_last}
       class.pale={drawing.is_pale}
-      class.tied={drawing.is_tied}
+      class.tied={drawing.knot is not none}
       data-cell="{segment.cell.x} {segment.cell.y}"
       transform={segment.placement()}
     >
       if segment.is_thick { <Bark segment={segment}/> } else { <Leaves segment={segment}/> }
-      if drawing.is_tied { <Twine/> }
+      if drawing.knot is some(knot) { <Twine is_frayed={knot.is_last_night()}/> }
       if drawing.is_tip {
         <Tip is_side_shoot={not segment.is_last}/>
       } else if drawing.has_bud {
@@ -59,6 +62,23 @@ pub view Stalk(plant: Plant, standing: Plant? = none) {
       }
     </g>
     if segment.is_root { <Bean segment={segment}/> }
+  }
+}
+
+// A tag on each knot, with the nights that it has left. These are drawn apart from the stalk, so
+// that they stay upright and nothing that's drawn after it hides them.
+pub view KnotTags(plant: Plant) {
+  for cell, knot in plant.ties key cell {
+    <g
+      class="knot"
+      class.frayed={knot.is_last_night()}
+      transform="{at(cell)} translate(16 11)"
+    >
+      if knot.is_last_night() { <path d={ragged_tag}/> } else { <circle r="11"/> }
+      <text>
+        {if knot is :fraying(nights) { "{nights}" } else { "∞" }}
+      </text>
+    </g>
   }
 }
 
@@ -128,8 +148,16 @@ view Bark(segment: Segment) {
   <path class="pegs" d="M-8 {@half - 1.0}l2 6M2 {1.0 - @half}l2-6"/>
 }
 
-view Twine() {
-  <path class="twine" d="M-6-12l3 24M0-12v24M6-12l-3 24M0-12q-11-11-11-2t11 2q11-11 11-2t-11 2"/>
+// Frayed twine has lost its bow, and its outer strands have snapped.
+view Twine(is_frayed: Bool) {
+  if is_frayed {
+    <path
+      class="twine frayed"
+      d="M0-12v24M-5-3q0-8-7-11M-5 4q0 7-7 10M5-4q0-7 7-10M5 3q0 8 7 11M0-12l-5-8M0-12l1-10M0-12l6-7M0 12l-4 7M0 12l4 7"
+    />
+  } else {
+    <path class="twine" d="M-6-12l3 24M0-12v24M6-12l-3 24M0-12q-11-11-11-2t11 2q11-11 11-2t-11 2"/>
+  }
 }
 
 // A bud that has only just woken points out from the side of its stem.

@@ -24,6 +24,8 @@ pub const tie_nights = 3
 // A knot's nights include tonight. Only one that was saved before twine frayed is lasting.
 pub type Knot = fraying(nights: Int) | lasting
 
+pub fn Knot.is_last_night(self) -> Bool { self == :fraying(1) }
+
 pub type Plant {
   pub readonly pieces: Map<Cell, Piece> = Map(),
   pub readonly tips: Set<Cell> = Set(),
@@ -225,7 +227,7 @@ pub fn Plant.untie_all(edit self) { @ties.clear() }
 // many those were.
 pub fn Plant.fray_ties(edit self) -> Int {
   tied = @ties.size
-  @ties.retain((_, knot) => knot != :fraying(1))
+  @ties.retain((_, knot) => not knot.is_last_night())
   for _, edit knot in @ties {
     if knot is :fraying(nights) { knot = :fraying(nights - 1) }
   }
