@@ -7,7 +7,7 @@ import ./pictures/stalk { Stalk }
 import ./rules/cell { Cell }
 import ./rules/foresight { days_ahead }
 import ./rules/game { chores_a_day }
-import ./rules/plant { Plant, thick_girth, tip_reach }
+import ./rules/plant { Plant, thick_girth, tie_nights, tip_reach }
 
 // A stem that's long enough to show everything that a stem can have.
 fn specimen() -> Plant {
@@ -42,7 +42,7 @@ pub view Help(on.close) {
         "A tip keeps the buds asleep for {tip_reach} pieces below it. A cut takes everything beyond it, leaves a bud on the stump, and wakes every bud that's no longer held. A thick stem takes two chores."
       </Topic>
       <Topic title="Tie">
-        "A tied tip stops growing, but still holds back its buds. Residents can squeeze past a tied stem, except in a doorway: any stem there jams the door."
+        "A tied tip stops growing, but still holds back its buds. Residents can squeeze past a tied stem, except in a doorway: any stem there jams the door. A new tie lasts {tie_nights} nights, and its knot counts them down. Then it frays, and you have the twine back to tie again. A knot that shows ∞ was tied before twine frayed, and never will."
       </Topic>
       <Topic title="Lure">
         "Shoots bend toward the brightest light they can see, and every door has a lantern. Move a torch to tempt them away. A stem that reaches a light smothers it."

@@ -47,6 +47,12 @@ test "the help explains Look ahead, and lists its keys" {
   expect tab.is_visible("Look a day later") and tab.is_visible("Look a day earlier")
 }
 
+test "the help says how long a tie lasts" {
+  tab = open_tab("/")
+  tab.click("How to play")
+  expect tab.has_text(css("dialog p"), "A new tie lasts 3 nights, and its knot counts them down.")
+}
+
 test "the game's keys do nothing while the help is open" {
   tab = open_tab("/")
   tab.click("How to play")
