@@ -26,6 +26,7 @@ h2 { margin: 0; font: 600 1.5rem var(--font-heading) }
 /* It has room for two lines, so that the picture doesn't move under the pointer when it wraps. */
 .caption { display: flex; align-items: center; gap: 0.5rem; height: 2.6em; font-size: 1.08rem }
 .advice { margin: 0; line-height: 1.3 }
+.advice.long { font-size: 0.9em; line-height: 1.15 }
 .advice.refused { color: var(--shut) }
 
 .touch-only { display: none; color: var(--gold) }

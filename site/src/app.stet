@@ -18,6 +18,9 @@ import ./toolbar { Toolbar }
 claim before season.start_over(_) { dialog.confirm returned true }
 claim never uses Storage.set except [season.open, season.play, season.undo, season.start_over]
 
+// Longer advice is set smaller, since its box can't grow without moving the picture or a control.
+const usual_advice_size = 140
+
 view Page() {
   <div class="page dark" on.keydown={keys.press(event)}>
     <Masthead/>
@@ -38,7 +41,7 @@ view Workplace() {
   <main class="workplace">
     <Board/>
     <div class="caption" class.evening={evening.is_showing}>
-      <p class="advice" class.refused={hand.is_refused} role="status">
+      <p class="advice" class.refused={hand.is_refused} class.long={hand.advice.size > usual_advice_size} role="status">
         {hand.advice}
         if hand.preview is not none { <b class="touch-only">" Tap again to do it."</b> }
       </p>

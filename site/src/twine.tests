@@ -161,3 +161,27 @@ test "a knot's number is big enough to read on a phone, even with the sky showin
   tab.tap("Show the sky")
   expect tab.bounding_box(css(".knot text")).height >= 14.0
 }
+
+test "a tie's advice stays clear of the picture and the controls, even if it lets two through" {
+  set_time_limit(120s)
+  (width, height) = each((360, 740), (390, 800), (900, 700), (1366, 800))
+  gaol: List<Move> = [
+    :cut(Cell(7, 13)), :end_day, :end_day, :cut(Cell(9, 14)), :end_day, :end_day,
+    :cut(Cell(17, 14)),
+  ]
+  tab = open_blank_tab()
+  tab.add_touch_screen()
+  tab.resize(width, height)
+  for (title, moves, x, y, ending) in [
+    ("The Root Cellar", List<Move>(), 7, 11, "day 4. Mungo the troll will get through."),
+    ("The Old Gaol", gaol, 6, 15, "will get through. Morel the pedlar will get through."),
+  ] {
+    visit_season(tab, title, moves)
+    tab.tap("Tie")
+    aim_at(tab, x, y)
+    expect advises(tab, "{ending} Tap again to do it.")
+    words = tab.bounding_box(css(".advice"))
+    expect not tab.bounding_boxes(css(".stage, .toolbar, .look-ahead"))
+      .any(box => box.overlaps(words))
+  }
+}
