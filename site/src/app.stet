@@ -41,7 +41,12 @@ view Workplace() {
   <main class="workplace">
     <Board/>
     <div class="caption" class.evening={evening.is_showing}>
-      <p class="advice" class.refused={hand.is_refused} class.long={hand.advice.size > usual_advice_size} role="status">
+      <p
+        class="advice"
+        class.refused={hand.is_refused}
+        class.long={hand.advice.size > usual_advice_size}
+        role="status"
+      >
         {hand.advice}
         if hand.preview is not none { <b class="touch-only">" Tap again to do it."</b> }
       </p>

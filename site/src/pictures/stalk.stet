@@ -69,11 +69,7 @@ pub view Stalk(plant: Plant, standing: Plant? = none) {
 // that they stay upright and nothing that's drawn after it hides them.
 pub view KnotTags(plant: Plant) {
   for cell, knot in plant.ties key cell {
-    <g
-      class="knot"
-      class.frayed={knot.is_last_night()}
-      transform="{at(cell)} translate(16 11)"
-    >
+    <g class="knot" class.frayed={knot.is_last_night()} transform="{at(cell)} translate(16 11)">
       if knot.is_last_night() { <path d={ragged_tag}/> } else { <circle r="11"/> }
       <text>
         {if knot is :fraying(nights) { "{nights}" } else { "∞" }}

@@ -9,7 +9,7 @@ import ./level { Level }
 import ./plant { Plant, tie_nights }
 import ./routes { find_way }
 import ./step { is_in_bounds, is_night }
-import ./turn { Turn, is_allowed, price }
+import ./turn { Turn, is_allowed, morning_gone, price }
 import ./way { is_safe, is_way }
 
 pub const chores_a_day = 3
@@ -56,6 +56,9 @@ pub type Game {
 }
   claim 0 <= @chores <= chores_a_day
   claim @plant.ties.size <= @level.twine
+  claim every _, knot in @plant.ties {
+    if knot is :fraying(nights) { 1 <= nights <= 3 }
+  }
   claim @outcomes.size == @level.errands.size
   // A bud is never left asleep without a living tip near enough to hold it back.
   claim every bud in @plant.buds { @plant.is_held_back(bud) }
@@ -140,6 +143,25 @@ pub fn Game.play(edit self, move: Move) {
         != (move == :cut(cell) or (piece.parent is some(parent) and not @plant.has(parent)))
     }
   }
+
+  // A new tie is due to go in three mornings, and no move brings that nearer or puts it off. It's
+  // gone just when that morning comes, or it's untied or cut away. An old tie has no such morning.
+  claim if succeeds and move is :fraying_tie(cell) {
+    @plant.ties.has(cell) and morning_gone(self, cell) == some(@day + 3)
+  }
+
+  claim if succeeds {
+    every cell, _ in old @plant.ties {
+      due = morning_gone(old self, cell)
+      is_due = due is some(morning) and @day >= morning
+      @plant.ties.has(cell) == (not is_due and move != :untie(cell) and @plant.has(cell))
+        and (if @plant.ties.has(cell) { morning_gone(self, cell) == due })
+    }
+  }
+
+  // A night gives back one length of twine for each tie that frayed, and the count lasts all day.
+  claim if succeeds and move == :end_day { @spare_twine() == (old self).spare_twine() + @frayed }
+  claim if move != :end_day { @frayed == old @frayed }
 
   // Work uses up chores, and only a new day brings them back.
   claim if succeeds and move is :cut(_) | :fraying_tie(_) | :tie(_) | :move_torch(_, _) {

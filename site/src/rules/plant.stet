@@ -1,5 +1,6 @@
 // The beanstalk: how its pieces join, what a cut removes, and when its buds wake.
 import ./cell { Cell }
+import ./turn { is_frayed_from }
 
 part lemmas/plant
 
@@ -226,6 +227,9 @@ pub fn Plant.untie_all(edit self) { @ties.clear() }
 // Takes a night off each knot that frays, and removes those that have had their last. Returns how
 // many those were.
 pub fn Plant.fray_ties(edit self) -> Int {
+  claim is_frayed_from(self, old self)
+  claim result == (old @ties).size - @ties.size
+
   tied = @ties.size
   @ties.retain((_, knot) => not knot.is_last_night())
   for _, edit knot in @ties {

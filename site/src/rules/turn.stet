@@ -37,6 +37,11 @@ pub spec fn is_allowed(game: Game, move: Move) -> Bool {
   }
 }
 
+// The day on whose morning a cell's tie will have frayed, if it has one that frays.
+pub spec fn morning_gone(game: Game, cell: Cell) -> Int? {
+  if game.plant.ties.get(cell) is some(:fraying(nights)) { game.day + nights } else { none }
+}
+
 // The game on either side of a move.
 pub spec data Turn { before: Game, after: Game }
 
@@ -84,7 +89,7 @@ spec fn Turn.moves_one_torch(self, from: Cell, to: Cell) -> Bool {
 }
 
 // Each knot that frays has a night less, or is gone if that was its last. Nothing else differs.
-spec fn is_frayed_from(after: Plant, grown: Plant) -> Bool {
+pub spec fn is_frayed_from(after: Plant, grown: Plant) -> Bool {
   identical(after.pieces, grown.pieces)
     and identical(after.tips, grown.tips)
     and identical(after.buds, grown.buds)
