@@ -19,7 +19,7 @@ When you end the day, each resident whose way is open takes it, and then the bea
 
 Skip ahead is offered only during the evening, and hurries to the morning. So do End the day and its key, which work as usual as soon as the morning shows, though a double click counts once. For a second after Skip ahead goes, a click where it was does nothing, even if the season's end has put another control there.
 
-On a phone of 390 by 800, the picture shrinks if it has to, so that the tools, the slider, the tally, Undo and End the day stay on screen with it, even with the sky showing. Arrows at its edges show that it scrolls sideways, and the advice says "Tap".
+On a phone of 390 by 800, the picture shrinks if it has to, so that the tools, the slider, the tally, Undo and End the day stay on screen with it, even with the sky showing. Arrows at its edges show that it scrolls sideways, the knots' numbers are drawn larger, and the advice says "Tap".
 
 ### Twine
 
@@ -76,6 +76,8 @@ These hold for any dungeon and any moves, whenever the code returns. The claims 
 
 - **A cut removes exactly the growth beyond it.** A piece goes if it's the one that was cut or its parent goes, and never otherwise. What's left keeps its thickness, tips and ties, and loses a bud only by its waking. No other move removes a piece, and every piece stays joined to a root.
 - **A tie, an untying or a torch move changes just that tie or torch,** and nothing else in the beanstalk or the stonework.
+- **A new tie holds for exactly three nights.** It's gone just when its third night is over, or you untie it or cut it away, and no other move or knot changes when that will be. A tie that was saved before twine frayed goes only by untying or cutting, and no tool makes one.
+- **Fraying removes the tie and returns its twine, and changes nothing else.** The evening's errands and the night's growth come first, with every tie still holding. The count of frayed ties is just the twine that came back. That the news gives that count, and that the advice and the knots give the right days, is only tested.
 - **Buds wake by their distance from living tips.** A bud appears on every second piece and on a stump, and nowhere else. After a cut or a step of growth, just those wake that have no living tip within nine pieces above them.
 - **Shoots bend toward the brightest light that they can see.** A night is two steps. In each, every tip that isn't tied grows one piece, or withers if it's boxed in. It heads for a light that it sees and that's at least as bright as any it could see when the step began, or upward if there was none. No cell that it could bend into, and that no other tip took, is nearer to that light.
 - **Light goes just where the rules say.** The lights are the torches, lanterns, glimmers and sun that no stem smothers. One is seen just if it's in range and the straight line to it crosses no stone or unbroken slab, counting one cell for each column, or for each row of a steep line. Rounding never makes a dimmer light win.
@@ -102,15 +104,16 @@ These feed the proved rules or settle what they leave open, and are only tested.
 
 ## What's only tested
 
-- Everything on the screen: the drawings, the advice and forecasts, the cards, and the cutaway with its figures and stars.
+- Everything on the screen: the drawings, the knots' numbers, the advice, news and forecasts, the cards, and the cutaway with its figures and stars.
 - Which cell the pointer, a finger or the keys aim at, Show the sky, a late click on Skip ahead, Undo, saving, replaying the saved moves, and two tabs at once.
 - Look ahead on the page: the pale growth, the tally, how the chosen day follows nights, Undo and other tabs, and the phone's layout. The tests compare an aimed move's picture, cards, tally and stars with what then happens.
-- That saved seasons replay as before. Three seasons of each dungeon are compared, move by move, with digests that were recorded before Look ahead.
-- That each dungeon can be won with three stars. The tests play a perfect season of each on the page, and check that none needs a move above its plan.
+- That saved seasons replay as before. Three seasons of each dungeon are compared, move by move, with digests that were recorded before Look ahead, and two more with digests from when twine began to fray. The page is also opened on text that earlier versions saved.
+- That each dungeon can be won with three stars. The tests play a perfect season of each on the page, with ties that fray, and check that none needs a move above its plan.
 
 ## The code
 
 - site/src/rules has the game, with no vars or views, and all the claims about it. Start with plant.stet, growth.stet, routes.stet and game.stet. clearing.stet chooses the crosses, and foresight.stet works out a later day.
+- The twine's move is `fraying_tie`. The move `tie` is the old one that lasts, and stays for saved seasons. A version from before fraying can't read a save that has the new move, so don't roll back past it.
 - There, step.stet, turn.stet and way.stet word the rules for the claims, and are never run. Keep them apart from the code that they judge. lemmas/ has the longer proofs.
 - site/src/pictures draws it in SVG.
 - In site/src, season.stet keeps the moves, hand.stet the tool and its aim, ahead.stet the chosen day, and evening.stet the animation and where Skip ahead last was. The rest are the page's views, and app.stet has the claims about starting over.
