@@ -72,25 +72,25 @@ The brief gives the idea. The numbers and the details are this game's own.
 
 ## What's proved
 
-These hold for any dungeon and any moves, whenever the code returns. The claims are worded apart from the code that they judge, and spell out the rules' numbers themselves.
+These hold for any dungeon and any moves. All but the last two are about the game's rules, and not the page. That the page passes your clicks and saved moves to those rules, and shows their answers, is only tested.
 
-- **A cut removes exactly the growth beyond it.** A piece goes if it's the one that was cut or its parent goes, and never otherwise. What's left keeps its thickness, tips and ties, and loses a bud only by its waking. No other move removes a piece, and every piece stays joined to a root.
-- **A tie, an untying or a torch move changes just that tie or torch,** and nothing else in the beanstalk or the stonework.
-- **A new tie holds for exactly three nights.** It's gone just when its third night is over, or you untie it or cut it away, and no other move or knot changes when that will be. A tie that was saved before twine frayed goes only by untying or cutting, and no tool makes one.
-- **Fraying removes the tie and returns its twine, and changes nothing else.** The evening's errands and the night's growth come first, with every tie still holding. The count of frayed ties is just the twine that came back. That the news gives that count, and that the advice and the knots give the right days, is only tested.
-- **Buds wake by their distance from living tips.** A bud appears on every second piece and on a stump, and nowhere else. After a cut or a step of growth, just those wake that have no living tip within nine pieces above them.
-- **Shoots bend toward the brightest light that they can see.** A night is two steps. In each, every tip that isn't tied grows one piece, or withers if it's boxed in. It heads for a light that it sees and that's at least as bright as any it could see when the step began, or upward if there was none. No cell that it could bend into, and that no other tip took, is nearer to that light.
-- **Light goes just where the rules say.** The lights are the torches, lanterns, glimmers and sun that no stem smothers. One is seen just if it's in range and the straight line to it crosses no stone or unbroken slab, counting one cell for each column, or for each row of a steep line. Rounding never makes a dimmer light win.
+- **A cut removes exactly the growth beyond it.** That's the piece that you cut and all that grew from it. What's left keeps its thickness, tips and ties, and loses a bud only if that bud wakes. No other move removes a piece, and every piece stays joined to a bean.
+- **Tying, untying or moving a torch changes just that tie or torch,** and nothing else in the beanstalk or the stonework.
+- **A new tie holds for exactly three nights,** unless you untie it or cut it away first, or the season ends. A tie that was saved before twine frayed never frays, and no tool makes one.
+- **Fraying removes the tie and returns its twine, and changes nothing else.** The tie still holds for that evening's errands and that night's growth. The count of frayed ties is the number of lengths that came back.
+- **Buds wake by their distance from living tips.** A bud appears on every second piece and on a stump, and nowhere else. After a cut or a step of growth, a bud wakes if it has no living tip within nine pieces above it, and otherwise sleeps on.
+- **Shoots bend toward the brightest light that they can see.** A night is two steps. In each, every tip that isn't tied grows one piece, or withers if it's boxed in. Of the free cells that it can bend into, it takes the nearest to its light, or the highest if it's in the dark. That light is at least as bright as any that it could see when the step began.
+- **Light goes just where the rules say.** The lights are the torches, lanterns, cracks and sun that no stem smothers. A tip sees one exactly when it's in range and no stone or unbroken slab is on the straight line to it. That line counts one cell in each column, or in each row if it's steep. Rounding never makes a dimmer light win.
 - **Growth keeps to its bounds.** It never ends up inside the stonework or above the sky, and breaks just the slabs that it grows into. Nothing grows from a tied piece, and a tied tip stays alive.
 - **A piece thickens by one for each piece that grows beyond it,** and by nothing else.
 - **Residents use only routes that are really open.** A route goes step by step from its start to its end. It never passes through stone, an untied green stem or a jammed door. Each cell has a floor, a ladder or a thick stem to hold the walker up, and each step up or down has a ladder or a thick stem to climb.
-- **Nobody is turned back while there's a way,** in that same sense. A resident who's due walks if any such route exists, and an errand is missed just if there's none on its last day.
-- **Clearing a resident's crosses opens their trail,** and no cross asks you to cut a bean. A shut way has no crosses only if no cuts and ties at all would open it. These claims describe the beanstalk after the clearing. That a run of real cuts and ties leaves it so is only tested.
-- **A move is made just when the rules allow it,** and costs just its chores. A refused move changes nothing, and you never have more ties than twine. A tool acts only on the cell that it's aimed at, and can ask for any chore that's allowed.
-- **The stars** follow from the number of errands missed.
-- **A later day is worked out by ending days, and nothing else.** Its morning, and the game after its evening, are just what that many plays of End the day give. Every piece that it starts from still stands, and no settled errand changes. The day is after today, at most five days on and within the season, and is the chosen one if that's allowed. That the page starts it from the move that you're aiming at, and draws it, is only tested.
-- **Choosing a day or aiming writes nothing to the browser's storage,** where the season and the best stars are. That the slider and its keys do no more than choose a day is only tested.
-- **The page starts a season over only after you've said yes.** Which moves that or Undo removes is only tested.
+- **Nobody is turned back while there's a way.** A resident who's due walks if any such route exists, and misses the errand only if there's still none on its last day.
+- **A resident's trail is open once their crosses are cleared,** though that may take more chores or twine than you have, and far more than another way would. No cross asks you to cut a bean, and a shut way has no crosses only if no cuts and ties would open it. The proof assumes the cleared beanstalk. That your cuts and ties, made one by one, lead to it is only tested.
+- **A move is made exactly when the rules allow it,** and costs just its chores. A refused move changes nothing, and you never have more ties than twine. The tools can make every cut, new tie, untying and torch move that's allowed, and act only on the cell that's aimed at. Which cell a click aims at is only tested.
+- **A season's stars** follow from the number of errands missed. Keeping your best is only tested.
+- **Look ahead works out a later day by ending days, and nothing else.** That morning and its evening are just what pressing End the day that many times gives. No piece goes missing on the way, and no settled errand changes. The day is the one that you chose, kept to at most five days on and within the season. That it starts from the move that you're aiming at is only tested.
+- **Choosing a day or aiming saves nothing,** so neither changes your season or your best stars. That the slider, the arrow keys, pointing and a first tap do no more than choose or aim is only tested.
+- **Start over and Play again go ahead only after you've said yes.** Which moves they remove is only tested, as is that nothing else loses a move. If the page can't read your save, it begins every dungeon afresh without asking.
 
 ### Where the proofs stop
 
@@ -100,7 +100,7 @@ These feed the proved rules or settle what they leave open, and are only tested.
 - Each kind of light's strength and range, which the claims take from the code's own table.
 - The order in which tips move, and the choice between equally bright lights or equally near cells. A saved season depends on these, since only its moves are kept.
 - That no plan has two blocks of stonework meeting only at a corner, where light would slip through.
-- That the code never panics and always ends.
+- That the code never panics and always ends. The proofs say nothing of a move that does panic, or never ends.
 
 ## What's only tested
 
@@ -114,7 +114,7 @@ These feed the proved rules or settle what they leave open, and are only tested.
 
 - site/src/rules has the game, with no vars or views, and all the claims about it. Start with plant.stet, growth.stet, routes.stet and game.stet. clearing.stet chooses the crosses, and foresight.stet works out a later day.
 - The twine's move is `fraying_tie`. The move `tie` is the old one that lasts, and stays for saved seasons. A version from before fraying can't read a save that has the new move, so don't roll back past it.
-- There, step.stet, turn.stet and way.stet word the rules for the claims, and are never run. Keep them apart from the code that they judge. lemmas/ has the longer proofs.
+- In site/src/rules, step.stet, turn.stet and way.stet word the rules for the claims, with the rules' numbers spelled out, and are never run. Keep them apart from the code that they judge. lemmas/ has the longer proofs.
 - site/src/pictures draws it in SVG.
 - In site/src, season.stet keeps the moves, hand.stet the tool and its aim, ahead.stet the chosen day, and evening.stet the animation and where Skip ahead last was. The rest are the page's views, and app.stet has the claims about starting over.
 
