@@ -79,3 +79,13 @@ fn use_tool(tab: BrowserTab, tool: Str, cells: [Cell]) {
   tab.click(tool)
   for cell in cells { use_at(tab, cell.x, cell.y) }
 }
+
+// Whether the whole of each match is inside the window.
+pub fn is_on_screen(tab: BrowserTab, target: Str, window: (Int, Int)) -> Bool {
+  tab.bounding_boxes(target).all(
+    box => box.x >= 0.0
+      and box.x + box.width <= F64(window.0)
+      and box.y >= 0.0
+      and box.y + box.height <= F64(window.1)
+  )
+}
