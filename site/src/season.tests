@@ -16,6 +16,16 @@ pub fn visit_untended(tab: BrowserTab, title: Str, day: Int) {
   visit_season(tab, title, List.filled(day - 1, Move.end_day))
 }
 
+// Saves untended seasons, each on its day, as another tab would. The first is the one that's open.
+pub fn save_seasons(tab: BrowserTab, days: [(Str, Int)]) {
+  var seasons = Saved { title: days[0].0 }
+  for (title, day) in days {
+    seasons.records[title] = Record { moves: List.filled(day - 1, Move.end_day) }
+  }
+
+  tab.store(:local, "pruning-the-dungeon", json.encode(seasons))
+}
+
 test "a season that was saved before Look ahead opens as it was left" {
   text = `{"title":"The Root Cellar","records":{"The Root Cellar":{"moves":[{"tie":{"x":7,"y":11}},{"untie":{"x":7,"y":11}},{"cut":{"x":7,"y":9}},{"move_torch":[{"x":16,"y":9},{"x":12,"y":7}]},"end_day"],"best_stars":2}}}`
   tab = open_blank_tab()
