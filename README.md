@@ -21,6 +21,8 @@ Skip ahead is offered only during the evening, and hurries to the morning. So do
 
 On a phone of 390 by 800, the picture shrinks if it has to, so that the tools, the slider, the tally, Undo and End the day stay on screen with it, even with the sky showing. Arrows at its edges show that it scrolls sideways, the knots' numbers are drawn larger, and the advice says "Tap".
 
+When the cutaway or another dungeon takes the picture's place, the page goes to its top, as on a fresh visit. The cutaway shrinks to fit there whole, and in a narrow window the verdict is below it. A dungeon stays large enough to tap, so in a short window, such as a phone held sideways, you scroll for its lower floors.
+
 ### Twine
 
 A new tie lasts three nights. One made on day 1 holds through the evenings and nights of days 1, 2 and 3, and is gone on the morning of day 4. It's then just as if you had untied it: the twine is spare again, and no chore is spent. Tying that piece again costs a chore as usual, and gives three fresh nights.
@@ -56,6 +58,7 @@ These bind every later change.
 - **A new tie holds for exactly three nights,** unless you untie it or cut it away first, or the season ends.
 - **Fraying removes the tie and returns its twine, and changes nothing else.**
 - **Each dungeon can be won with three stars.**
+- **When the cutaway takes a dungeon's place, or a dungeon takes the cutaway's, the new picture is on screen** without your scrolling.
 
 ## The rules
 

@@ -22,9 +22,18 @@ claim never uses Storage.set except [season.open, season.play, season.undo, seas
 const usual_advice_size = 140
 
 view Page() {
+  live is_over = evening.shown.is_over()
+
+  // A task also follows the keys and other tabs. It overrules the scroll to the verdict's focus.
+  task show_new_picture {
+    restart on @is_over, season.level_index
+
+    Window.scroll("html", 0, 0)
+  }
+
   <div class="page dark" on.keydown={keys.press(event)}>
     <Masthead/>
-    if evening.shown.is_over() {
+    if @is_over {
       <Cutaway key={season.level_index}/>
     } else {
       <Workplace key={season.level_index}/>

@@ -8,7 +8,8 @@
   color: #3a2c1a;
 }
 
-.frame { min-height: 0; overflow: hidden; border: 5px double #5a4730 }
+/* It takes no more of the window than the masthead leaves, even where that has two rows. */
+.frame { width: 100%; min-height: 0; max-height: calc(100svh - 9rem); overflow: hidden; border: 5px double #5a4730 }
 .timeline { display: flex; flex-wrap: wrap; align-items: center; gap: 0.5rem 1rem }
 .timeline label { flex: 1 1 10rem; gap: 0; text-align: center }
 .timeline input { width: 100% }

@@ -20,7 +20,7 @@ fn end_season(tab: BrowserTab) {
   wait(2s)
 }
 
-fn scroll_to_foot(tab: BrowserTab) { tab.scroll_by(css("aside h2"), 0.0, 5000.0) }
+fn scroll_to_foot(tab: BrowserTab) { tab.scroll_by(css("h1"), 0.0, 5000.0) }
 
 test "case 1: the season ends with the whole cutaway on screen, and the rest below it" {
   set_time_limit(120s)
