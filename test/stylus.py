@@ -1,5 +1,10 @@
 #!/usr/bin/env python3
-"""Plays the built page with a stylus. The Root Cellar has a thick stem at (11, 10)."""
+"""Plays the built page with a stylus.
+
+The Root Cellar has a thick stem at (11, 10), and a torch at (16, 9).
+"""
+import itertools
+
 from support.chromium import open_tab
 
 SCREENS = [(390, 800), (1024, 768)]
@@ -41,9 +46,46 @@ def first_tap_shows_and_second_cuts(tab):
     assert pieces_and_chores(tab) == (1, 1), pieces_and_chores(tab)
 
 
+def no_first_tap_makes_a_move(tab):
+    """Each tool is tried on a stem, a tip and a torch, with a still tap and with every slip."""
+    for tool, (column, row), (across, down) in itertools.product(
+        range(3), [(11, 10), (7, 11), (16, 9)], itertools.product([-1, 0, 1], repeat=2)
+    ):
+        tab.ask(f"document.querySelectorAll('.segmented button')[{tool}].click()")
+        tap(
+            tab,
+            spot(tab, column + across * 0.45, row + down * 0.45),
+            spot(tab, column + across * 0.7, row + down * 0.7),
+        )
+        assert tab.ask("localStorage.length") == 0, (tool, column, row, across, down)
+
+
+def hovering_shows_the_move_under_it(tab):
+    pen(tab, "mouseMoved", spot(tab, 7, 9))
+    assert advice(tab).startswith("Cut off 3 pieces."), advice(tab)
+    tap(tab, spot(tab, 11, 10))
+    assert pieces_and_chores(tab) == (15, 3), pieces_and_chores(tab)
+    pen(tab, "mouseMoved", spot(tab, 7, 9))
+    tap(tab, spot(tab, 7, 9))
+    assert pieces_and_chores(tab) == (12, 2), pieces_and_chores(tab)
+
+
+def a_drag_moves_a_torch(tab):
+    tap(tab, spot(tab, 16, 9), spot(tab, 16, 8))
+    assert tab.count(".sconce[transform='translate(660 340)']") == 1
+    assert pieces_and_chores(tab) == (15, 2), pieces_and_chores(tab)
+
+
 with open_tab() as tab:
-    for screen in SCREENS:
-        for check in [first_tap_shows_and_second_cuts]:
-            print(check.__name__, screen, flush=True)
-            tab.new_game(*screen)
-            check(tab)
+    for screen, check in itertools.product(
+        SCREENS,
+        [
+            no_first_tap_makes_a_move,
+            first_tap_shows_and_second_cuts,
+            hovering_shows_the_move_under_it,
+            a_drag_moves_a_torch,
+        ],
+    ):
+        print(check.__name__, screen, flush=True)
+        tab.new_game(*screen)
+        check(tab)

@@ -1,11 +1,15 @@
 // A first tap never makes a move. These use a finger, and test/stylus.py has a stylus. The first
 // dungeon has a thick stem at (11, 10), and a torch at (16, 9).
-import test_tabs { BrowserTab, css, open_blank_tab }
-import ./playing { has_chores, has_torch, tap }
+import test_tabs { BrowserTab, css, open_blank_tab, wait }
+import ./pictures/geometry { Point }
+import ./playing { cursor, has_chores, has_torch, tap }
+import ./rules/cell { Cell }
+import ./season { save_seasons, visit_untended }
 
 with test_tabs
 
 const phone = (390, 800)
+const tablet = (1024, 768)
 
 fn touch_screen(window: (Int, Int)) -> BrowserTab {
   tab = open_blank_tab()
@@ -33,4 +37,114 @@ test "a swipe that scrolls the picture doesn't count as a first tap" {
   slide(tab, (476.0, 420.0), -50.0, 0.0)
   tap(tab, 11, 10)
   expect tab.count(css(".piece")) == 15 and has_chores(tab, 3)
+}
+
+fn saved(tab: BrowserTab) -> Text? { tab.stored(:local, "pruning-the-dungeon") }
+
+// Things that can leave the hand over a stem, without your having tapped to see this move.
+type Prelude =
+  | nothing
+  | swipe_from_it
+  | slide_onto_it
+  | interrupted_touch
+  | other_finger_on_it
+  | tap_with_other_tool
+  | move_with_other_tool
+  | tap_to_skip_evening
+  | tap_before_other_tab_moves
+
+fn begin_with(tab: BrowserTab, prelude: Prelude) {
+  match prelude {
+    :nothing => {}
+    :swipe_from_it => slide(tab, (476.0, 420.0), -50.0, 0.0)
+    :slide_onto_it => slide(tab, (460.0, 340.0), 0.0, 80.0)
+    :interrupted_touch => {
+      tab.finger_down(css("#board"), 460.0, 420.0)
+      tab.cancel_touch()
+    }
+    :other_finger_on_it => tab.finger_down(css("#board"), 450.0, 420.0, finger: 2)
+    :tap_with_other_tool | :move_with_other_tool => {
+      tab.tap("Tie")
+      tap(tab, 11, 10)
+      if prelude == :move_with_other_tool { tap(tab, 11, 10) }
+      tab.tap("Cut")
+    }
+    :tap_to_skip_evening => {
+      tab.tap("End the day")
+      slide(tab, (460.0, 400.0), 0.0, 30.0)
+    }
+    :tap_before_other_tab_moves => {
+      tap(tab, 11, 10)
+      save_seasons(tab, [("The Root Cellar", 2)])
+    }
+  }
+
+  wait(100ms)
+}
+
+test "whatever came before, a first tap only shows, and the second does what it showed" {
+  set_time_limit(120s)
+  tab = touch_screen(each(phone, tablet))
+  for prelude in Prelude.all {
+    visit_untended(tab, "The Root Cellar", 1)
+    begin_with(tab, prelude)
+    before = saved(tab)
+    expect (prelude, tab.has_text(css(".advice"), "Tap again")) == (prelude, false)
+    tap(tab, 11, 10)
+    if prelude == :other_finger_on_it { tab.finger_up(finger: 2) }
+    expect (prelude, saved(tab)) == (prelude, before)
+    expect tab.has_text(css(".advice"), "Saw off") and tab.has_text(css(".advice"), "Tap again")
+    tap(tab, 11, 10)
+    expect (prelude, tab.count(css(".piece"))) == (prelude, 1)
+  }
+}
+
+test "a tap that slips out of any side or corner of a cell counts where it landed" {
+  set_time_limit(120s)
+  tab = touch_screen(each(phone, tablet))
+  for way in Cell(0, 0).neighbors() {
+    (across, down) = (F64(way.x), F64(way.y))
+
+    // Each pair of taps lifts the torch and puts it back, or shows a cut and makes it.
+    for (x, y) in [(660.0, 380.0), (460.0, 420.0)] {
+      before = saved(tab)
+      slide(tab, (x + across * 17.0, y + down * 17.0), across * 12.0, down * 12.0)
+      expect saved(tab) == before and cursor(tab) == Point { x, y }.cell()
+      wait(1s)
+      slide(tab, (x + across * 17.0, y + down * 17.0), across * 12.0, down * 12.0)
+      expect has_torch(tab, 16, 9) and tab.count(css(".lifted")) == 0
+    }
+
+    expect tab.count(css(".piece")) == 1
+    tab.tap("Undo")
+  }
+}
+
+test "a swipe leaves the aim and the torch as they were" {
+  tab = touch_screen(phone)
+  tap(tab, 11, 10)
+  slide(tab, (660.0, 380.0), -80.0, 0.0)
+  expect cursor(tab) == Cell(11, 10) and tab.count(css(".lifted")) == 0
+  tap(tab, 16, 9)
+  tap(tab, 15, 8)
+  slide(tab, (540.0, 340.0), 80.0, 0.0)
+  tap(tab, 15, 8)
+  expect has_torch(tab, 15, 8) and has_chores(tab, 2)
+}
+
+test "a finger drags a torch on a wide screen, even to the next cell" {
+  tab = touch_screen(tablet)
+  slide(tab, (660.0, 380.0), 0.0, -40.0)
+  expect has_torch(tab, 16, 8) and has_chores(tab, 2)
+  slide(tab, (660.0, 340.0), -160.0, -40.0)
+  expect has_torch(tab, 12, 7) and has_chores(tab, 1)
+}
+
+test "one finger's lifting doesn't hang the torch that another is on" {
+  tab = touch_screen(tablet)
+  tab.finger_down(css("#board"), 580.0, 340.0, finger: 2)
+  tab.finger_down(css("#board"), 660.0, 380.0)
+  tab.finger_up(finger: 2)
+  tab.finger_up()
+  expect has_torch(tab, 16, 9) and has_chores(tab, 3)
 }
