@@ -3,7 +3,7 @@
 A turn-based puzzle in a web page. You're the caretaker of a dungeon that a giant beanstalk is growing through, with monsters to feed and visitors to let in. Every tip that you cut wakes the buds behind it. There are three dungeons, and each season ends with a cutaway of the whole overgrown place.
 
     stet run --watch    # serves it at http://127.0.0.1:8080
-    stet test           # runs the tests, many of them in Chromium
+    stet test           # runs the tests, many of them in Chromium. --scripts adds a stylus's
     stet prove          # proves the claims
     stet release        # writes the site to site/dist
 
@@ -11,7 +11,9 @@ It's written in Stet, whose pages are experimental. It has only been tried in Ch
 
 ## How to play
 
-You have three chores a day, to **cut** a stem, **tie** one or **move a torch**. Point at something to see what your tool would do, and click to do it. On a touch screen, tap once to see and again to do. On a keyboard, the arrows aim and Enter acts, and `?` opens the help. The arrows follow the beanstalk into the sky, and the picture makes room or scrolls to keep them in sight.
+You have three chores a day, to **cut** a stem, **tie** one or **move a torch**. Point at something to see what your tool would do, and click to do it. On a touch screen, with a finger or a stylus, tap once to see and again to do. On a keyboard, the arrows aim and Enter acts, and `?` opens the help. The arrows follow the beanstalk into the sky, and the picture makes room or scrolls to keep them in sight.
+
+A tap makes a move only when the advice says "Tap again to do it", which takes an earlier tap there, a stylus hovering there or the arrow keys. After a change of tool, a slide or another tab's move, it takes a fresh tap. A tap that slips less than 16 pixels counts where it landed, and a longer drag from a torch moves it. In a narrow window a swipe scrolls instead, and leaves your aim and the torch as they were.
 
 Show the sky is offered whenever a piece is above the plan, today or on the morning that you're looking at, leaving aside any move that you're aiming at. While it's on, the picture takes in the whole sky, and each tool works there as it does below. It isn't a move, isn't saved, and starts off in each dungeon that you open. If a cut or the slider empties the sky, it stays on until you press it again or today changes, so that the picture doesn't jump under the pointer.
 
@@ -59,6 +61,7 @@ These bind every later change.
 - **Fraying removes the tie and returns its twine, and changes nothing else.**
 - **Each dungeon can be won with three stars.**
 - **When the cutaway takes a dungeon's place, or a dungeon takes the cutaway's, the new picture is on screen** without your scrolling.
+- **On a touch screen, a first tap never makes a move,** unless hovering has already shown it. Dragging a torch still moves it.
 
 ## The rules
 

@@ -32,8 +32,11 @@ live planned = hand.preview else season.game
 live pictured = hand.foreseen?.morning
   else if hand.lifted is none { evening.shown } else { @planned }
 
-// What a press began on, and what letting go of it in the same cell should do.
-data Press { cell: Cell, should_act: Bool }
+// `start` is in the window's pixels, and `shown_before` is the aim that a swipe goes back to.
+data Press { pointer: Int, start: Point, cell: Cell, is_lifting: Bool, shown_before: Cell? }
+
+// A tap may slip this many pixels, which is as far as a browser lets it before it scrolls.
+const tap_slip = 16.0
 
 var press: Press? = none
 
@@ -65,27 +68,60 @@ fn is_target(cell: Cell) -> Bool {
   season.game.plant.has(cell) or (hand.is_resting and hand.cursor == cell)
 }
 
-// A torch is lifted at once, so that it can be dragged. A finger can't hover, so its first tap only
-// aims, and its second one acts.
+fn is_mouse(event: PointerEvent) -> Bool { not event.touch and not event.pen }
+
+fn window_point(event: PointerEvent) -> Point { Point { x: event.client_x, y: event.client_y } }
+
+// The press that this pointer is making. Of several fingers, only the latest counts.
+fn press_of(event: PointerEvent) -> Press? {
+  if @press is some(press) and press.pointer == event.id { press } else { none }
+}
+
+// A tap that slips still counts where it landed.
+fn Press.cell_now(self, event: PointerEvent) -> Cell {
+  is_tap = not is_mouse(event) and (window_point(event) - @start).length() < tap_slip
+  if is_tap { @cell } else { cell_of(event) }
+}
+
+// A torch is lifted at once, so that it can be dragged.
 fn begin_press(event: PointerEvent) {
   if event.button != 0 { return }
   if evening.is_showing { return evening.skip() }
   cell = cell_of(event)
-  was_aimed = hand.cursor == cell
+  shown_before: Cell? = if hand.is_ready { hand.cursor } else { none }
   hand.aim(cell)
   is_lifting = hand.intent is some(:lift_torch(_))
   if is_lifting { hand.act() }
-  @press = Press { cell, should_act: not is_lifting and (was_aimed or not event.touch) }
+  @press = Press { pointer: event.id, start: window_point(event), cell, is_lifting, shown_before }
 }
 
+fn move_pointer(event: PointerEvent) {
+  if press_of(event) is some(began) { return hand.aim(began.cell_now(event)) }
+  is_hovering = is_mouse(event) or (event.pen and event.pressure == 0.0)
+  if is_hovering { hand.show(cell_of(event)) }
+}
+
+// A finger or a stylus may not have hovered, so its first tap only shows, and its second one acts.
+// Acting with a hand that's resting only wakes it.
 fn end_press(event: PointerEvent) {
-  began = @press.take() else return
-  cell = cell_of(event)
+  began = press_of(event) else return
+  @press = none
+  cell = began.cell_now(event)
   hand.aim(cell)
-  if (cell == began.cell and began.should_act)
-      or (cell != began.cell and hand.lifted == began.cell) {
+  if cell == began.cell {
+    if not began.is_lifting and (is_mouse(event) or hand.is_ready or hand.is_resting) { hand.act() }
+    hand.show(cell)
+  } else if hand.lifted == began.cell {
     hand.act()
   }
+}
+
+// The browser has taken the touch, usually to scroll, so it wasn't meant for the dungeon.
+fn cancel_press(event: PointerEvent) {
+  began = press_of(event) else return
+  @press = none
+  if began.is_lifting { hand.let_go() }
+  if began.shown_before is some(cell) { hand.show(cell) } else { hand.aim(none) }
 }
 
 fn press_key(event: KeyEvent) {
@@ -107,7 +143,7 @@ fn nudge(across: Int, down: Int) {
   dungeon = season.game.dungeon
   cell = hand.cursor?.offset(across, down) else season.game.plant.pieces.key_at(0)
   row = cell.y.clamp(min(season.game.plant.top_row(), 0), dungeon.height() - 1)
-  hand.aim(Cell(cell.x.clamp(0, dungeon.width() - 1), row))
+  hand.show(Cell(cell.x.clamp(0, dungeon.width() - 1), row))
   @sky_rows = max(-row, 0)
   Window.scroll_into_view("cursor")
 }
@@ -133,10 +169,10 @@ pub view Board() {
         aria-description="Aim with the arrow keys, and press Enter to use your tool."
         tabindex="0"
         on.pointerdown={begin_press(event)}
-        on.pointermove={hand.aim(cell_of(event))}
+        on.pointermove={move_pointer(event)}
         on.pointerup={end_press(event)}
-        on.pointercancel={@press = none}
-        on.pointerleave={if not event.touch { hand.aim(none) }}
+        on.pointercancel={cancel_press(event)}
+        on.pointerleave={if is_mouse(event) { hand.aim(none) }}
         on.keydown={press_key(event)}
       >
         <Scene

@@ -23,6 +23,17 @@ var is_touch = Window.matches_media("(hover: none)")
 // be shown as it would look untied, and a double click would undo it.
 pub var is_resting = false
 
+// Whether you've asked to see what this tool would do here, by a tap, by hovering or by the arrow
+// keys. Until then a tap makes no move, however the hand came to be where it is.
+pub var is_ready = false
+
+// Another tab can change the season too.
+task ask_afresh {
+  restart on season.level_index, season.moves
+
+  @is_ready = false
+}
+
 // A torch may have been moved from under the hand, by Undo or in another tab.
 pub live lifted: Cell? = if @picked_torch is some(cell) and season.game.dungeon.torches.has(cell) {
   cell
@@ -63,14 +74,27 @@ pub live advice: Text = match @intent {
 pub fn choose(tool: Tool) {
   @tool = tool
   @is_resting = false
+  @is_ready = false
   @picked_torch = none
 }
 
 pub fn aim(cell: Cell?) {
   claim never uses Storage.set
 
-  if cell != @cursor { @is_resting = false }
+  if cell != @cursor {
+    @is_resting = false
+    @is_ready = false
+  }
+
   @cursor = cell
+}
+
+// Aims, and lets the next tap there act.
+pub fn show(cell: Cell) {
+  claim never uses Storage.set
+
+  aim(cell)
+  @is_ready = true
 }
 
 pub fn let_go() {

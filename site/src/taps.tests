@@ -110,7 +110,6 @@ test "a tap that slips out of any side or corner of a cell counts where it lande
       before = saved(tab)
       slide(tab, (x + across * 17.0, y + down * 17.0), across * 12.0, down * 12.0)
       expect saved(tab) == before and cursor(tab) == Point { x, y }.cell()
-      wait(1s)
       slide(tab, (x + across * 17.0, y + down * 17.0), across * 12.0, down * 12.0)
       expect has_torch(tab, 16, 9) and tab.count(css(".lifted")) == 0
     }
