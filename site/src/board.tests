@@ -222,6 +222,41 @@ test "a click on a pale stem doesn't snap to one of today's beside it" {
   expect count_at(tab, 6, 11, ".pale") == 1 and has_chores(tab, 3)
 }
 
+fn todays_pieces(tab: BrowserTab) -> Int {
+  look_at(tab, 1)
+  tab.count(css(".piece"))
+}
+
+test "a click or a tap on a pale stem that an aimed cut would bring cuts nothing" {
+  set_time_limit(120s)
+  (title, x, y, pale_y, down, pieces, pieces_left) = each(
+    ("The Dragon's Keep", 14, 13, 14, -10.0, 20, 17),
+    ("The Root Cellar", 8, 10, 9, 12.0, 15, 13),
+  )
+  tab = open_blank_tab()
+  visit_untended(tab, title, 1)
+  (across, middle) = spot(x, pale_y)
+  for is_finger in [true, false] {
+    look_at(tab, 2)
+    if is_finger { tap(tab, x, y) } else { point(tab, x, y) }
+    expect count_at(tab, x, pale_y, ".pale") == 1
+    if is_finger {
+      tab.finger_down(css("#board"), across, middle + down)
+      tab.finger_up()
+    } else {
+      tab.point_at(css("#board"), across, middle + down)
+      tab.pointer_down()
+      tab.pointer_up()
+    }
+
+    expect todays_pieces(tab) == pieces and has_chores(tab, 3)
+  }
+
+  look_at(tab, 2)
+  click(tab, x, y)
+  expect todays_pieces(tab) == pieces_left and has_chores(tab, 2)
+}
+
 test "case 6: Show the sky is offered for a later morning, whose tips can't be cut" {
   set_time_limit(120s)
   tab = open_blank_tab()
