@@ -52,6 +52,9 @@ fn point_of(event: PointerEvent) -> Point {
 // A stem is narrow, so the shears and the twine snap to one that's close by. They don't snap from
 // growth to come, or a click on that would cut something else.
 fn cell_of(event: PointerEvent) -> Cell {
+  // On a later morning, a pale stem may be in any cell.
+  claim if ahead.day is not none { result == point_of(event).cell() }
+
   point = point_of(event)
   cell = point.cell()
   is_for_torch =
