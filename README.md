@@ -41,7 +41,7 @@ The slider runs from today to five days on, but never past the season's last day
 
 - **The picture and the cards** show that morning, as it would be if you only ended days, with that night's dashed shoots. They're marked in blue, and the picture says "Looking at day 6". Growth that's still to come is pale, the knots are as they'd be by then, and a card says "day 6 or never" on an errand's last day. "Day 1 of 10", the chores, the twine and the news stay today's.
 - **The tally** counts the errands missed in the whole season by the end of that day. For the last day it adds the stars that you'd earn, without awarding them.
-- **Your tools work on today's dungeon.** A pale stem can't be cut or tied, and a click on one doesn't snap to a stem beside it. It doesn't stop you lifting or hanging a torch. You can untie a knot that holds today, even if it's gone by that morning. The advice is about today's stems, and doesn't send you to the crosses, which may be on pale ones.
+- **Your tools work on today's dungeon.** A pale stem can't be cut or tied, and the tools don't snap to a nearby stem at all, so a click means the cell that it's in. A pale stem doesn't stop you lifting or hanging a torch. You can untie a knot that holds today, even if it's gone by that morning. The advice is about today's stems, and doesn't send you to the crosses, which may be on pale ones.
 - **Aiming at a move** shows that morning as the move would leave it, and the tally adds "instead of 3" if the count differs. What a cut would take today is still marked in red, and whatever would grow back there is pale. A refused move previews nothing.
 
 Changing the day keeps your aim and a lifted torch. A mouse stops aiming when it leaves the picture, so use the keys to watch its move play out. Neither aiming nor sliding shifts the picture or a control, except that the picture still makes room for the arrow keys.
@@ -62,6 +62,7 @@ These bind every later change.
 - **Each dungeon can be won with three stars.**
 - **When the cutaway takes a dungeon's place, or a dungeon takes the cutaway's, the new picture is on screen** without your scrolling.
 - **On a touch screen, a first tap never makes a move,** unless hovering has already shown it. Dragging a torch still moves it.
+- **A click on a pale stem never cuts or ties a piece in another cell.**
 
 ## The rules
 

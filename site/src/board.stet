@@ -49,8 +49,8 @@ fn point_of(event: PointerEvent) -> Point {
   }
 }
 
-// A stem is narrow, so the shears and the twine snap to one that's close by. They don't snap from
-// growth to come, or a click on that would cut something else.
+// A stem is narrow, so the shears and the twine snap to one that's close by. They don't snap
+// while you look ahead, or a click on growth to come would cut something else.
 fn cell_of(event: PointerEvent) -> Cell {
   // On a later morning, a pale stem may be in any cell.
   claim if ahead.day is not none { result == point_of(event).cell() }
@@ -59,8 +59,7 @@ fn cell_of(event: PointerEvent) -> Cell {
   cell = point.cell()
   is_for_torch =
     hand.tool == :torch or hand.lifted is not none or season.game.dungeon.torches.has(cell)
-  is_grown_later = ahead.unaimed?.morning.plant.has(cell) else false
-  if is_for_torch or is_target(cell) or is_grown_later { return cell }
+  if is_for_torch or is_target(cell) or ahead.day is not none { return cell }
   nearby =
     cell.neighbors().filter(other => is_target(other) and (joint_of(other) - point).length() < 32.0)
   nearby.min_by(other => (joint_of(other) - point).length()) else cell
