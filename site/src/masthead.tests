@@ -1,5 +1,6 @@
 import test_tabs { BrowserTab, css, open_tab, wait }
-import ./playing { end_day, has_chores, play_all, use_at }
+import ./playing { end_day, has_chores, look_at, play_all, use_at }
+import ./rules/cell { Cell }
 import ./rules/levels { perfect_moves }
 
 with test_tabs
@@ -85,4 +86,29 @@ test "a saved move that can't be made is skipped" {
   tab.store(:local, "pruning-the-dungeon", saved.replace("7", "9223372036854775807"))
   tab.reload()
   expect tab.count(css(".piece")) == 15 and has_chores(tab, 3) and not tab.is_disabled("Undo")
+}
+
+// The text has no colors, so it's what a high-contrast theme leaves.
+test "a season that earns no stars shows none, and nor does a dungeon that was never played" {
+  set_time_limit(120s)
+  tab = open_tab("/")
+  for _ in 0..10 { end_day(tab) }
+  expect tab.texts(css("nav .stars, .rating .stars")) == ["☆☆☆", "☆☆☆", "☆☆☆", "☆☆☆"]
+
+  tab.click("Play again")
+  tab.click("Yes, start over")
+  for day in 1..=10 {
+    if day is 1 | 4 | 7 {
+      play_all(tab, [:fraying_tie(Cell(7, 11)), :fraying_tie(Cell(12, 11))])
+    }
+
+    if day == 7 {
+      look_at(tab, 10)
+      expect tab.texts(css(".look-ahead .stars")) == ["★★☆"]
+    }
+
+    end_day(tab)
+  }
+
+  expect tab.texts(css("nav .stars, .rating .stars")) == ["★★☆", "☆☆☆", "☆☆☆", "★★☆"]
 }
