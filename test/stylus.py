@@ -87,5 +87,5 @@ with open_tab() as tab:
         ],
     ):
         print(check.__name__, screen, flush=True)
-        tab.new_game(*screen)
+        tab.visit(*screen)
         check(tab)

@@ -57,8 +57,8 @@ class Tab:
     def count(self, selector):
         return self.ask(f"document.querySelectorAll({json.dumps(selector)}).length")
 
-    def new_game(self, width, height):
-        """Loads the page on a touch screen, with nothing saved."""
+    def visit(self, width, height, saved=None):
+        """Loads the page on a touch screen, with just this text saved."""
         self.send("Storage.clearDataForOrigin", origin=self.address, storageTypes="local_storage")
         self.send("Emulation.setTouchEmulationEnabled", enabled=True)
         self.send(
@@ -68,10 +68,16 @@ class Tab:
             deviceScaleFactor=1,
             mobile=True,
         )
+        self.load()
+        if saved:
+            self.ask(f"localStorage.setItem('pruning-the-dungeon', {json.dumps(saved)})")
+            self.load()
+
+    def load(self):
         self.send("Page.navigate", url=self.address)
         while self.next_message().get("method") != "Page.loadEventFired":
             pass
-        while not self.count("#board"):
+        while not self.count("main"):
             pass
 
 
