@@ -3,7 +3,7 @@
 A turn-based puzzle in a web page. You're the caretaker of a dungeon that a giant beanstalk is growing through, with monsters to feed and visitors to let in. Every tip that you cut wakes the buds behind it. There are three dungeons, and each season ends with a cutaway of the whole overgrown place.
 
     stet run --watch    # serves it at http://127.0.0.1:8080
-    stet test           # runs the tests, many of them in Chromium. --scripts adds a stylus's
+    stet test           # runs the tests, many of them in Chromium. --scripts adds test/
     stet prove          # proves the claims
     stet release        # writes the site to site/dist
 
@@ -75,7 +75,7 @@ The brief gives the idea. The numbers and the details are this game's own.
 - **Ties.** A tied tip stops growing but still holds back its buds. Twine is limited, and untying is free. A tie frays away once the beanstalk has grown for its third night.
 - **Routes.** A green stem blocks its cell unless it's tied, and any stem jams a door. A stem is thick, and can be climbed, once six pieces have grown beyond it. Residents can step across the hole in a broken slab. They go straight up or down by a ladder or a thick stem, and on the slant only by a thick stem that's clear of the stonework.
 - **Crosses** promise a way. Cut each of a resident's crossed stems that's in a doorway, then tie each other one that's left, and their dotted trail is open. That ignores your chores and twine, and may not be the cheapest way. The picture shows them once the errand is due, and the card counts them before then too. If a route looks merely blocked, but no cuts and ties would open one, there are no crosses and no trail, and the card says "Needs a stem through a crack or hole".
-- **Stars.** You earn three for missing no errand, two for missing up to a quarter, and one for up to half.
+- **Stars.** You earn three for missing no errand, two for missing up to a quarter, and one for up to half. An earned star is solid and the rest are hollow, so you can count them in any colors.
 
 ## What's proved
 

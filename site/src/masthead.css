@@ -4,7 +4,7 @@ nav, .extras { display: flex; gap: 0.2rem }
 nav button[aria-pressed="true"] { background: var(--portrait); color: var(--foreground) }
 .extras { margin-inline-start: auto }
 
-.stars span { color: #80789a66 }
+.stars span { color: #8d85a8 }
 .stars .earned { color: #e8a92e }
 
 @media (width <= 76rem) {

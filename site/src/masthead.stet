@@ -34,8 +34,11 @@ pub view Masthead() {
   </header>
 }
 
+// They differ in shape, since a high-contrast theme gives them all one color.
 pub view Stars(count: Int) {
   <span class="stars" role="img" aria-label="{count} of 3 stars">
-    for i in 0..3 { <span class.earned={i < count}>"★"</span> }
+    for i in 0..3 {
+      if i < count { <span class="earned">"★"</span> } else { <span>"☆"</span> }
+    }
   </span>
 }

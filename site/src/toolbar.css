@@ -7,7 +7,9 @@ button { min-height: 2.6rem }
 .supply { display: flex; align-items: center; gap: 0.2rem; color: var(--muted-foreground) }
 .supply span { margin-inline-end: 0.2rem }
 .supply i { width: 14px; height: 14px; border: 2px solid var(--gold); border-radius: 50% }
-.supply i.full { background: var(--gold) }
+
+/* Its border fills it too, since a high-contrast theme takes backgrounds away. */
+.supply i.full { border-width: 7px; background: var(--gold) }
 .supply i:not(.full) { opacity: 0.4 }
 
 @media (width <= 56rem) {
