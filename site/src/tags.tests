@@ -1,7 +1,11 @@
 // With Tie in hand, a knot's number means that knot, though its tag reaches into the cells beside
 // it.
-import test_tabs { BrowserTab, css, open_blank_tab }
-import ./playing { count_at, has_chores, has_twine, tap }
+import test_tabs { BoundingBox, BrowserTab, css, open_blank_tab }
+import ./pictures/geometry { middle }
+import ./playing { count_at, cursor, has_chores, has_twine, look_at, tap, use_at }
+import ./rules/cell { Cell }
+import ./rules/game { Move }
+import ./season { visit_season }
 
 with test_tabs
 
@@ -29,4 +33,82 @@ test "two taps on the right of a knot's number untie it, and the next stem can s
   tab.tap("Undo")
   for _ in 0..2 { tap(tab, 12, 10) }
   expect tab.count(css(".knot")) == 2 and count_at(tab, 12, 10, ".tied") == 1 and has_chores(tab, 1)
+}
+
+// By day 11 the Old Gaol has a stem in every cell around this one, and some in the sky.
+const knot = Cell(9, 14)
+
+// Tied on day 9 its tag is ragged, and on day 10 it's round today and ragged tomorrow.
+fn visit_knot(tab: BrowserTab, tied_on: Int) {
+  (before, after) =
+    (List.filled(tied_on - 1, Move.end_day), List.filled(11 - tied_on, Move.end_day))
+  visit_season(tab, "The Old Gaol", before + [Move.fraying_tie(knot)] + after)
+  tab.click("Tie")
+}
+
+// Points at a tag's box, where -1 and 1 are its edges.
+fn point_in(tab: BrowserTab, tag: BoundingBox, across: F64, down: F64) {
+  frame = tab.bounding_box(css(".workplace > .frame"))
+  tab.point_at(
+    css(".workplace > .frame"),
+    tag.x + tag.width * (1.0 + across) / 2.0 - frame.x,
+    tag.y + tag.height * (1.0 + down) / 2.0 - frame.y,
+  )
+}
+
+fn tag_box(tab: BrowserTab) -> BoundingBox { tab.bounding_box(css(".knot > :not(text)")) }
+
+test "all of a tag means its knot, at each size that it's drawn, and no cell's middle is lost" {
+  set_time_limit(120s)
+  (width, shows_sky) = each((897, true), (896, false), (896, true), (390, false))
+  tab = open_blank_tab()
+  tab.resize(width, 1000)
+  for (tied_on, day) in [(9, 11), (10, 11), (10, 12)] {
+    visit_knot(tab, tied_on)
+    look_at(tab, day)
+    if shows_sky { tab.click("Show the sky") }
+    tag = tag_box(tab)
+    for way in Cell(0, 0).neighbors() {
+      reach = if way.x == 0 or way.y == 0 { 0.95 } else { 0.65 }
+      point_in(tab, tag, F64(way.x) * reach, F64(way.y) * reach)
+      expect cursor(tab) == knot and tab.has_text(css(".advice"), "Untie this")
+    }
+
+    for beside in [knot.offset(1, 0), knot.offset(1, 1), knot.offset(0, 1)] {
+      tab.point_at(css("#board"), middle(beside).x + 2.0, middle(beside).y)
+      expect cursor(tab) == beside
+    }
+  }
+}
+
+test "a double click on a tag only unties, though the tag goes with the first click" {
+  set_time_limit(120s)
+  tab = open_blank_tab()
+  for day in [11, 12] {
+    visit_knot(tab, 10)
+    look_at(tab, day)
+    point_in(tab, tag_box(tab), 0.8, 0.0)
+    tab.double_click(css(".workplace > .frame"))
+    expect has_twine(tab, 2) and has_chores(tab, 3)
+  }
+}
+
+type Exception = shears | lifted_torch | frayed_by_then
+
+test "a tag means nothing to the shears or a lifted torch, or on a morning that hasn't got it" {
+  set_time_limit(120s)
+  tab = open_blank_tab()
+  for exception in Exception.all {
+    visit_season(tab, "The Root Cellar", [:fraying_tie(Cell(11, 10))])
+    tab.click("Tie")
+    tag = tag_box(tab)
+    match exception {
+      :shears => tab.click("Cut")
+      :lifted_torch => use_at(tab, 16, 9)
+      :frayed_by_then => look_at(tab, 4)
+    }
+
+    point_in(tab, tag, 0.8, 0.0)
+    expect cursor(tab) == Cell(12, 10)
+  }
 }
