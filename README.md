@@ -30,7 +30,7 @@ When the cutaway or another dungeon takes the picture's place, the page goes to 
 A new tie lasts three nights. One made on day 1 holds through the evenings and nights of days 1, 2 and 3, and is gone on the morning of day 4. It's then just as if you had untied it: the twine is spare again, and no chore is spent. Tying that piece again costs a chore as usual, and gives three fresh nights.
 
 - **The advice** for a new tie says which morning it will hold until. If that's past the last day, it says that it will hold for the rest of the season.
-- **Each knot shows how many nights it has left,** counting tonight, and looks frayed on its last day.
+- **Each knot shows how many nights it has left,** counting tonight, and looks frayed on its last day. With Tie in hand, a click or tap anywhere on that tag means the knot, even where it lies over the next cell. The tag that Look ahead draws for a tie you're only aiming at doesn't count, since it may lie over a pale stem.
 - **The morning's news** says how many ties frayed. The knots and the twine don't change until the evening is over.
 - **Ties that were saved before twine frayed never do,** since a saved season has to replay as it was played. Their knots show ∞. Any tie that you make now lasts three nights, even in such a season, or on a piece that had an old one.
 - **The cutaway** shows the knots' nights on the season's days, but not at its end. All the twine rots as soon as you leave, however new it is.
@@ -41,7 +41,7 @@ The slider runs from today to five days on, but never past the season's last day
 
 - **The picture and the cards** show that morning, as it would be if you only ended days, with that night's dashed shoots. They're marked in blue, and the picture says "Looking at day 6". Growth that's still to come is pale, the knots are as they'd be by then, and a card says "day 6 or never" on an errand's last day. "Day 1 of 10", the chores, the twine and the news stay today's.
 - **The tally** counts the errands missed in the whole season by the end of that day. For the last day it adds the stars that you'd earn, without awarding them.
-- **Your tools work on today's dungeon.** A pale stem can't be cut or tied, and the tools don't snap to a nearby stem at all, so a click means the cell that it's in. A pale stem doesn't stop you lifting or hanging a torch. You can untie a knot that holds today, even if it's gone by that morning. The advice is about today's stems, and doesn't send you to the crosses, which may be on pale ones.
+- **Your tools work on today's dungeon.** A pale stem can't be cut or tied, and the tools don't snap to a nearby stem at all, so a click means the cell that it's in, or with Tie the knot whose tag it's on. A pale stem doesn't stop you lifting or hanging a torch. You can untie a knot that holds today, even if it's gone by that morning. The advice is about today's stems, and doesn't send you to the crosses, which may be on pale ones.
 - **Aiming at a move** shows that morning as the move would leave it, and the tally adds "instead of 3" if the count differs. What a cut would take today is still marked in red, and whatever would grow back there is pale. A refused move previews nothing.
 
 Changing the day keeps your aim and a lifted torch. A mouse stops aiming when it leaves the picture, so use the keys to watch its move play out. Neither aiming nor sliding shifts the picture or a control, except that the picture still makes room for the arrow keys.

@@ -57,7 +57,9 @@ view Workplace() {
         role="status"
       >
         {hand.advice}
-        if hand.preview is not none and hand.is_ready { <b class="touch-only">" Tap again to do it."</b> }
+        if hand.preview is not none and hand.is_ready {
+          <b class="touch-only">" Tap again to do it."</b>
+        }
       </p>
       if evening.is_showing { <SkipAhead/> }
     </div>

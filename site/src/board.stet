@@ -9,7 +9,7 @@ import ./pictures/geometry { Point, at, unit }
 import ./pictures/previews { CutPreview, Forecast, HeldBuds, LiftedTorch }
 import ./pictures/scene { Scene }
 import ./pictures/segments { joint_of }
-import ./pictures/stalk { Clippings, KnotTags }
+import ./pictures/stalk { Clippings, KnotTags, tag_distance, tag_reach }
 import ./rules/cell { Cell }
 import ./rules/dungeon { sky_height }
 import ./season
@@ -52,10 +52,17 @@ fn point_of(event: PointerEvent) -> Point {
 // A stem is narrow, so the shears and the twine snap to one that's close by. They don't snap
 // while you look ahead, or a click on growth to come would cut something else.
 fn cell_of(event: PointerEvent) -> Cell {
-  // On a later morning, a pale stem may be in any cell.
-  claim if ahead.day is not none { result == point_of(event).cell() }
+  // On a later morning, a pale stem may be in any cell. So a click means another cell only where it
+  // can't cut or tie: with the twine, at a knot or where the hand is resting.
+  claim if ahead.day is not none and result != point_of(event).cell() {
+    hand.tool == :twine and (season.game.plant.ties.has(result) or hand.resting_on == result)
+  }
 
   point = point_of(event)
+  if hand.tool == :twine and hand.lifted is none and tagged_cell(point) is some(knot) {
+    return knot
+  }
+
   cell = point.cell()
   is_for_torch =
     hand.tool == :torch or hand.lifted is not none or season.game.dungeon.torches.has(cell)
@@ -66,8 +73,25 @@ fn cell_of(event: PointerEvent) -> Cell {
 }
 
 // A piece that has just been cut still counts, so that a double click doesn't cut the next one too.
-fn is_target(cell: Cell) -> Bool {
-  season.game.plant.has(cell) or (hand.is_resting and hand.cursor == cell)
+fn is_target(cell: Cell) -> Bool { season.game.plant.has(cell) or hand.resting_on == cell }
+
+// The knot whose tag is at a point. Aiming to untie one takes its tag off a later morning, so this
+// leaves the aim aside. One that has just been untied still counts, for a double click's sake.
+fn tagged_cell(point: Point) -> Cell? {
+  claim if result is some(cell) { season.game.plant.ties.has(cell) or hand.resting_on == cell }
+
+  drawn = (ahead.unaimed?.morning else season.game).plant.ties
+  var knots = season.game.plant.ties.keys().filter(cell => drawn.has(cell))
+  if hand.resting_on is some(cell) { knots.push(cell) }
+  scale = tag_scale()
+  under = knots.filter(cell => tag_distance(cell, point) < tag_reach(drawn.get(cell)) * scale)
+  under.min_by(cell => tag_distance(cell, point))
+}
+
+// How much stalk.css enlarges the tags.
+fn tag_scale() -> F64 {
+  if not Window.matches_media("(width <= 56rem)") { return 1.0 }
+  if @shows_sky { 1.8 } else { 1.35 }
 }
 
 fn is_mouse(event: PointerEvent) -> Bool { not event.touch and not event.pen }

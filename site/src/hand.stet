@@ -22,6 +22,7 @@ var is_touch = Window.matches_media("(hover: none)")
 // After a cut or a tie, the hand rests until it's aimed somewhere else. Otherwise a new tie would
 // be shown as it would look untied, and a double click would undo it.
 pub var is_resting = false
+pub live resting_on: Cell? = if @is_resting { @cursor } else { none }
 
 // Whether you've asked to see what this tool would do here, by a tap, by hovering or by the arrow
 // keys. Until then a tap makes no move, however the hand came to be where it is.

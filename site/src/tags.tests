@@ -13,7 +13,7 @@ fn tap_number_twice(tab: BrowserTab, across: F64) {
   (stage, number) = (tab.bounding_box(css(".stage")), tab.bounding_box(css(".knot text")))
   for _ in 0..2 {
     tab.finger_down(
-      css(".workplace > .frame"),
+      css(".frame"),
       number.x + number.width / 2.0 + across - stage.x,
       number.y + number.height / 2.0 - stage.y,
     )
@@ -46,17 +46,20 @@ fn visit_knot(tab: BrowserTab, tied_on: Int) {
   tab.click("Tie")
 }
 
-// Points at a tag's box, where -1 and 1 are its edges.
-fn point_in(tab: BrowserTab, tag: BoundingBox, across: F64, down: F64) {
-  frame = tab.bounding_box(css(".workplace > .frame"))
-  tab.point_at(
-    css(".workplace > .frame"),
-    tag.x + tag.width * (1.0 + across) / 2.0 - frame.x,
-    tag.y + tag.height * (1.0 + down) / 2.0 - frame.y,
-  )
+// Where the tag is in the frame, which stays true if the page scrolls.
+fn tag_box(tab: BrowserTab) -> BoundingBox {
+  (tag, frame) = (tab.bounding_box(css(".knot > :not(text)")), tab.bounding_box(css(".frame")))
+  BoundingBox { ..tag, x: tag.x - frame.x, y: tag.y - frame.y }
 }
 
-fn tag_box(tab: BrowserTab) -> BoundingBox { tab.bounding_box(css(".knot > :not(text)")) }
+// Points in that box, whose edges are at -1 and 1.
+fn point_in(tab: BrowserTab, tag: BoundingBox, across: F64, down: F64) {
+  tab.point_at(
+    css(".frame"),
+    tag.x + tag.width * (1.0 + across) / 2.0,
+    tag.y + tag.height * (1.0 + down) / 2.0,
+  )
+}
 
 test "all of a tag means its knot, at each size that it's drawn, and no cell's middle is lost" {
   set_time_limit(120s)
@@ -88,7 +91,7 @@ test "a double click on a tag only unties, though the tag goes with the first cl
     visit_knot(tab, 10)
     look_at(tab, day)
     point_in(tab, tag_box(tab), 0.8, 0.0)
-    tab.double_click(css(".workplace > .frame"))
+    tab.double_click(css(".frame"))
     expect has_twine(tab, 2) and has_chores(tab, 3)
   }
 }

@@ -19,7 +19,8 @@
 .knot.frayed path { fill: #ffa64d }
 .knot text { font: 700 18px system-ui, sans-serif; text-anchor: middle; dominant-baseline: central; fill: var(--ink) }
 
-/* A phone's picture is small, and smaller still with the sky, so its tags take more of it. */
+/* A phone's picture is small, and smaller still with the sky, so its tags take more of it.
+   `tag_scale` in board.stet has these numbers too. */
 @media (width <= 56rem) {
   .knot > * { scale: 1.35 }
   :global(.whole-sky) .knot > * { scale: 1.8 }
