@@ -1,5 +1,5 @@
 import test_tabs { BrowserTab, css, open_tab, wait }
-import ./playing { end_day, has_chores, look_at, play_all, use_at }
+import ./playing { end_day, has_chores, is_on_screen, look_at, play_all, use_at }
 import ./rules/cell { Cell }
 import ./rules/levels { perfect_moves }
 
@@ -111,4 +111,11 @@ test "a season that earns no stars shows none, and nor does a dungeon that was n
   }
 
   expect tab.texts(css("nav .stars, .rating .stars")) == ["★★☆", "☆☆☆", "☆☆☆", "★★☆"]
+}
+
+test "at 320 by 568, each dungeon's whole name and its stars are on screen" {
+  tab = open_tab("/")
+  tab.resize(320, 568)
+  expect is_on_screen(tab, css("nav button, nav .stars"), (320, 568))
+  expect not tab.overflows_horizontally(css("html, nav button"))
 }
