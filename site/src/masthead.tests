@@ -1,7 +1,8 @@
-import test_tabs { BrowserTab, css, open_tab, wait }
+import test_tabs { BrowserTab, css, open_blank_tab, open_tab, wait }
 import ./playing { end_day, has_chores, is_on_screen, look_at, play_all, use_at }
 import ./rules/cell { Cell }
-import ./rules/levels { perfect_moves }
+import ./rules/levels { levels, perfect_moves }
+import ./season { visit_untended }
 
 with test_tabs
 
@@ -118,4 +119,18 @@ test "at 320 by 568, each dungeon's whole name and its stars are on screen" {
   tab.resize(320, 568)
   expect is_on_screen(tab, css("nav button, nav .stars"), (320, 568))
   expect not tab.overflows_horizontally(css("html, nav button"))
+}
+
+test "no control or name runs off the side at any width from 320, in a dungeon or its cutaway" {
+  set_time_limit(120s)
+  level = levels[each(0..3)]
+  tab = open_blank_tab()
+  for day in [level.days, level.days + 1] {
+    visit_untended(tab, level.title, day)
+    for width in [320, 330, 345, 360, 390, 512, 513, 896, 897, 1216, 1217] {
+      tab.resize(width, 2000)
+      expect is_on_screen(tab, css("h1, h2, h3, button, input, .stars, .supply"), (width, 2000))
+      expect not tab.overflows_horizontally(css("html, button"))
+    }
+  }
 }
