@@ -14,6 +14,6 @@ nav button[aria-pressed="true"] { background: var(--portrait); color: var(--fore
 @media (width <= 56rem) {
   header { column-gap: 0 }
   h1 { font-size: 1.4rem }
-  nav { order: 1; width: 100% }
-  nav button { flex: 1; flex-direction: column; gap: 0; height: auto; padding: 0.25rem; font-size: 0.85rem }
+  nav { order: 1; flex-wrap: wrap; width: 100% }
+  nav button { flex: 1; flex-direction: column; gap: 0; height: auto; padding: 0.25rem; font-size: min(0.85rem, 3.75vw) }
 }
