@@ -23,7 +23,7 @@ Skip ahead is offered only during the evening, and hurries to the morning. So do
 
 On a phone of 390 by 800, the picture shrinks if it has to, so that the tools, the slider, the tally, Undo and End the day stay on screen with it, even with the sky showing. Arrows at its edges show that it scrolls sideways, the knots' numbers are drawn larger, and the advice says "Tap".
 
-When the cutaway or another dungeon takes the picture's place, the page goes to its top, as on a fresh visit. The cutaway shrinks to fit there whole, and in a narrow window the verdict is below it. A dungeon stays large enough to tap, so in a short window, such as a phone held sideways, you scroll for its lower floors.
+When the cutaway or another dungeon takes the picture's place, the page goes to its top, as on a fresh visit. The cutaway shrinks to fit there whole, and in a narrow window the verdict is below it. A dungeon stays large enough to tap, so in a short window, such as a phone held sideways, you scroll for its lower floors. A double click that leaves the cutaway uses no tool on the dungeon that comes under it.
 
 ### Twine
 

@@ -31,7 +31,18 @@ view Page() {
     Window.scroll("html", 0, 0)
   }
 
-  <div class="page dark" on.keydown={keys.press(event)}>
+  // That can bring a dungeon under the second half of a double click that began on the cutaway.
+  var did_click_cutaway = false
+
+  fn watch_click(event: PointerEvent) {
+    if event.click_count < 2 {
+      @did_click_cutaway = @is_over
+    } else if @did_click_cutaway {
+      board.drop_press()
+    }
+  }
+
+  <div class="page dark" on.keydown={keys.press(event)} on.mousedown={watch_click(event)}>
     <Masthead/>
     if @is_over {
       <Cutaway key={season.level_index}/>

@@ -150,6 +150,11 @@ fn cancel_press(event: PointerEvent) {
   if began.shown_before is some(cell) { hand.show(cell) } else { hand.aim(none) }
 }
 
+pub fn drop_press() {
+  @press = none
+  hand.let_go()
+}
+
 fn press_key(event: KeyEvent) {
   match event.key {
     "ArrowLeft" => nudge(-1, 0)
