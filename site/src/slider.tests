@@ -1,7 +1,9 @@
 // What the page shows of a later day. The numbered cases are from Look ahead's ticket.
 import test_tabs { BrowserTab, css, open_blank_tab, open_tab }
 import ./ahead { days }
-import ./playing { aim_at, card, count_at, end_day, has_chores, has_torch, look_at, tap, use_at }
+import ./playing {
+  aim_at, card, count_at, end_day, has_chores, has_torch, is_on_screen, look_at, tap, use_at,
+}
 import ./rules/cell { Cell }
 import ./season { visit_season, visit_untended }
 
@@ -163,12 +165,7 @@ fn phone(title: Str, day: Int) -> BrowserTab {
 const controls = ".stage, .toolbar button, .supply, .look-ahead input"
 
 fn fits_phone(tab: BrowserTab) -> Bool {
-  tab.bounding_boxes(css("h1, {controls}, .look-ahead p > span")).all(
-    box => box.x >= 0.0
-      and box.x + box.width <= 390.0
-      and box.y >= 0.0
-      and box.y + box.height <= 800.0
-  )
+  is_on_screen(tab, css("h1, {controls}, .look-ahead p > span"), (390, 800))
 }
 
 test "case 7: a finger keeps its aim while it slides, and one more tap makes the cut" {
