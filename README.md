@@ -79,7 +79,7 @@ The brief gives the idea. The numbers and the details are this game's own.
 
 ## What's proved
 
-These hold for any dungeon and any moves. All but the last two are about the game's rules, and not the page. That the page passes your clicks and saved moves to those rules, and shows their answers, is only tested.
+These hold for any dungeon and any moves. All but the last three are about the game's rules, and not the page. That the page passes your clicks and saved moves to those rules, and shows their answers, is only tested.
 
 - **A cut removes exactly the growth beyond it.** That's the piece that you cut and all that grew from it. What's left keeps its thickness, tips and ties, and loses a bud only if that bud wakes. No other move removes a piece, and every piece stays joined to a bean.
 - **Tying, untying or moving a torch changes just that tie or torch,** and nothing else in the beanstalk or the stonework.
@@ -93,9 +93,10 @@ These hold for any dungeon and any moves. All but the last two are about the gam
 - **Residents use only routes that are really open.** A route goes step by step from its start to its end. It never passes through stone, an untied green stem or a jammed door. Each cell has a floor, a ladder or a thick stem to hold the walker up, and each step up or down has a ladder or a thick stem to climb.
 - **Nobody is turned back while there's a way.** A resident who's due walks if any such route exists, and misses the errand only if there's still none on its last day.
 - **A resident's trail is open once their crosses are cleared,** though that may take more chores or twine than you have, and far more than another way would. No cross asks you to cut a bean, and a shut way has no crosses only if no cuts and ties would open it. The proof assumes the cleared beanstalk. That your cuts and ties, made one by one, lead to it is only tested.
-- **A move is made exactly when the rules allow it,** and costs just its chores. A refused move changes nothing, and you never have more ties than twine. The tools can make every cut, new tie, untying and torch move that's allowed, and act only on the cell that's aimed at. Which cell a click aims at is only tested.
+- **A move is made exactly when the rules allow it,** and costs just its chores. A refused move changes nothing, and you never have more ties than twine. The tools can make every cut, new tie, untying and torch move that's allowed, and act only on the cell that's aimed at. Which cell a click aims at is only tested, but for the rule below on looking ahead.
 - **A season's stars** follow from the number of errands missed. Keeping your best is only tested.
 - **Look ahead works out a later day by ending days, and nothing else.** That morning and its evening are just what pressing End the day that many times gives. No piece goes missing on the way, and no settled errand changes. The day is the one that you chose, kept to at most five days on and within the season. That it starts from the move that you're aiming at is only tested.
+- **While you look ahead, the tools don't snap.** A click aims at the cell that it's in, except that with Tie it may aim at one of today's knots, or at the piece that you've just tied or untied. That such a click only unties or shows is only tested, as is turning the screen's pixels into cells.
 - **Choosing a day or aiming saves nothing,** so neither changes your season or your best stars. That the slider, the arrow keys, pointing and a first tap do no more than choose or aim is only tested.
 - **Start over and Play again go ahead only after you've said yes.** Which moves they remove is only tested, as is that nothing else loses a move. If the page can't read your save, it begins every dungeon afresh without asking.
 
@@ -113,6 +114,8 @@ These feed the proved rules or settle what they leave open, and are only tested.
 
 - Everything on the screen: the drawings, the knots' numbers, the advice, news and forecasts, the cards, and the cutaway with its figures and stars.
 - Which cell the pointer, a finger or the keys aim at, Show the sky, a late click on Skip ahead, Undo, saving, replaying the saved moves, and two tabs at once.
+- That a first tap makes no move, that a knot's tag means its knot, that each new picture is in sight, and that the page fits a screen 320 wide.
+- A stylus and high contrast, which Stet's page tests don't have. The scripts in test/ simulate them in Chromium, and need Python 3. No real touch screen or stylus has been tried.
 - Look ahead on the page: the pale growth, the tally, how the chosen day follows nights, Undo and other tabs, and the phone's layout. The tests compare an aimed move's picture, cards, tally and stars with what then happens.
 - That saved seasons replay as before. Three seasons of each dungeon are compared, move by move, with digests that were recorded before Look ahead, and two more with digests from when twine began to fray. The page is also opened on text that earlier versions saved.
 - That each dungeon can be won with three stars. The tests play a perfect season of each on the page, with ties that fray, and check that none needs a move above its plan.
@@ -123,7 +126,7 @@ These feed the proved rules or settle what they leave open, and are only tested.
 - The twine's move is `fraying_tie`. The move `tie` is the old one that lasts, and stays for saved seasons. A version from before fraying can't read a save that has the new move, so don't roll back past it.
 - In site/src/rules, step.stet, turn.stet and way.stet word the rules for the claims, with the rules' numbers spelled out, and are never run. Keep them apart from the code that they judge. lemmas/ has the longer proofs.
 - site/src/pictures draws it in SVG.
-- In site/src, season.stet keeps the moves, hand.stet the tool and its aim, ahead.stet the chosen day, and evening.stet the animation and where Skip ahead last was. The rest are the page's views, and app.stet has the claims about starting over.
+- In site/src, season.stet keeps the moves, hand.stet the tool and its aim, ahead.stet the chosen day, and evening.stet the animation and where Skip ahead last was. The rest are the page's views. app.stet has the claims about starting over, and board.stet, which turns presses into aims and moves, has those about snapping.
 
 The page uses Stet's look, icons, dialog, shortcuts and extra/zoomable, which holds the cutaway. It leaves out these parts:
 
