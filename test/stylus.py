@@ -27,6 +27,7 @@ def tap(tab, start, end=None):
     if end != start:
         pen(tab, "mouseMoved", end, button="left", buttons=1, force=0.5)
     pen(tab, "mouseReleased", end, button="left", clickCount=1)
+    tab.ask("0")  # Once the page is redrawn, Chromium takes there to be a mouse here as well.
     pen(tab, "mouseMoved", (-1, -1))
 
 
@@ -58,6 +59,10 @@ def no_first_tap_makes_a_move(tab):
             spot(tab, column + across * 0.7, row + down * 0.7),
         )
         assert tab.ask("localStorage.length") == 0, (tool, column, row, across, down)
+        assert tab.count(".cursor") == 1, "the aim went with the stylus"
+
+        # Escape drops the aim and the torch, so that the next tap is a first one too.
+        tab.send("Input.dispatchKeyEvent", type="keyDown", key="Escape")
 
 
 def hovering_shows_the_move_under_it(tab):
