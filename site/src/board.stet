@@ -40,6 +40,10 @@ const tap_slip = 16.0
 
 var press: Press? = none
 
+// Only a mouse's aim goes when it leaves the picture. A browser may report a mouse leaving along
+// with a stylus, so this says which of them aimed.
+var is_mouse_aiming = false
+
 // The picture is scaled to fit its element, and stands in the middle of the bottom edge.
 fn point_of(event: PointerEvent) -> Point {
   scale = min(event.width / F64(@width), event.height / F64(@sky + @height))
@@ -113,6 +117,7 @@ fn Press.cell_now(self, event: PointerEvent) -> Cell {
 fn begin_press(event: PointerEvent) {
   if event.button != 0 { return }
   if evening.is_showing { return evening.skip() }
+  @is_mouse_aiming = is_mouse(event)
   cell = cell_of(event)
   shown_before: Cell? = if hand.is_ready { hand.cursor } else { none }
   hand.aim(cell)
@@ -122,6 +127,7 @@ fn begin_press(event: PointerEvent) {
 }
 
 fn move_pointer(event: PointerEvent) {
+  @is_mouse_aiming = is_mouse(event)
   if press_of(event) is some(began) { return hand.aim(began.cell_now(event)) }
   is_hovering = is_mouse(event) or (event.pen and event.pressure == 0.0)
   if is_hovering { hand.show(cell_of(event)) }
@@ -203,7 +209,7 @@ pub view Board() {
         on.pointermove={move_pointer(event)}
         on.pointerup={end_press(event)}
         on.pointercancel={cancel_press(event)}
-        on.pointerleave={if is_mouse(event) { hand.aim(none) }}
+        on.pointerleave={if is_mouse(event) and @is_mouse_aiming { hand.aim(none) }}
         on.keydown={press_key(event)}
       >
         <Scene

@@ -73,6 +73,14 @@ test "a double click makes one move" {
   expect count_at(tab, 12, 11, ".tied") == 1
 }
 
+test "a mouse's aim goes when it leaves the picture" {
+  tab = open_tab("/")
+  point(tab, 7, 9)
+  expect tab.count(css(".doomed")) == 3
+  tab.hover("End the day")
+  expect tab.count(css(".doomed, .cursor")) == 0
+}
+
 test "a right click cuts nothing" {
   tab = open_tab("/")
   point(tab, 7, 9)
