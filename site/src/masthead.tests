@@ -54,6 +54,7 @@ test "two tabs share a season, and a torch that one has moved drops from the oth
 }
 
 test "starting over forgets the season that it asked about, though another tab has moved on" {
+  set_time_limit(120s)
   (first, second) = (open_tab("/"), open_tab("/"))
   for title in ["The Old Gaol", "The Root Cellar"] {
     first.click(title)

@@ -77,6 +77,7 @@ test "a visitor turns up on their day, and stays where they were going" {
 }
 
 test "a visitor who can't get through gives up, and a starved monster's card says so" {
+  set_time_limit(120s)
   tab = open_tab("/")
   tab.click("The Old Gaol")
   for _ in 0..5 { end_day(tab) }

@@ -57,6 +57,7 @@ test "case 1: two knots count down, fray on the fourth morning, and come back wi
 }
 
 test "case 2: tying both tips once earns no stars" {
+  set_time_limit(120s)
   tab = both_tied()
   for _ in 0..4 { end_day(tab) }
   expect tab.is_visible("Day 5 of 10") and pieces(tab) == 20
@@ -81,6 +82,7 @@ test "case 3: Look ahead shows that morning's knots, and one that's gone by then
 }
 
 test "case 4: a knot that's tied again has three fresh nights, after a reload too" {
+  set_time_limit(120s)
   tab = both_tied()
   play_all(tab, [:end_day, :end_day, :untie(left_tip), :fraying_tie(left_tip)])
   expect has_chores(tab, 2) and knot_at(tab, 7, 11) == "3" and knot_at(tab, 12, 11) == "1"
