@@ -13,7 +13,7 @@ It's written in Stet, whose pages are experimental. It has only been tried in Ch
 
 You have three chores a day, to **cut** a stem, **tie** one or **move a torch**. Point at something to see what your tool would do, and click to do it. On a touch screen, with a finger or a stylus, tap once to see and again to do. On a keyboard, the arrows aim and Enter acts, and `?` opens the help. The arrows follow the beanstalk into the sky, and the picture makes room or scrolls to keep them in sight.
 
-A tap makes a move only when the advice says "Tap again to do it", which takes an earlier tap there, a stylus hovering there or the arrow keys. After a change of tool, a slide or another tab's move, it takes a fresh tap. A tap that slips less than 16 pixels counts where it landed, and a longer drag from a torch moves it. In a narrow window a swipe scrolls instead, and leaves your aim and the torch as they were.
+A tap makes a move only once an earlier tap there, hovering or the arrow keys have shown it, and only then does the advice say "Tap again to do it". After a change of tool, a slide or another tab's move, the next tap is a first one again. A tap that slips less than 16 pixels counts where it landed, and a longer drag from a torch moves it. In a narrow window a swipe scrolls instead, and leaves your aim and the torch as they were.
 
 Show the sky is offered whenever a piece is above the plan, today or on the morning that you're looking at, leaving aside any move that you're aiming at. While it's on, the picture takes in the whole sky, and each tool works there as it does below. It isn't a move, isn't saved, and starts off in each dungeon that you open. If a cut or the slider empties the sky, it stays on until you press it again or today changes, so that the picture doesn't jump under the pointer.
 
