@@ -1,7 +1,6 @@
 // Which day the slider is at, as the season goes on.
 import test_tabs { BrowserTab, css, open_blank_tab, open_tab, wait }
-import ./playing { end_day, look_at, use_at }
-import ./season { visit_untended }
+import ./playing { end_day, look_at, use_at, visit_untended }
 
 with test_tabs
 

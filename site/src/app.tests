@@ -1,5 +1,4 @@
 import test_tabs { css, open_tab }
-
 import ./playing { count_at, end_day, has_chores, has_torch, use_at }
 
 with test_tabs

@@ -1,11 +1,13 @@
 // These use a real pointer. The first dungeon's tips are at (7, 11) and (12, 11), and there's a
 // torch at (16, 9).
 import test_tabs { BoundingBox, BrowserTab, css, open_blank_tab, open_tab }
-import ./playing { aim_at, count_at, cursor, end_day, has_chores, has_torch, look_at, tap }
+import ./playing {
+  aim_at, count_at, cursor, end_day, has_chores, has_torch, laptop, look_at, phone, saved_text, tap,
+  touch_screen, visit_untended,
+}
 import ./rules/cell { Cell }
 import ./rules/game { replay }
 import ./rules/levels { levels }
-import ./season { visit_untended }
 
 with test_tabs
 
@@ -53,8 +55,7 @@ test "a torch moves by a drag or by two clicks, and not into stone" {
 }
 
 test "a finger's first tap aims, and its second cuts" {
-  tab = open_blank_tab()
-  tab.add_touch_screen()
+  tab = touch_screen(laptop)
   tab.visit("/")
   for pieces_left in [15, 12] {
     tap(tab, 7, 9)
@@ -138,9 +139,7 @@ fn view_box(tab: BrowserTab) -> Text? { tab.attribute(css("#board"), "viewBox") 
 const usual_gaol = "0 0 1080 680"
 
 test "a finger ties a tip in the sky, and showing the sky isn't a move" {
-  tab = open_blank_tab()
-  tab.add_touch_screen()
-  tab.resize(390, 800)
+  tab = touch_screen(phone)
   visit_untended(tab, "The Old Gaol", 12)
   tab.tap("Show the sky")
   tab.tap("Tie")
@@ -317,7 +316,7 @@ test "arrows show at each edge that has more of the picture beyond it" {
 test "a resting mouse keeps its aim while the keys change the day, and looking saves nothing" {
   tab = open_blank_tab()
   visit_untended(tab, "The Root Cellar", 5)
-  saved = tab.stored(:local, "pruning-the-dungeon")
+  saved = saved_text(tab)
   point(tab, 12, 8)
   doomed = tab.count(css(".doomed"))
   for day in 6..=10 {
@@ -326,5 +325,5 @@ test "a resting mouse keeps its aim while the keys change the day, and looking s
   }
 
   expect doomed > 0 and tab.has_text(css(".tally"), "instead of")
-  expect tab.stored(:local, "pruning-the-dungeon") == saved
+  expect saved_text(tab) == saved
 }

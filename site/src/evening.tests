@@ -1,6 +1,7 @@
 import test_tabs { BrowserTab, becomes_true, css, open_blank_tab, open_tab, role, wait }
-import ./playing { count_at, end_day, has_chores, has_twine, use_at }
-import ./season { visit_untended }
+import ./playing {
+  count_at, end_day, has_chores, has_twine, phone, saved_text, touch_screen, use_at, visit_untended,
+}
 
 with test_tabs
 
@@ -142,10 +143,10 @@ test "for a second after any evening, a click where Skip ahead was changes nothi
 
     expect becomes_true(3s, () => not tab.is_visible("Skip ahead"))
     expect tab.is_visible(if day == 10 { "The season's end" } else { "Day 2 of 10" })
-    (screen, saved) = (tab.screen(), tab.stored(:local, "pruning-the-dungeon"))
+    (screen, saved) = (tab.screen(), saved_text(tab))
     wait(delay)
     click_here(tab)
-    expect tab.stored(:local, "pruning-the-dungeon") == saved and tab.screen() == screen
+    expect saved_text(tab) == saved and tab.screen() == screen
   }
 }
 
@@ -184,9 +185,7 @@ test "a control that has come to where Skip ahead was works once the second is u
 // The first morning's news is shorter than the story, so a page that's scrolled to its end shifts.
 test "a late tap does nothing, though the picture has slid to where Skip ahead was" {
   set_time_limit(120s)
-  tab = open_blank_tab()
-  tab.add_touch_screen()
-  tab.resize(390, 800)
+  tab = touch_screen(phone)
   tab.visit("/")
   tab.scroll_by(css(".advice"), 0.0, 2000.0)
   tab.tap("End the day")

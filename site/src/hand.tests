@@ -1,7 +1,8 @@
 // Whatever the page foretells, these tests then make happen.
 import test_tabs { BrowserTab, css, open_blank_tab, open_tab }
-import ./playing { aim_at, count_at, has_chores, has_torch, look_at, use_at }
-import ./season { visit_untended }
+import ./playing {
+  aim_at, count_at, has_chores, has_torch, laptop, look_at, touch_screen, use_at, visit_untended,
+}
 
 with test_tabs
 
@@ -108,8 +109,7 @@ test "while a later day is chosen, the advice names neither its crosses nor its 
 }
 
 test "a finger is told to tap, and never to point" {
-  tab = open_blank_tab()
-  tab.add_touch_screen()
+  tab = touch_screen(laptop)
   tab.visit("/")
   expect said(tab).contains("in someone's way. Tap one to see")
   use_at(tab, 7, 11)

@@ -1,8 +1,10 @@
 import test_tabs { BrowserTab, css, open_blank_tab, open_tab, wait }
-import ./playing { end_day, has_chores, is_on_screen, look_at, play_all, use_at }
+import ./playing {
+  end_day, has_chores, is_on_screen, look_at, play_all, save_text, saved_text, use_at,
+  visit_untended,
+}
 import ./rules/cell { Cell }
 import ./rules/levels { levels, perfect_moves }
-import ./season { visit_untended }
 
 with test_tabs
 
@@ -74,9 +76,9 @@ test "starting over forgets the season that it asked about, though another tab h
 test "Undo takes back one move, even in a tab that hasn't yet heard of the latest" {
   tab = open_tab("/")
   for _ in 0..4 { end_day(tab) }
-  on_day_five = tab.stored(:local, "pruning-the-dungeon")
+  on_day_five = saved_text(tab)
   for _ in 0..3 { tab.click("Undo") }
-  tab.store(:local, "pruning-the-dungeon", on_day_five, is_heard: false)
+  save_text(tab, on_day_five, is_heard: false)
   tab.click("Undo")
   expect tab.is_visible("Day 4 of 10")
 }
@@ -84,8 +86,8 @@ test "Undo takes back one move, even in a tab that hasn't yet heard of the lates
 test "a saved move that can't be made is skipped" {
   tab = open_tab("/")
   use_at(tab, 7, 9)
-  saved = tab.stored(:local, "pruning-the-dungeon") else panic("nothing was saved")
-  tab.store(:local, "pruning-the-dungeon", saved.replace("7", "9223372036854775807"))
+  saved = saved_text(tab) else panic("nothing was saved")
+  save_text(tab, saved.replace("7", "9223372036854775807"))
   tab.reload()
   expect tab.count(css(".piece")) == 15 and has_chores(tab, 3) and not tab.is_disabled("Undo")
 }

@@ -1,7 +1,71 @@
-// Ways for a page test to play the game.
-import test_tabs { BrowserTab, css }
+// What the page tests share: ways to open the page, to read it, and to play.
+import json { Json }
+import test_tabs { BrowserTab, css, open_blank_tab }
 import ./rules/cell { Cell }
 import ./rules/game { Move }
+
+// Opening the page.
+
+pub const phone = (390, 800)
+pub const tablet = (1024, 768)
+pub const laptop = (1280, 800)
+
+// The tab is blank, so that a test can choose what to visit.
+pub fn touch_screen(window: (Int, Int)) -> BrowserTab {
+  tab = open_blank_tab()
+  tab.add_touch_screen()
+  tab.resize(window.0, window.1)
+  tab
+}
+
+// The key and the layout are written out again here, since players' saves have them already.
+const storage_key = "pruning-the-dungeon"
+
+data SavedSeason { moves: List<Move>, best_stars: Int = 0 }
+SavedSeason is Json
+
+data SavedSeasons { title: Text, records: Map<Text, SavedSeason> }
+SavedSeasons is Json
+
+pub fn saved_text(tab: BrowserTab) -> Text? { tab.stored(:local, storage_key) }
+
+// A page that's open takes this for another tab's doing.
+pub fn save_text(tab: BrowserTab, text: Str?, is_heard: Bool = true) {
+  tab.store(:local, storage_key, text, is_heard: is_heard)
+}
+
+fn untended(day: Int) -> List<Move> { List.filled(day - 1, Move.end_day) }
+
+// Saves untended seasons, each on its day. The first is the one that's open.
+pub fn save_seasons(tab: BrowserTab, days: [(Str, Int)]) {
+  var seasons = SavedSeasons { title: days[0].0, records: Map() }
+  for (title, day) in days {
+    seasons.records[title] = SavedSeason { moves: untended(day) }
+  }
+
+  save_text(tab, json.encode(seasons))
+}
+
+pub fn visit_season(tab: BrowserTab, title: Str, moves: [Move], best_stars: Int = 0) {
+  var seasons = SavedSeasons { title, records: Map() }
+  seasons.records[title] = SavedSeason { moves, best_stars }
+  save_text(tab, json.encode(seasons))
+  tab.visit("/")
+}
+
+// Loads the page on a morning of a season in which the days have only been ended.
+pub fn visit_untended(tab: BrowserTab, title: Str, day: Int) {
+  visit_season(tab, title, untended(day))
+}
+
+// Loads a Root Cellar as it was saved before twine frayed, on day 5, with both tips tied on day 1.
+pub fn visit_with_old_ties(tab: BrowserTab) {
+  text = `{"title":"The Root Cellar","records":{"The Root Cellar":{"moves":[{"tie":{"x":7,"y":11}},{"tie":{"x":12,"y":11}},"end_day","end_day","end_day","end_day"],"best_stars":0}}}`
+  save_text(tab, text)
+  tab.visit("/")
+}
+
+// Reading it.
 
 pub fn count_at(tab: BrowserTab, x: Int, y: Int, selector: Str) -> Int {
   tab.count(css("[data-cell='{x} {y}']{selector}"))

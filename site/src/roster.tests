@@ -1,10 +1,9 @@
 import test_tabs { BrowserTab, css, open_blank_tab, open_tab }
-import ./playing { card, end_day, look_at, play_all, use_at }
 import ./pictures/geometry { at }
+import ./playing { card, end_day, look_at, play_all, use_at, visit_untended }
 import ./rules/dungeon { Dungeon, Tile }
 import ./rules/game { replay }
 import ./rules/levels { levels }
-import ./season { visit_untended }
 
 with test_tabs
 

@@ -1,45 +1,18 @@
-import test_tabs { BrowserTab, css, open_blank_tab, wait }
-import ./playing { count_at, end_day, has_torch, play_all }
+import test_tabs { css, open_blank_tab, wait }
+import ./playing {
+  count_at, end_day, has_torch, play_all, save_text, saved_text, visit_with_old_ties,
+}
 import ./rules/cell { Cell }
 
 with test_tabs
 
-pub fn visit_season(tab: BrowserTab, title: Str, moves: [Move]) {
-  var seasons = Saved { title }
-  seasons.records[title] = Record { moves }
-  tab.store(:local, "pruning-the-dungeon", json.encode(seasons))
-  tab.visit("/")
-}
-
-// Loads the page on a morning of a season in which the days have only been ended.
-pub fn visit_untended(tab: BrowserTab, title: Str, day: Int) {
-  visit_season(tab, title, List.filled(day - 1, Move.end_day))
-}
-
-// Saves untended seasons, each on its day, as another tab would. The first is the one that's open.
-pub fn save_seasons(tab: BrowserTab, days: [(Str, Int)]) {
-  var seasons = Saved { title: days[0].0 }
-  for (title, day) in days {
-    seasons.records[title] = Record { moves: List.filled(day - 1, Move.end_day) }
-  }
-
-  tab.store(:local, "pruning-the-dungeon", json.encode(seasons))
-}
-
 test "a season that was saved before Look ahead opens as it was left" {
   text = `{"title":"The Root Cellar","records":{"The Root Cellar":{"moves":[{"tie":{"x":7,"y":11}},{"untie":{"x":7,"y":11}},{"cut":{"x":7,"y":9}},{"move_torch":[{"x":16,"y":9},{"x":12,"y":7}]},"end_day"],"best_stars":2}}}`
   tab = open_blank_tab()
-  tab.store(:local, "pruning-the-dungeon", text)
+  save_text(tab, text)
   tab.visit("/")
   expect tab.is_visible("Day 2 of 10") and has_torch(tab, 12, 7) and count_at(tab, 7, 11, "") == 0
   expect tab.count(css(".piece")) == 22 and tab.count(css(".earned")) == 2
-}
-
-// Loads a Root Cellar as it was saved before twine frayed, on day 5, with both tips tied on day 1.
-pub fn visit_with_old_ties(tab: BrowserTab) {
-  text = `{"title":"The Root Cellar","records":{"The Root Cellar":{"moves":[{"tie":{"x":7,"y":11}},{"tie":{"x":12,"y":11}},"end_day","end_day","end_day","end_day"],"best_stars":0}}}`
-  tab.store(:local, "pruning-the-dungeon", text)
-  tab.visit("/")
 }
 
 test "ties that were saved before twine frayed still hold, to the end of their season" {
@@ -85,10 +58,10 @@ test "a control changes just what it names, whatever another tab has saved meanw
 ) {
   set_time_limit(120s)
   tab = open_blank_tab()
-  tab.store(:local, "pruning-the-dungeon", json.encode(as_saved(ours)))
+  save_text(tab, json.encode(as_saved(ours)))
   tab.visit("/")
   if control == :start_over { tab.click("Start over") }
-  tab.store(:local, "pruning-the-dungeon", json.encode(as_saved(theirs)), is_heard: is_heard)
+  save_text(tab, json.encode(as_saved(theirs)), is_heard: is_heard)
   wait(1s)
 
   asked_about = levels[ours.open].title
@@ -113,5 +86,5 @@ test "a control changes just what it names, whatever another tab has saved meanw
     }
   }
 
-  expect tab.stored(:local, "pruning-the-dungeon") == json.encode(expected)
+  expect saved_text(tab) == json.encode(expected)
 }

@@ -1,18 +1,11 @@
 // What's in the window when one picture takes another's place. The numbered cases are from the
 // ticket about keeping the picture in sight.
 import test_tabs { BrowserTab, css, open_blank_tab, wait }
-import ./playing { end_day, has_chores, is_on_screen }
-import ./season { save_seasons, visit_untended }
+import ./playing {
+  end_day, has_chores, is_on_screen, laptop, phone, save_seasons, touch_screen, visit_untended,
+}
 
 with test_tabs
-
-fn root_cellar(window: (Int, Int), day: Int) -> BrowserTab {
-  tab = open_blank_tab()
-  tab.add_touch_screen()
-  tab.resize(window.0, window.1)
-  visit_untended(tab, "The Root Cellar", day)
-  tab
-}
 
 // A control can be clicked only once the late click's shield has gone.
 fn end_season(tab: BrowserTab) {
@@ -25,7 +18,8 @@ fn scroll_to_foot(tab: BrowserTab) { tab.scroll_by(css("h1"), 0.0, 5000.0) }
 test "case 1: the season ends with the whole cutaway on screen, and the rest below it" {
   set_time_limit(120s)
   window = each((800, 600), (860, 900), (844, 390), (390, 800), (1280, 800))
-  tab = root_cellar(window, 10)
+  tab = touch_screen(window)
+  visit_untended(tab, "The Root Cellar", 10)
   end_season(tab)
   expect is_on_screen(tab, css(".cutaway > .frame"), window)
   expect tab.is_focused(css("aside h2"))
@@ -43,12 +37,13 @@ test "case 5: each way out of the cutaway shows the picture and the controls on 
     (["Play again", "Yes, start over"].list(), "Day 1 of 10"),
     (["Back to the last day"].list(), "Day 10 of 10"),
   )
-  tab = root_cellar((390, 800), 10)
+  tab = touch_screen(phone)
+  visit_untended(tab, "The Root Cellar", 10)
   end_season(tab)
   scroll_to_foot(tab)
   for button in buttons { tab.tap(button) }
   expect tab.is_visible(day)
-  expect is_on_screen(tab, css("nav button, .day, .stage, .toolbar button"), (390, 800))
+  expect is_on_screen(tab, css("nav button, .day, .stage, .toolbar button"), phone)
 }
 
 // Each thing that can put another picture on the page.
@@ -90,7 +85,8 @@ fn save_untended(tab: BrowserTab, day: Int) {
 test "however the picture changes, the page goes to its top, on a phone held either way" {
   set_time_limit(120s)
   window = each((390, 664), (932, 430))
-  tab = root_cellar(window, 1)
+  tab = touch_screen(window)
+  visit_untended(tab, "The Root Cellar", 1)
   tab.set_frame_rate(10)
   drawing = css("main > .frame svg[role]")
   for change in Change.all {
@@ -106,7 +102,8 @@ test "however the picture changes, the page goes to its top, on a phone held eit
 
 test "the top of the page has the whole cutaway, in a window of any size" {
   set_time_limit(120s)
-  tab = root_cellar((1280, 800), 11)
+  tab = touch_screen(laptop)
+  visit_untended(tab, "The Root Cellar", 11)
   for width in [320, 390, 568, 844, 896, 897, 1024, 1220, 1900] {
     for height in [320, 430, 543, 600, 900] {
       tab.resize(width, height)
@@ -116,7 +113,8 @@ test "the top of the page has the whole cutaway, in a window of any size" {
 }
 
 test "ending a day that isn't the last leaves the page where it's scrolled to" {
-  tab = root_cellar((844, 390), 5)
+  tab = touch_screen((844, 390))
+  visit_untended(tab, "The Root Cellar", 5)
   scroll_to_foot(tab)
   tab.press("e")
   wait(3s)

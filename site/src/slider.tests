@@ -2,10 +2,10 @@
 import test_tabs { BrowserTab, css, open_blank_tab, open_tab }
 import ./ahead { days }
 import ./playing {
-  aim_at, card, count_at, end_day, has_chores, has_torch, is_on_screen, look_at, tap, use_at,
+  aim_at, card, count_at, end_day, has_chores, has_torch, is_on_screen, look_at, phone, saved_text,
+  tap, touch_screen, use_at, visit_season, visit_untended,
 }
 import ./rules/cell { Cell }
-import ./season { visit_season, visit_untended }
 
 with test_tabs
 
@@ -45,7 +45,7 @@ test "case 1: day 6 of a new Root Cellar is what ending five days gives" {
   expect tally_says(tab, "3 missed by the end of day 6")
     and tab.count(css(".look-ahead .stars")) == 0
   expect tab.is_visible("Day 1 of 10") and has_chores(tab, 3) and tab.is_disabled("Undo")
-  expect tab.stored(:local, "pruning-the-dungeon") is none
+  expect saved_text(tab) is none
   foreseen = morning(tab)
   for _ in 0..5 { tab.click("End the day") }
   expect days(tab) == (6, 6) and morning(tab) == foreseen and pale_pieces(tab) == 0
@@ -154,22 +154,15 @@ test "an aimed move's morning, tally and stars are what making it and ending day
   expect count.starts_with("{missed} missed by the end of day {day}")
 }
 
-fn phone(title: Str, day: Int) -> BrowserTab {
-  tab = open_blank_tab()
-  tab.add_touch_screen()
-  tab.resize(390, 800)
-  visit_untended(tab, title, day)
-  tab
-}
-
 const controls = ".stage, .toolbar button, .supply, .look-ahead input"
 
 fn fits_phone(tab: BrowserTab) -> Bool {
-  is_on_screen(tab, css("h1, {controls}, .look-ahead p > span"), (390, 800))
+  is_on_screen(tab, css("h1, {controls}, .look-ahead p > span"), phone)
 }
 
 test "case 7: a finger keeps its aim while it slides, and one more tap makes the cut" {
-  tab = phone("The Root Cellar", 1)
+  tab = touch_screen(phone)
+  visit_untended(tab, "The Root Cellar", 1)
   look_at(tab, 6)
   tap(tab, 7, 9)
   expect tally_says(tab, "2 missed by the end of day 6, instead of 3") and fits_phone(tab)
@@ -183,7 +176,8 @@ test "case 7: a finger keeps its aim while it slides, and one more tap makes the
 }
 
 test "case 8: with the sky showing, a phone has every control on screen, and can tie a tip there" {
-  tab = phone("The Old Gaol", 12)
+  tab = touch_screen(phone)
+  visit_untended(tab, "The Old Gaol", 12)
   tab.tap("Show the sky")
   expect tab.is_disabled("Look ahead") and fits_phone(tab)
   tab.tap("Tie")
@@ -198,7 +192,8 @@ test "a phone has the controls and the longest tally on screen in every dungeon"
     ("The Old Gaol", 12, 11, 11),
     ("The Dragon's Keep", 14, 16, 14),
   )
-  tab = phone(title, last_day - 5)
+  tab = touch_screen(phone)
+  visit_untended(tab, title, last_day - 5)
   expect fits_phone(tab)
   look_at(tab, last_day)
   if tab.is_visible("Show the sky") { tab.tap("Show the sky") }

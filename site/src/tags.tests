@@ -2,10 +2,11 @@
 // it.
 import test_tabs { BoundingBox, BrowserTab, css, open_blank_tab }
 import ./pictures/geometry { middle }
-import ./playing { count_at, cursor, has_chores, has_twine, look_at, tap, use_at }
+import ./playing {
+  count_at, cursor, has_chores, has_twine, look_at, phone, tap, touch_screen, use_at, visit_season,
+}
 import ./rules/cell { Cell }
 import ./rules/game { Move }
-import ./season { visit_season }
 
 with test_tabs
 
@@ -22,9 +23,7 @@ fn tap_number_twice(tab: BrowserTab, across: F64) {
 }
 
 test "two taps on the right of a knot's number untie it, and the next stem can still be tied" {
-  tab = open_blank_tab()
-  tab.add_touch_screen()
-  tab.resize(390, 800)
+  tab = touch_screen(phone)
   tab.visit("/")
   tab.tap("Tie")
   for _ in 0..2 { tap(tab, 11, 10) }

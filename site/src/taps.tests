@@ -1,23 +1,14 @@
 // A first tap never makes a move. These use a finger, and test/stylus.py has a stylus. The first
 // dungeon has a thick stem at (11, 10), and a torch at (16, 9).
-import test_tabs { BrowserTab, css, open_blank_tab, wait }
+import test_tabs { BrowserTab, css, wait }
 import ./pictures/geometry { Point }
-import ./playing { cursor, has_chores, has_torch, tap }
+import ./playing {
+  cursor, has_chores, has_torch, phone, save_seasons, saved_text, tablet, tap, touch_screen,
+  visit_untended,
+}
 import ./rules/cell { Cell }
-import ./season { save_seasons, visit_untended }
 
 with test_tabs
-
-const phone = (390, 800)
-const tablet = (1024, 768)
-
-fn touch_screen(window: (Int, Int)) -> BrowserTab {
-  tab = open_blank_tab()
-  tab.add_touch_screen()
-  tab.resize(window.0, window.1)
-  tab.visit("/")
-  tab
-}
 
 // Touches a point of the picture, and slides some way before lifting. Both are in its own units.
 fn slide(tab: BrowserTab, from: (F64, F64), across: F64, down: F64) {
@@ -28,18 +19,18 @@ fn slide(tab: BrowserTab, from: (F64, F64), across: F64, down: F64) {
 
 test "a tap that slips off the top of a torch's flame only lifts it" {
   tab = touch_screen(phone)
+  tab.visit("/")
   slide(tab, (660.0, 364.0), 0.0, -6.0)
   expect has_torch(tab, 16, 9) and has_chores(tab, 3) and tab.count(css(".lifted")) == 1
 }
 
 test "a swipe that scrolls the picture doesn't count as a first tap" {
   tab = touch_screen(phone)
+  tab.visit("/")
   slide(tab, (476.0, 420.0), -50.0, 0.0)
   tap(tab, 11, 10)
   expect tab.count(css(".piece")) == 15 and has_chores(tab, 3)
 }
-
-fn saved(tab: BrowserTab) -> Text? { tab.stored(:local, "pruning-the-dungeon") }
 
 // Things that can leave the hand over a stem, without your having tapped to see this move.
 type Prelude =
@@ -85,14 +76,15 @@ fn begin_with(tab: BrowserTab, prelude: Prelude) {
 test "whatever came before, a first tap only shows, and the second does what it showed" {
   set_time_limit(120s)
   tab = touch_screen(each(phone, tablet))
+  tab.visit("/")
   for prelude in Prelude.all {
     visit_untended(tab, "The Root Cellar", 1)
     begin_with(tab, prelude)
-    before = saved(tab)
+    before = saved_text(tab)
     expect (prelude, tab.has_text(css(".advice"), "Tap again")) == (prelude, false)
     tap(tab, 11, 10)
     if prelude == :other_finger_on_it { tab.finger_up(finger: 2) }
-    expect (prelude, saved(tab)) == (prelude, before)
+    expect (prelude, saved_text(tab)) == (prelude, before)
     expect tab.has_text(css(".advice"), "Saw off") and tab.has_text(css(".advice"), "Tap again")
     tap(tab, 11, 10)
     expect (prelude, tab.count(css(".piece"))) == (prelude, 1)
@@ -102,14 +94,15 @@ test "whatever came before, a first tap only shows, and the second does what it 
 test "a tap that slips out of any side or corner of a cell counts where it landed" {
   set_time_limit(120s)
   tab = touch_screen(each(phone, tablet))
+  tab.visit("/")
   for way in Cell(0, 0).neighbors() {
     (across, down) = (F64(way.x), F64(way.y))
 
     // Each pair of taps lifts the torch and puts it back, or shows a cut and makes it.
     for (x, y) in [(660.0, 380.0), (460.0, 420.0)] {
-      before = saved(tab)
+      before = saved_text(tab)
       slide(tab, (x + across * 17.0, y + down * 17.0), across * 12.0, down * 12.0)
-      expect saved(tab) == before and cursor(tab) == Point { x, y }.cell()
+      expect saved_text(tab) == before and cursor(tab) == Point { x, y }.cell()
       slide(tab, (x + across * 17.0, y + down * 17.0), across * 12.0, down * 12.0)
       expect has_torch(tab, 16, 9) and tab.count(css(".lifted")) == 0
     }
@@ -121,6 +114,7 @@ test "a tap that slips out of any side or corner of a cell counts where it lande
 
 test "a swipe leaves the aim and the torch as they were" {
   tab = touch_screen(phone)
+  tab.visit("/")
   tap(tab, 11, 10)
   slide(tab, (660.0, 380.0), -80.0, 0.0)
   expect cursor(tab) == Cell(11, 10) and tab.count(css(".lifted")) == 0
@@ -133,6 +127,7 @@ test "a swipe leaves the aim and the torch as they were" {
 
 test "a finger drags a torch on a wide screen, even to the next cell" {
   tab = touch_screen(tablet)
+  tab.visit("/")
   slide(tab, (660.0, 380.0), 0.0, -40.0)
   expect has_torch(tab, 16, 8) and has_chores(tab, 2)
   slide(tab, (660.0, 340.0), -160.0, -40.0)
@@ -141,6 +136,7 @@ test "a finger drags a torch on a wide screen, even to the next cell" {
 
 test "one finger's lifting doesn't hang the torch that another is on" {
   tab = touch_screen(tablet)
+  tab.visit("/")
   tab.finger_down(css("#board"), 580.0, 340.0, finger: 2)
   tab.finger_down(css("#board"), 660.0, 380.0)
   tab.finger_up(finger: 2)

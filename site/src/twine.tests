@@ -1,11 +1,11 @@
 // Knots and their nights, on the page. The numbered cases are from fraying twine's ticket.
 import test_tabs { BrowserTab, css, open_blank_tab, open_tab }
 import ./playing {
-  aim_at, card, count_at, end_day, has_chores, has_twine, look_at, play_all, use_at,
+  aim_at, card, count_at, end_day, has_chores, has_twine, look_at, phone, play_all, touch_screen,
+  use_at, visit_season, visit_with_old_ties,
 }
 import ./rules/cell { Cell }
 import ./rules/game { Move }
-import ./season { visit_season, visit_with_old_ties }
 
 with test_tabs
 
@@ -155,9 +155,7 @@ test "the cutaway counts a knot's nights on the season's days, but not once it's
 }
 
 test "a knot's number is big enough to read on a phone, even with the sky showing" {
-  tab = open_blank_tab()
-  tab.add_touch_screen()
-  tab.resize(390, 800)
+  tab = touch_screen(phone)
   visit_season(tab, "The Old Gaol", List.filled(11, Move.end_day) + [Move.fraying_tie(Cell(9, 14))])
   expect tab.bounding_box(css(".knot text")).height >= 14.0
   tab.tap("Show the sky")
@@ -171,9 +169,7 @@ test "a tie's advice stays clear of the picture and the controls, even if it let
     :cut(Cell(7, 13)), :end_day, :end_day, :cut(Cell(9, 14)), :end_day, :end_day,
     :cut(Cell(17, 14)),
   ]
-  tab = open_blank_tab()
-  tab.add_touch_screen()
-  tab.resize(width, height)
+  tab = touch_screen((width, height))
   for (title, moves, x, y, ending) in [
     ("The Root Cellar", List<Move>(), 7, 11, "day 4. Mungo the troll will get through."),
     ("The Old Gaol", gaol, 6, 15, "will get through. Morel the pedlar will get through."),
