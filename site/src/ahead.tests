@@ -1,17 +1,8 @@
 // Which day the slider is at, as the season goes on.
-import test_tabs { BrowserTab, css, open_blank_tab, open_tab, wait }
-import ./playing { end_day, look_at, use_at, visit_untended }
+import test_tabs { css, open_blank_tab, open_tab, wait }
+import ./playing { days, end_day, look_at, pieces, said, use_at, visit_untended }
 
 with test_tabs
-
-// Today, and the day that the slider is at. The page has to say so just if they differ.
-pub fn days(tab: BrowserTab) -> (Int, Int) {
-  today = tab.texts(css("h2"))[0].words().list()[1].to_int() else panic("there's no day")
-  slider = tab.value("Look ahead").to_int() else panic("the slider has no value")
-  said: List<Text> = if slider == today { [] } else { ["Looking at day {slider}"] }
-  if tab.texts(css(".looking")) != said { panic("the page doesn't say {said.join("")}") }
-  (today, slider)
-}
 
 test "the slider runs five days on, stops at the last day, and is disabled on it" {
   tab = open_blank_tab()
@@ -55,10 +46,10 @@ test "the evening shows what really happens, and the chosen day comes back in th
   look_at(tab, 6)
   tab.click("End the day")
   look_at(tab, 5)
-  expect tab.count(css(".piece")) == 15 and tab.count(css(".looking, .ahead")) == 0
-  expect tab.texts(css(".advice")) == ["Mungo the troll couldn't get through."]
+  expect pieces(tab) == 15 and tab.count(css(".looking, .ahead")) == 0
+  expect said(tab) == "Mungo the troll couldn't get through."
   wait(1s)
-  expect days(tab) == (2, 5) and tab.count(css(".piece")) == 47
+  expect days(tab) == (2, 5) and pieces(tab) == 47
 }
 
 test "a reload, a new start or another dungeon goes back to today, and nothing less does" {

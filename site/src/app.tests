@@ -1,17 +1,17 @@
 import test_tabs { css, open_tab }
-import ./playing { count_at, end_day, has_chores, has_torch, use_at }
+import ./playing { count_at, end_day, has_chores, has_torch, has_twine, pieces, placed_at, use_at }
 
 with test_tabs
 
 test "the first dungeon is drawn with its doors, torches and cracks" {
   tab = open_tab("/")
   expect tab.count(css(".door")) == 2 and tab.count(css(".crack")) == 2
-  expect tab.count(css(".sconce[transform='translate(660 380)'] .flame")) == 1
+  expect tab.count(css(".sconce[transform='{placed_at(16, 9)}'] .flame")) == 1
 }
 
 test "the beanstalk is drawn with its tips, its sleeping buds and its thick stems" {
   tab = open_tab("/")
-  expect tab.count(css(".piece")) == 15 and tab.count(css(".piece.thick")) == 8
+  expect pieces(tab) == 15 and tab.count(css(".piece.thick")) == 8
   expect tab.count(css(".tip")) == 2 and tab.count(css("[data-cell='7 11'] .tip")) == 1
 
   // The main tip is the 13th piece, so the buds on the 4th, 6th, 8th, 10th and 12th are asleep.
@@ -22,7 +22,7 @@ test "snipping a tip wakes the buds behind it, and Undo puts it all back" {
   tab = open_tab("/")
   expect tab.is_disabled("Undo")
   use_at(tab, 7, 11)
-  expect tab.count(css(".piece")) == 14 and has_chores(tab, 2)
+  expect pieces(tab) == 14 and has_chores(tab, 2)
   expect tab.count(css(".tip")) == 6 and tab.count(css(".bud")) == 0
   tab.click("Undo")
   expect tab.count(css(".tip")) == 2 and has_chores(tab, 3)
@@ -33,10 +33,10 @@ test "a tied tip doesn't grow in the night, and the twine comes back when it's u
   tab.click("Tie")
   use_at(tab, 7, 11)
   end_day(tab)
-  expect count_at(tab, 7, 11, ".tied .tip") == 1 and tab.count(css(".piece")) == 17
-  expect tab.count(css("[aria-label='Twine: 1 of 2 left']")) == 1
+  expect count_at(tab, 7, 11, ".tied .tip") == 1 and pieces(tab) == 17
+  expect has_twine(tab, 1)
   use_at(tab, 7, 11)
-  expect tab.count(css("[aria-label='Twine: 2 of 2 left']")) == 1 and has_chores(tab, 3)
+  expect has_twine(tab, 2) and has_chores(tab, 3)
 }
 
 test "a lifted torch stays where it was if the tool is changed or the day ends" {

@@ -1,31 +1,12 @@
 // These use a real pointer. The first dungeon's tips are at (7, 11) and (12, 11), and there's a
 // torch at (16, 9).
 import test_tabs { BoundingBox, BrowserTab, css, open_blank_tab, open_tab }
-import ./playing {
-  aim_at, count_at, cursor, end_day, has_chores, has_torch, laptop, look_at, phone, saved_text, tap,
-  touch_screen, visit_untended,
-}
+import ./playing { aim_at, click, count_at, cursor, drag, end_day, has_chores, has_torch, has_twine, laptop, look_at, phone, pieces, point, saved_text, tally_line, tap, touch_screen, view_box, visit_untended }
 import ./rules/cell { Cell }
 import ./rules/game { replay }
 import ./rules/levels { levels }
 
 with test_tabs
-
-fn spot(x: Int, y: Int) -> (F64, F64) { (F64(x * 40 + 20), F64(y * 40 + 20)) }
-
-fn point(tab: BrowserTab, x: Int, y: Int) {
-  (across, down) = spot(x, y)
-  tab.point_at(css("#board"), across, down)
-}
-
-fn drag(tab: BrowserTab, from: (Int, Int), to: (Int, Int)) {
-  point(tab, from.0, from.1)
-  tab.pointer_down()
-  point(tab, to.0, to.1)
-  tab.pointer_up()
-}
-
-fn click(tab: BrowserTab, x: Int, y: Int) { drag(tab, (x, y), (x, y)) }
 
 test "a click cuts the piece under the pointer, in a window of any shape" {
   tab = open_tab("/")
@@ -40,7 +21,7 @@ test "a click cuts the piece under the pointer, in a window of any shape" {
 test "a press that slides off its stem cuts nothing" {
   tab = open_tab("/")
   drag(tab, (7, 9), (7, 8))
-  expect tab.count(css(".piece")) == 15 and has_chores(tab, 3)
+  expect pieces(tab) == 15 and has_chores(tab, 3)
 }
 
 test "a torch moves by a drag or by two clicks, and not into stone" {
@@ -59,15 +40,15 @@ test "a finger's first tap aims, and its second cuts" {
   tab.visit("/")
   for pieces_left in [15, 12] {
     tap(tab, 7, 9)
-    expect tab.count(css(".piece")) == pieces_left
+    expect pieces(tab) == pieces_left
   }
 }
 
 test "a double click makes one move" {
   tab = open_tab("/")
-  tab.point_at(css("#board"), 300.0, 362.0)
+  point(tab, 7, 9, down: -18.0)
   tab.double_click(css("#board"))
-  expect tab.count(css(".piece")) == 12 and has_chores(tab, 2)
+  expect pieces(tab) == 12 and has_chores(tab, 2)
   tab.click("Tie")
   point(tab, 12, 11)
   tab.double_click(css("#board"))
@@ -105,10 +86,10 @@ test "a click cuts a tip that's four rows into the sky" {
   tab = open_blank_tab()
   tab.resize(1366, 800)
   visit_untended(tab, "The Old Gaol", 12)
-  (pieces, tips) = (tab.count(css(".piece")), tab.count(css(".tip")))
+  (standing, tips) = (pieces(tab), tab.count(css(".tip")))
   tab.click("Show the sky")
   click(tab, 11, -4)
-  expect count_at(tab, 11, -4, "") == 0 and tab.count(css(".piece")) == pieces - 1
+  expect count_at(tab, 11, -4, "") == 0 and pieces(tab) == standing - 1
   expect tab.count(css(".tip")) == tips - 1 + 5 and has_chores(tab, 2)
 }
 
@@ -134,8 +115,6 @@ test "a mouse or a finger can aim at every row of the beanstalk, in a window of 
   expect tab.bounding_boxes(css(".piece, .forecast")).all(drawn => drawn.y >= frame.y)
 }
 
-fn view_box(tab: BrowserTab) -> Text? { tab.attribute(css("#board"), "viewBox") }
-
 const usual_gaol = "0 0 1080 680"
 
 test "a finger ties a tip in the sky, and showing the sky isn't a move" {
@@ -144,7 +123,7 @@ test "a finger ties a tip in the sky, and showing the sky isn't a move" {
   tab.tap("Show the sky")
   tab.tap("Tie")
   for _ in 0..2 { tap(tab, 11, -4) }
-  expect tab.count(css("[aria-label='Twine: 1 of 2 left']")) == 1
+  expect has_twine(tab, 1)
   tab.tap("Show the sky")
   expect view_box(tab) == usual_gaol and count_at(tab, 11, -4, ".tied") == 1
   tab.tap("Undo")
@@ -220,43 +199,32 @@ test "case 2: growth to come can't be cut or tied, and a torch hangs where it wi
 
 test "a click on a pale stem doesn't snap to one of today's beside it" {
   tab = open_tab("/")
-  tab.point_at(css("#board"), 276.0, 460.0)
+  point(tab, 6, 11, across: 16.0)
   expect cursor(tab) == Cell(7, 11)
   look_at(tab, 6)
-  tab.point_at(css("#board"), 277.0, 460.0)
-  tab.pointer_down()
-  tab.pointer_up()
+  click(tab, 6, 11, across: 17.0)
   expect count_at(tab, 6, 11, ".pale") == 1 and has_chores(tab, 3)
 }
 
 fn todays_pieces(tab: BrowserTab) -> Int {
   look_at(tab, 1)
-  tab.count(css(".piece"))
+  pieces(tab)
 }
 
 test "a click or a tap on a pale stem that an aimed cut would bring cuts nothing" {
   set_time_limit(120s)
-  (title, x, y, pale_y, down, pieces, pieces_left) = each(
+  (title, x, y, pale_y, down, standing, pieces_left) = each(
     ("The Dragon's Keep", 14, 13, 14, -10.0, 20, 17),
     ("The Root Cellar", 8, 10, 9, 12.0, 15, 13),
   )
   tab = open_blank_tab()
   visit_untended(tab, title, 1)
-  (across, middle) = spot(x, pale_y)
   for is_finger in [true, false] {
     look_at(tab, 2)
     if is_finger { tap(tab, x, y) } else { point(tab, x, y) }
     expect count_at(tab, x, pale_y, ".pale") == 1
-    if is_finger {
-      tab.finger_down(css("#board"), across, middle + down)
-      tab.finger_up()
-    } else {
-      tab.point_at(css("#board"), across, middle + down)
-      tab.pointer_down()
-      tab.pointer_up()
-    }
-
-    expect todays_pieces(tab) == pieces and has_chores(tab, 3)
+    if is_finger { tap(tab, x, pale_y, down: down) } else { click(tab, x, pale_y, down: down) }
+    expect todays_pieces(tab) == standing and has_chores(tab, 3)
   }
 
   look_at(tab, 2)
@@ -324,6 +292,6 @@ test "a resting mouse keeps its aim while the keys change the day, and looking s
     expect tab.is_visible("Looking at day {day}") and tab.count(css(".doomed")) == doomed
   }
 
-  expect doomed > 0 and tab.has_text(css(".tally"), "instead of")
+  expect doomed > 0 and tally_line(tab).contains("instead of")
   expect saved_text(tab) == saved
 }

@@ -1,5 +1,5 @@
 import test_tabs { BrowserTab, css, open_tab, wait }
-import ./playing { end_day, has_chores, play_all }
+import ./playing { click_here, end_day, has_chores, pieces, placed_at, play_all }
 import ./rules/cell { Cell }
 import ./rules/game { Move }
 import ./rules/levels { perfect_moves }
@@ -34,10 +34,10 @@ test "the season ends with a cutaway, and a count of how it went" {
   tab = kept_tied()
   expect tab.is_visible("A few grumbles") and tab.count(css(".rating .earned")) == 2
   expect tab.texts(css("dd")) == ["5 of 5", "1 of 2", "0", "0", "0"]
-  expect tab.is_visible("A beanstalk of 15 pieces") and tab.count(css(".piece")) == 15
+  expect tab.is_visible("A beanstalk of 15 pieces") and pieces(tab) == 15
   expect tab.texts(css("aside li span"))
     == ["The bean that began it", "The end of the longest stem, 13 pieces from its bean"]
-  expect tab.attribute(css(".callout[data-letter=B]"), "transform") == "translate(300 460)"
+  expect tab.attribute(css(".callout[data-letter=B]"), "transform") == placed_at(7, 11)
 }
 
 test "the cuts are counted, with what they took and what they woke" {
@@ -46,7 +46,7 @@ test "the cuts are counted, with what they took and what they woke" {
 
 test "a neglected dungeon has its broken ceilings, jammed doors and smothered torches pointed out" {
   tab = finished([])
-  expect tab.is_visible("The beanstalk's dungeon now") and tab.count(css(".piece")) == 108
+  expect tab.is_visible("The beanstalk's dungeon now") and pieces(tab) == 108
   expect tab.texts(css("aside li span"))[2..]
     == ["2 ceilings broken", "2 doors jammed", "2 torches smothered"]
   expect tab.count(css(".hole")) == 2
@@ -57,9 +57,9 @@ test "a neglected dungeon has its broken ceilings, jammed doors and smothered to
 test "the slider shows any morning, and takes over from a replay" {
   tab = finished([])
   tab.click("Replay the season")
-  expect tab.is_visible("Day 1") and tab.count(css(".piece")) == 15
+  expect tab.is_visible("Day 1") and pieces(tab) == 15
   wait(700ms)
-  expect tab.is_visible("Day 2") and tab.count(css(".piece")) == 20
+  expect tab.is_visible("Day 2") and pieces(tab) == 20
   tab.type("Time", "0")
   wait(3s)
   expect tab.is_visible("Day 1") and tab.is_visible("A beanstalk of 15 pieces")
@@ -70,7 +70,7 @@ test "running wild grows the beanstalk on, and leaves the verdict alone" {
   tab = kept_tied()
   tab.click("Let it run wild")
   wait(700ms)
-  expect tab.is_visible("1 night after you left") and tab.count(css(".piece")) == 20
+  expect tab.is_visible("1 night after you left") and pieces(tab) == 20
   wait(10s)
   expect tab.is_visible("14 nights after you left") and tab.texts(css("dd"))[0] == "5 of 5"
 }
@@ -100,8 +100,7 @@ test "a click that comes too late for Skip ahead doesn't forget the season" {
   tab.click("End the day")
   tab.point_at("Skip ahead", tab.bounding_box("Skip ahead").width - 8.0, 12.0)
   wait(3s)
-  tab.pointer_down()
-  tab.pointer_up()
+  click_here(tab)
   tab.reload()
   expect tab.is_visible("The season's end")
 }

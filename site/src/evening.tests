@@ -1,15 +1,12 @@
 import test_tabs { BrowserTab, becomes_true, css, open_blank_tab, open_tab, role, wait }
 import ./playing {
-  count_at, end_day, has_chores, has_twine, phone, saved_text, touch_screen, use_at, visit_untended,
+  click_here, count_at, end_day, has_chores, has_twine, news, phone, pieces, placed_at, position,
+  said, saved_text, touch_screen, use_at, visit_untended,
 }
 
 with test_tabs
 
-fn troll(tab: BrowserTab) -> (F64, F64) {
-  transform = tab.attribute(css(".figure[data-resident=troll]"), "transform") else panic("no troll")
-  numbers = transform[10..transform.size - 1].words().filter_map(word => word.to_float())
-  (numbers[0], numbers[1])
-}
+fn troll(tab: BrowserTab) -> (F64, F64) { position(tab, ".figure[data-resident=troll]") }
 
 // Ties the stem by the door, which leaves the troll a way over the trunk, and ends the day.
 fn dinner_time() -> BrowserTab {
@@ -22,15 +19,15 @@ fn dinner_time() -> BrowserTab {
 
 test "the troll climbs over the trunk to the larder and back, and only then does the stalk grow" {
   tab = dinner_time()
-  expect tab.texts(css(".advice")) == ["Mungo the troll had dinner."]
+  expect said(tab) == "Mungo the troll had dinner."
   wait(500ms)
   expect 460.0 < troll(tab).0 < 540.0 and troll(tab).1 == 420.0
   wait(800ms)
   expect troll(tab) == (60.0, 460.0)
-  expect tab.is_visible("Day 1 of 10") and tab.count(css(".piece")) == 15
+  expect tab.is_visible("Day 1 of 10") and pieces(tab) == 15
   wait(1500ms)
   expect troll(tab) == (820.0, 460.0)
-  expect tab.is_visible("Day 2 of 10") and tab.count(css(".piece")) == 17
+  expect tab.is_visible("Day 2 of 10") and pieces(tab) == 17
 }
 
 test "a troll whose way is shut stays at home, and the news says so" {
@@ -39,9 +36,9 @@ test "a troll whose way is shut stays at home, and the news says so" {
   wait(200ms)
   expect troll(tab) == (820.0, 460.0)
   wait(1s)
-  expect tab.texts(css(".news")) == ["Mungo the troll couldn't get through."]
+  expect news(tab) == "Mungo the troll couldn't get through."
   end_day(tab)
-  expect tab.texts(css(".news")) == ["Mungo the troll went hungry."]
+  expect news(tab) == "Mungo the troll went hungry."
 }
 
 test "a knot and its twine stay through its last evening, and go in the morning" {
@@ -54,11 +51,11 @@ test "a knot and its twine stay through its last evening, and go in the morning"
     == ["Mungo the troll had dinner.", "It was a quiet evening."]
   tab.click("Skip ahead")
   expect count_at(tab, 7, 11, ".tied") == 0 and has_twine(tab, 2)
-  expect tab.texts(css(".news")) == ["Mungo the troll had dinner. 1 tie frayed."]
+  expect news(tab) == "Mungo the troll had dinner. 1 tie frayed."
   use_at(tab, 7, 11)
-  expect tab.texts(css(".news")) == ["Mungo the troll had dinner. 1 tie frayed."]
+  expect news(tab) == "Mungo the troll had dinner. 1 tie frayed."
   end_day(tab)
-  expect tab.texts(css(".news")) == ["Wizard Fennel reached the library."]
+  expect news(tab) == "Wizard Fennel reached the library."
 }
 
 test "Undo in the middle of the evening brings back the day" {
@@ -97,12 +94,7 @@ test "a visitor walks one way, down the ladder and along to the library" {
   wait(1s)
   expect tab.attribute(wizard, "transform")?.starts_with("translate(140 1") == true
   wait(1500ms)
-  expect tab.attribute(wizard, "transform") == "translate(300 220)"
-}
-
-fn click_here(tab: BrowserTab) {
-  tab.pointer_down()
-  tab.pointer_up()
+  expect tab.attribute(wizard, "transform") == placed_at(7, 5)
 }
 
 test "a click that comes too late for Skip ahead doesn't end another day" {
@@ -113,7 +105,7 @@ test "a click that comes too late for Skip ahead doesn't end another day" {
   click_here(tab)
   wait(3s)
   expect tab.is_visible("Day 2 of 10") and has_chores(tab, 3)
-  expect tab.texts(css(".news")) == ["Mungo the troll couldn't get through."]
+  expect news(tab) == "Mungo the troll couldn't get through."
   tab.click("Undo")
   expect tab.is_visible("Day 1 of 10")
 }

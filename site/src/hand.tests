@@ -1,21 +1,17 @@
 // Whatever the page foretells, these tests then make happen.
-import test_tabs { BrowserTab, css, open_blank_tab, open_tab }
-import ./playing {
-  aim_at, count_at, has_chores, has_torch, laptop, look_at, touch_screen, use_at, visit_untended,
-}
+import test_tabs { css, open_blank_tab, open_tab }
+import ./playing { aim_at, count_at, has_chores, has_torch, laptop, look_at, pieces, said, touch_screen, use_at, visit_untended }
 
 with test_tabs
-
-fn said(tab: BrowserTab) -> Text { tab.texts(css(".advice"))[0] }
 
 test "aiming the shears shows what would fall and which buds would wake" {
   tab = open_tab("/")
   aim_at(tab, 7, 9)
   expect said(tab) == "Cut off 3 pieces. 4 buds will wake. Mungo the troll will get through."
   expect tab.count(css(".doomed")) == 3 and tab.count(css(".waking")) == 4
-  expect tab.count(css(".piece")) == 15 and has_chores(tab, 3)
+  expect pieces(tab) == 15 and has_chores(tab, 3)
   tab.press("enter")
-  expect tab.count(css(".piece")) == 12 and tab.count(css(".tip")) == 5
+  expect pieces(tab) == 12 and tab.count(css(".tip")) == 5
   expect tab.count(css(".doomed")) == 0
 }
 
@@ -28,7 +24,7 @@ test "a thick stem is sawn, and a refused move says why and changes nothing" {
   tab.press("enter")
   use_at(tab, 11, 7)
   expect said(tab) == "Sawing a thick stem takes two chores, and you have one."
-  expect tab.count(css(".piece")) == 8 and has_chores(tab, 1)
+  expect pieces(tab) == 8 and has_chores(tab, 1)
 }
 
 test "aiming the twine at a tip shows the buds that it holds" {
@@ -70,7 +66,7 @@ test "the forecast is just what grows in the night, and warns of a door" {
   expect tab.count(css(".forecast")) == 5 and tab.count(css(".jams[data-grows='6 11']")) == 1
   for (x, y) in cells { expect tab.count(css("[data-grows='{x} {y}']")) == 1 }
   playing.end_day(tab)
-  expect tab.count(css(".piece")) == 20
+  expect pieces(tab) == 20
   for (x, y) in cells { expect count_at(tab, x, y, "") == 1 }
 }
 

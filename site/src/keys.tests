@@ -1,6 +1,5 @@
 import test_tabs { BrowserTab, css, open_tab, wait }
-import ./ahead { days }
-import ./playing { aim_at, count_at, cursor, end_day, has_chores, has_torch, use_at }
+import ./playing { aim_at, count_at, cursor, days, end_day, has_chores, has_torch, use_at, view_box }
 import ./rules/cell { Cell }
 import ./rules/game { replay }
 import ./rules/levels { levels }
@@ -83,11 +82,11 @@ test "the arrows follow the beanstalk into the sky, and the picture makes room f
   aim_at(tab, top.x, top.y)
   tab.press("up")
   expect cursor(tab) == top
-  expect tab.attribute(css("#board"), "viewBox") == "0 {top.y * 40} 920 {520 - top.y * 40}"
+  expect view_box(tab) == "0 {top.y * 40} 920 {520 - top.y * 40}"
   tab.press("enter")
   expect count_at(tab, top.x, top.y, "") == 0 and has_chores(tab, 2)
   aim_at(tab, top.x, 0)
-  expect tab.attribute(css("#board"), "viewBox") == "0 0 920 520"
+  expect view_box(tab) == "0 0 920 520"
 }
 
 test "in a narrow window, the picture scrolls to follow the arrows" {

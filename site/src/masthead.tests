@@ -1,8 +1,5 @@
 import test_tabs { BrowserTab, css, open_blank_tab, open_tab, wait }
-import ./playing {
-  end_day, has_chores, is_on_screen, look_at, play_all, save_text, saved_text, use_at,
-  visit_untended,
-}
+import ./playing { end_day, has_chores, is_on_screen, look_at, pieces, play_all, save_text, saved_text, use_at, visit_untended }
 import ./rules/cell { Cell }
 import ./rules/levels { levels, perfect_moves }
 
@@ -89,7 +86,7 @@ test "a saved move that can't be made is skipped" {
   saved = saved_text(tab) else panic("nothing was saved")
   save_text(tab, saved.replace("7", "9223372036854775807"))
   tab.reload()
-  expect tab.count(css(".piece")) == 15 and has_chores(tab, 3) and not tab.is_disabled("Undo")
+  expect pieces(tab) == 15 and has_chores(tab, 3) and not tab.is_disabled("Undo")
 }
 
 // The text has no colors, so it's what a high-contrast theme leaves.

@@ -67,28 +67,132 @@ pub fn visit_with_old_ties(tab: BrowserTab) {
 
 // Reading it.
 
+// The width of a cell, in the picture's own units.
+const cell_size = 40
+
+// A point of the picture, given from the middle of a cell.
+pub fn spot(x: Int, y: Int, across: F64 = 0.0, down: F64 = 0.0) -> (F64, F64) {
+  ((F64(x) + 0.5) * F64(cell_size) + across, (F64(y) + 0.5) * F64(cell_size) + down)
+}
+
+// The transform of something that's drawn in the middle of a cell.
+pub fn placed_at(x: Int, y: Int) -> Text { "translate({spot(x, y).0} {spot(x, y).1})" }
+
+// The point of the picture at which something is drawn.
+pub fn position(tab: BrowserTab, selector: Str) -> (F64, F64) {
+  transform = tab.attribute(css(selector), "transform") else panic("{selector} isn't placed")
+  numbers = transform["translate(".size..transform.size - 1].words()
+    .map(word => word.to_float() else panic("{word} isn't a number"))
+  (numbers[0], numbers[1])
+}
+
+pub fn cursor(tab: BrowserTab) -> Cell {
+  (across, down) = position(tab, ".cursor")
+  Cell(cell_number(across), cell_number(down))
+}
+
+fn cell_number(distance: F64) -> Int {
+  (distance / F64(cell_size)).floor().to_int() else panic("{distance} is off the picture")
+}
+
+pub fn view_box(tab: BrowserTab) -> Text? { tab.attribute(css("#board"), "viewBox") }
+pub fn pieces(tab: BrowserTab) -> Int { tab.count(css(".piece")) }
+pub fn pale_pieces(tab: BrowserTab) -> Int { tab.count(css(".piece.pale")) }
+
 pub fn count_at(tab: BrowserTab, x: Int, y: Int, selector: Str) -> Int {
   tab.count(css("[data-cell='{x} {y}']{selector}"))
 }
 
 pub fn has_torch(tab: BrowserTab, x: Int, y: Int) -> Bool {
-  tab.count(css(".sconce[transform='translate({x * 40 + 20} {y * 40 + 20})']")) > 0
+  tab.count(css(".sconce[transform='{placed_at(x, y)}']")) > 0
 }
 
 pub fn has_chores(tab: BrowserTab, count: Int) -> Bool {
   tab.count(css("[aria-label='Chores: {count} of 3 left']")) == 1
 }
 
+// This is for the first two dungeons, which have two lengths each.
 pub fn has_twine(tab: BrowserTab, count: Int) -> Bool {
-  tab.count(css("[aria-label^='Twine: {count} of']")) == 1
+  tab.count(css("[aria-label='Twine: {count} of 2 left']")) == 1
 }
 
-pub fn cursor(tab: BrowserTab) -> Cell {
-  transform = tab.attribute(css(".cursor"), "transform") else panic("there's no cursor")
-  numbers =
-    transform[10..transform.size - 1].words().map(word => word.to_int() else panic("{word}"))
-  Cell(numbers[0].floor_div(40), numbers[1].floor_div(40))
+// The advice under the picture.
+pub fn said(tab: BrowserTab) -> Text { line(tab, ".advice") }
+pub fn news(tab: BrowserTab) -> Text { line(tab, ".news") }
+pub fn tally_line(tab: BrowserTab) -> Text { line(tab, ".tally") }
+
+fn line(tab: BrowserTab, selector: Str) -> Text {
+  [text] = tab.texts(css(selector)) else panic("there should be just one {selector}")
+  text
 }
+
+pub fn card(tab: BrowserTab, resident: Str) -> List<Text> {
+  tab.texts(css("li[data-resident={resident}] p"))
+}
+
+// Today, and the day that the slider is at. The page has to say so just if they differ.
+pub fn days(tab: BrowserTab) -> (Int, Int) {
+  today = tab.texts(css("h2"))[0].words().list()[1].to_int() else panic("there's no day")
+  slider = tab.value("Look ahead").to_int() else panic("the slider has no value")
+  label: List<Text> = if slider == today { [] } else { ["Looking at day {slider}"] }
+  if tab.texts(css(".looking")) != label { panic("the page doesn't say {label.join("")}") }
+  (today, slider)
+}
+
+// Whether the whole of each match is inside the window.
+pub fn is_on_screen(tab: BrowserTab, target: Str, window: (Int, Int)) -> Bool {
+  tab.bounding_boxes(target).all(
+    box => box.x >= 0.0
+      and box.x + box.width <= F64(window.0)
+      and box.y >= 0.0
+      and box.y + box.height <= F64(window.1)
+  )
+}
+
+// Playing with a mouse.
+
+pub fn point(tab: BrowserTab, x: Int, y: Int, across: F64 = 0.0, down: F64 = 0.0) {
+  place = spot(x, y, across, down)
+  tab.point_at(css("#board"), place.0, place.1)
+}
+
+pub fn click_here(tab: BrowserTab) {
+  tab.pointer_down()
+  tab.pointer_up()
+}
+
+pub fn click(tab: BrowserTab, x: Int, y: Int, across: F64 = 0.0, down: F64 = 0.0) {
+  point(tab, x, y, across, down)
+  click_here(tab)
+}
+
+pub fn drag(tab: BrowserTab, from: (Int, Int), to: (Int, Int)) {
+  point(tab, from.0, from.1)
+  tab.pointer_down()
+  point(tab, to.0, to.1)
+  tab.pointer_up()
+}
+
+// Playing with a finger.
+
+// The finger stays down.
+pub fn touch(tab: BrowserTab, place: (F64, F64), finger: Int = 1) {
+  tab.finger_down(css("#board"), place.0, place.1, finger: finger)
+}
+
+pub fn tap(tab: BrowserTab, x: Int, y: Int, across: F64 = 0.0, down: F64 = 0.0) {
+  touch(tab, spot(x, y, across, down))
+  tab.finger_up()
+}
+
+// Touches a point of the picture, and slides some way before lifting.
+pub fn slide(tab: BrowserTab, from: (F64, F64), across: F64, down: F64) {
+  touch(tab, from)
+  tab.finger_move(css("#board"), from.0 + across, from.1 + down)
+  tab.finger_up()
+}
+
+// Playing with the keys and the controls.
 
 // Moves the cursor with the arrow keys.
 pub fn aim_at(tab: BrowserTab, x: Int, y: Int) {
@@ -110,21 +214,12 @@ pub fn use_at(tab: BrowserTab, x: Int, y: Int) {
   tab.press("enter")
 }
 
-pub fn tap(tab: BrowserTab, x: Int, y: Int) {
-  tab.finger_down(css("#board"), F64(x * 40 + 20), F64(y * 40 + 20))
-  tab.finger_up()
-}
-
 pub fn end_day(tab: BrowserTab) {
   tab.click("End the day")
   tab.click("Skip ahead")
 }
 
 pub fn look_at(tab: BrowserTab, day: Int) { tab.type("Look ahead", "{day}") }
-
-pub fn card(tab: BrowserTab, resident: Str) -> List<Text> {
-  tab.texts(css("li[data-resident={resident}] p"))
-}
 
 // Makes each move with the page's own controls.
 pub fn play_all(tab: BrowserTab, moves: [Move]) {
@@ -142,14 +237,4 @@ pub fn play_all(tab: BrowserTab, moves: [Move]) {
 fn use_tool(tab: BrowserTab, tool: Str, cells: [Cell]) {
   tab.click(tool)
   for cell in cells { use_at(tab, cell.x, cell.y) }
-}
-
-// Whether the whole of each match is inside the window.
-pub fn is_on_screen(tab: BrowserTab, target: Str, window: (Int, Int)) -> Bool {
-  tab.bounding_boxes(target).all(
-    box => box.x >= 0.0
-      and box.x + box.width <= F64(window.0)
-      and box.y >= 0.0
-      and box.y + box.height <= F64(window.1)
-  )
 }

@@ -1,6 +1,6 @@
 import test_tabs { BrowserTab, css, open_blank_tab, open_tab }
 import ./pictures/geometry { at }
-import ./playing { card, end_day, look_at, play_all, use_at, visit_untended }
+import ./playing { card, end_day, look_at, news, placed_at, play_all, use_at, visit_untended }
 import ./rules/dungeon { Dungeon, Tile }
 import ./rules/game { replay }
 import ./rules/levels { levels }
@@ -19,7 +19,7 @@ test "each card says where its resident is going, and what's in the way" {
   expect card(tab, "knight")
     == ["To the treasury, days 8 to 10", "Needs a stem through a crack or hole"]
   expect tab.count(css(".way")) == 1 and tab.count(css(".cross")) == 1
-  expect tab.count(css(".cross[transform='translate(300 460)']")) == 1
+  expect tab.count(css(".cross[transform='{placed_at(7, 11)}']")) == 1
   expect tab.attribute(css("[data-resident=knight] .errand"), "x") == "71"
   expect tab.attribute(css("[data-resident=knight] .errand"), "width") == "28"
 }
@@ -69,7 +69,7 @@ test "a visitor turns up on their day, and stays where they were going" {
     end_day(tab)
   }
 
-  expect standing_at(tab, "wizard") == "translate(60 60)"
+  expect standing_at(tab, "wizard") == placed_at(1, 1)
   end_day(tab)
   expect card(tab, "wizard") == ["Reached the library"]
   expect standing_at(tab, "wizard") == "translate(326 220)"
@@ -80,7 +80,7 @@ test "a visitor who can't get through gives up, and a starved monster's card say
   tab = open_tab("/")
   tab.click("The Old Gaol")
   for _ in 0..5 { end_day(tab) }
-  expect tab.texts(css(".news"))[0].ends_with("Morel the pedlar gave up and went home.")
+  expect news(tab).ends_with("Morel the pedlar gave up and went home.")
   expect card(tab, "pedlar") == ["Never reached the pool"] and standing_at(tab, "pedlar") is none
   tab.click("The Dragon's Keep")
   for _ in 0..13 { end_day(tab) }
@@ -92,10 +92,10 @@ test "the cross on a stem that has grown into the troll's den isn't hidden behin
   tab = open_tab("/")
   tab.click("The Dragon's Keep")
   for _ in 0..10 { end_day(tab) }
-  expect standing_at(tab, "troll") == "translate(980 620)"
+  expect standing_at(tab, "troll") == placed_at(24, 15)
 
   // This step fails if anything else is on top at that point.
-  tab.point_at(css(".cross[transform='translate(980 620)']"), 5.0, 5.0)
+  tab.point_at(css(".cross[transform='{placed_at(24, 15)}']"), 5.0, 5.0)
 }
 
 test "clearing the wizard's crosses opens his way, though a cut takes a stem that he'd climb" {

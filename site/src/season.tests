@@ -1,7 +1,5 @@
 import test_tabs { css, open_blank_tab, wait }
-import ./playing {
-  count_at, end_day, has_torch, play_all, save_text, saved_text, visit_with_old_ties,
-}
+import ./playing { count_at, end_day, has_torch, pieces, play_all, save_text, saved_text, visit_with_old_ties }
 import ./rules/cell { Cell }
 
 with test_tabs
@@ -12,13 +10,13 @@ test "a season that was saved before Look ahead opens as it was left" {
   save_text(tab, text)
   tab.visit("/")
   expect tab.is_visible("Day 2 of 10") and has_torch(tab, 12, 7) and count_at(tab, 7, 11, "") == 0
-  expect tab.count(css(".piece")) == 22 and tab.count(css(".earned")) == 2
+  expect pieces(tab) == 22 and tab.count(css(".earned")) == 2
 }
 
 test "ties that were saved before twine frayed still hold, to the end of their season" {
   tab = open_blank_tab()
   visit_with_old_ties(tab)
-  expect tab.is_visible("Day 5 of 10") and tab.count(css(".piece")) == 15
+  expect tab.is_visible("Day 5 of 10") and pieces(tab) == 15
   for _ in 0..6 { end_day(tab) }
   expect tab.is_visible("A beanstalk of 15 pieces") and tab.count(css(".piece.tied")) == 2
   expect tab.texts(css("dd"))[..2] == ["5 of 5", "1 of 2"] and tab.count(css("nav .earned")) == 2

@@ -1,9 +1,7 @@
 // What's in the window when one picture takes another's place. The numbered cases are from the
 // ticket about keeping the picture in sight.
 import test_tabs { BrowserTab, css, open_blank_tab, wait }
-import ./playing {
-  end_day, has_chores, is_on_screen, laptop, phone, save_seasons, touch_screen, visit_untended,
-}
+import ./playing { end_day, has_chores, is_on_screen, laptop, phone, point, save_seasons, touch_screen, visit_untended }
 
 with test_tabs
 
@@ -137,7 +135,7 @@ test "a double click that leaves the cutaway uses no tool on the dungeon that co
   }
 
   // The next click is meant for the dungeon.
-  tab.point_at(css("#board"), 340.0, 580.0)
+  point(tab, 8, 14)
   tab.double_click(css("#board"))
   expect has_chores(tab, 1)
 }

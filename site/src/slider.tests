@@ -1,17 +1,13 @@
 // What the page shows of a later day. The numbered cases are from Look ahead's ticket.
 import test_tabs { BrowserTab, css, open_blank_tab, open_tab }
-import ./ahead { days }
 import ./playing {
-  aim_at, card, count_at, end_day, has_chores, has_torch, is_on_screen, look_at, phone, saved_text,
-  tap, touch_screen, use_at, visit_season, visit_untended,
+  aim_at, card, count_at, days, end_day, has_chores, has_torch, has_twine, is_on_screen, look_at,
+  pale_pieces, phone, pieces, placed_at, saved_text, tally_line, tap, touch_screen, use_at,
+  visit_season, visit_untended,
 }
 import ./rules/cell { Cell }
 
 with test_tabs
-
-fn pieces(tab: BrowserTab) -> Int { tab.count(css(".piece")) }
-fn tally_says(tab: BrowserTab, words: Str) -> Bool { tab.texts(css(".tally")) == [words] }
-fn pale_pieces(tab: BrowserTab) -> Int { tab.count(css(".piece.pale")) }
 
 // Where each drawn thing of some kinds is, and what the cards and knots say, with today named by
 // its number.
@@ -40,9 +36,9 @@ test "case 1: day 6 of a new Root Cellar is what ending five days gives" {
   expect tab.count(css(".stems .pale")) == 44 and tab.count(css(".pale.thick.piece")) > 0
   expect count_at(tab, 6, 11, "") == 1 and count_at(tab, 18, 11, "") == 1
   expect tab.count(css(".lamp.out")) == 2
-  expect tab.count(css(".hole[transform='translate(620 260)']")) == 1
+  expect tab.count(css(".hole[transform='{placed_at(15, 6)}']")) == 1
   expect card(tab, "troll")[1] == "4 stems in the way" and tab.count(css(".cross")) == 4
-  expect tally_says(tab, "3 missed by the end of day 6")
+  expect tally_line(tab) == "3 missed by the end of day 6"
     and tab.count(css(".look-ahead .stars")) == 0
   expect tab.is_visible("Day 1 of 10") and has_chores(tab, 3) and tab.is_disabled("Undo")
   expect saved_text(tab) is none
@@ -56,10 +52,10 @@ test "case 3: a tie is tried ahead, and frays on the way" {
   look_at(tab, 6)
   tab.click("Tie")
   aim_at(tab, 7, 11)
-  expect pieces(tab) == 33 and tally_says(tab, "1 missed by the end of day 6, instead of 3")
-  expect tab.count(css("[aria-label='Twine: 2 of 2 left']")) == 1 and has_chores(tab, 3)
+  expect pieces(tab) == 33 and tally_line(tab) == "1 missed by the end of day 6, instead of 3"
+  expect has_twine(tab, 2) and has_chores(tab, 3)
   tab.press("enter")
-  expect pieces(tab) == 33 and tally_says(tab, "1 missed by the end of day 6")
+  expect pieces(tab) == 33 and tally_line(tab) == "1 missed by the end of day 6"
 }
 
 // These cases need a tie that holds all season, so they start from one that's saved.
@@ -68,10 +64,10 @@ test "cases 3 to 5: a torch is tried ahead, and the chosen day follows the seaso
   tab = open_blank_tab()
   visit_season(tab, "The Root Cellar", [:tie(Cell(7, 11))])
   look_at(tab, 6)
-  expect pieces(tab) == 25 and tally_says(tab, "1 missed by the end of day 6")
+  expect pieces(tab) == 25 and tally_line(tab) == "1 missed by the end of day 6"
   use_at(tab, 16, 9)
   aim_at(tab, 12, 7)
-  expect tally_says(tab, "0 missed by the end of day 6, instead of 1")
+  expect tally_line(tab) == "0 missed by the end of day 6, instead of 1"
   expect card(tab, "knight")[1] == "The stem is too thin to climb"
   tab.press("enter")
 
@@ -81,7 +77,7 @@ test "cases 3 to 5: a torch is tried ahead, and the chosen day follows the seaso
   expect card(tab, "knight")[1] == "The way is open"
   look_at(tab, 10)
   expect card(tab, "knight") == ["Reached the treasury"]
-  expect tally_says(tab, "0 missed by the end of day 10")
+  expect tally_line(tab) == "0 missed by the end of day 10"
   expect tab.count(css(".look-ahead .earned")) == 3 and tab.count(css("nav .earned")) == 0
 
   tab.click("Undo")
@@ -109,11 +105,11 @@ test "a refused move previews nothing" {
   look_at(tab, 6)
   aim_at(tab, 10, 11)
   expect tab.is_visible("The bean itself is too tough to cut.") and pale_pieces(tab) == 44
-  expect pieces(tab) == 59 and tally_says(tab, "3 missed by the end of day 6")
+  expect pieces(tab) == 59 and tally_line(tab) == "3 missed by the end of day 6"
   use_at(tab, 16, 9)
   aim_at(tab, 18, 8)
   expect tab.is_visible("A torch needs a bare patch of wall.") and has_torch(tab, 16, 9)
-  expect pieces(tab) == 59 and tally_says(tab, "3 missed by the end of day 6")
+  expect pieces(tab) == 59 and tally_line(tab) == "3 missed by the end of day 6"
 }
 
 test "an aimed move's morning, tally and stars are what making it and ending days gives" {
@@ -136,7 +132,7 @@ test "an aimed move's morning, tally and stars are what making it and ending day
     aim_at(tab, x, y)
   }
 
-  (foreseen, count) = (morning(tab), tab.texts(css(".tally"))[0])
+  (foreseen, count) = (morning(tab), tally_line(tab))
   stars = tab.count(css(".look-ahead .earned"))
   expect foreseen != unaimed
   tab.press("enter")
@@ -165,12 +161,12 @@ test "case 7: a finger keeps its aim while it slides, and one more tap makes the
   visit_untended(tab, "The Root Cellar", 1)
   look_at(tab, 6)
   tap(tab, 7, 9)
-  expect tally_says(tab, "2 missed by the end of day 6, instead of 3") and fits_phone(tab)
+  expect tally_line(tab) == "2 missed by the end of day 6, instead of 3" and fits_phone(tab)
   track = tab.bounding_box("Look ahead")
   tab.finger_down("Look ahead", track.width - 8.0, track.height / 2.0)
   tab.finger_move("Look ahead", track.width * 0.22, track.height / 2.0)
   tab.finger_up()
-  expect tally_says(tab, "0 missed by the end of day 2, instead of 1")
+  expect tally_line(tab) == "0 missed by the end of day 2, instead of 1"
   tap(tab, 7, 9)
   expect pieces(tab) - pale_pieces(tab) == 12 and has_chores(tab, 2)
 }
@@ -201,7 +197,7 @@ test "a phone has the controls and the longest tally on screen in every dungeon"
   expect fits_phone(tab)
 
   // By then no cut changes the count in the Keep.
-  expect tab.has_text(css(".tally"), "instead of") == (last_day < 14)
+  expect tally_line(tab).contains("instead of") == (last_day < 14)
 }
 
 test "neither aiming nor sliding shifts the picture or a control, even at the foot of the page" {

@@ -1,10 +1,7 @@
 // With Tie in hand, a knot's number means that knot, though its tag reaches into the cells beside
 // it.
 import test_tabs { BoundingBox, BrowserTab, css, open_blank_tab }
-import ./pictures/geometry { middle }
-import ./playing {
-  count_at, cursor, has_chores, has_twine, look_at, phone, tap, touch_screen, use_at, visit_season,
-}
+import ./playing { count_at, cursor, has_chores, has_twine, look_at, phone, point, said, tap, touch_screen, use_at, visit_season }
 import ./rules/cell { Cell }
 import ./rules/game { Move }
 
@@ -73,11 +70,11 @@ test "all of a tag means its knot, at each size that it's drawn, and no cell's m
     for way in Cell(0, 0).neighbors() {
       reach = if way.x == 0 or way.y == 0 { 0.95 } else { 0.65 }
       point_in(tab, tag, F64(way.x) * reach, F64(way.y) * reach)
-      expect cursor(tab) == knot and tab.has_text(css(".advice"), "Untie this")
+      expect cursor(tab) == knot and said(tab).contains("Untie this")
     }
 
     for beside in [knot.offset(1, 0), knot.offset(1, 1), knot.offset(0, 1)] {
-      tab.point_at(css("#board"), middle(beside).x + 2.0, middle(beside).y)
+      point(tab, beside.x, beside.y, across: 2.0)
       expect cursor(tab) == beside
     }
   }

@@ -1,35 +1,24 @@
 // A first tap never makes a move. These use a finger, and test/stylus.py has a stylus. The first
 // dungeon has a thick stem at (11, 10), and a torch at (16, 9).
 import test_tabs { BrowserTab, css, wait }
-import ./pictures/geometry { Point }
-import ./playing {
-  cursor, has_chores, has_torch, phone, save_seasons, saved_text, tablet, tap, touch_screen,
-  visit_untended,
-}
+import ./playing { cursor, has_chores, has_torch, phone, pieces, said, save_seasons, saved_text, slide, spot, tablet, tap, touch, touch_screen, visit_untended }
 import ./rules/cell { Cell }
 
 with test_tabs
 
-// Touches a point of the picture, and slides some way before lifting. Both are in its own units.
-fn slide(tab: BrowserTab, from: (F64, F64), across: F64, down: F64) {
-  tab.finger_down(css("#board"), from.0, from.1)
-  tab.finger_move(css("#board"), from.0 + across, from.1 + down)
-  tab.finger_up()
-}
-
 test "a tap that slips off the top of a torch's flame only lifts it" {
   tab = touch_screen(phone)
   tab.visit("/")
-  slide(tab, (660.0, 364.0), 0.0, -6.0)
+  slide(tab, spot(16, 9, down: -16.0), 0.0, -6.0)
   expect has_torch(tab, 16, 9) and has_chores(tab, 3) and tab.count(css(".lifted")) == 1
 }
 
 test "a swipe that scrolls the picture doesn't count as a first tap" {
   tab = touch_screen(phone)
   tab.visit("/")
-  slide(tab, (476.0, 420.0), -50.0, 0.0)
+  slide(tab, spot(11, 10, across: 16.0), -50.0, 0.0)
   tap(tab, 11, 10)
-  expect tab.count(css(".piece")) == 15 and has_chores(tab, 3)
+  expect pieces(tab) == 15 and has_chores(tab, 3)
 }
 
 // Things that can leave the hand over a stem, without your having tapped to see this move.
@@ -47,13 +36,13 @@ type Prelude =
 fn begin_with(tab: BrowserTab, prelude: Prelude) {
   match prelude {
     :nothing => {}
-    :swipe_from_it => slide(tab, (476.0, 420.0), -50.0, 0.0)
-    :slide_onto_it => slide(tab, (460.0, 340.0), 0.0, 80.0)
+    :swipe_from_it => slide(tab, spot(11, 10, across: 16.0), -50.0, 0.0)
+    :slide_onto_it => slide(tab, spot(11, 8), 0.0, 80.0)
     :interrupted_touch => {
-      tab.finger_down(css("#board"), 460.0, 420.0)
+      touch(tab, spot(11, 10))
       tab.cancel_touch()
     }
-    :other_finger_on_it => tab.finger_down(css("#board"), 450.0, 420.0, finger: 2)
+    :other_finger_on_it => touch(tab, spot(11, 10, across: -10.0), finger: 2)
     :tap_with_other_tool | :move_with_other_tool => {
       tab.tap("Tie")
       tap(tab, 11, 10)
@@ -62,7 +51,7 @@ fn begin_with(tab: BrowserTab, prelude: Prelude) {
     }
     :tap_to_skip_evening => {
       tab.tap("End the day")
-      slide(tab, (460.0, 400.0), 0.0, 30.0)
+      slide(tab, spot(11, 10, down: -20.0), 0.0, 30.0)
     }
     :tap_before_other_tab_moves => {
       tap(tab, 11, 10)
@@ -81,13 +70,13 @@ test "whatever came before, a first tap only shows, and the second does what it 
     visit_untended(tab, "The Root Cellar", 1)
     begin_with(tab, prelude)
     before = saved_text(tab)
-    expect (prelude, tab.has_text(css(".advice"), "Tap again")) == (prelude, false)
+    expect (prelude, said(tab).contains("Tap again")) == (prelude, false)
     tap(tab, 11, 10)
     if prelude == :other_finger_on_it { tab.finger_up(finger: 2) }
     expect (prelude, saved_text(tab)) == (prelude, before)
-    expect tab.has_text(css(".advice"), "Saw off") and tab.has_text(css(".advice"), "Tap again")
+    expect said(tab).contains("Saw off") and said(tab).contains("Tap again")
     tap(tab, 11, 10)
-    expect (prelude, tab.count(css(".piece"))) == (prelude, 1)
+    expect (prelude, pieces(tab)) == (prelude, 1)
   }
 }
 
@@ -99,15 +88,15 @@ test "a tap that slips out of any side or corner of a cell counts where it lande
     (across, down) = (F64(way.x), F64(way.y))
 
     // Each pair of taps lifts the torch and puts it back, or shows a cut and makes it.
-    for (x, y) in [(660.0, 380.0), (460.0, 420.0)] {
-      before = saved_text(tab)
-      slide(tab, (x + across * 17.0, y + down * 17.0), across * 12.0, down * 12.0)
-      expect saved_text(tab) == before and cursor(tab) == Point { x, y }.cell()
-      slide(tab, (x + across * 17.0, y + down * 17.0), across * 12.0, down * 12.0)
+    for (x, y) in [(16, 9), (11, 10)] {
+      (before, near_edge) = (saved_text(tab), spot(x, y, across * 17.0, down * 17.0))
+      slide(tab, near_edge, across * 12.0, down * 12.0)
+      expect saved_text(tab) == before and cursor(tab) == Cell(x, y)
+      slide(tab, near_edge, across * 12.0, down * 12.0)
       expect has_torch(tab, 16, 9) and tab.count(css(".lifted")) == 0
     }
 
-    expect tab.count(css(".piece")) == 1
+    expect pieces(tab) == 1
     tab.tap("Undo")
   }
 }
@@ -116,11 +105,11 @@ test "a swipe leaves the aim and the torch as they were" {
   tab = touch_screen(phone)
   tab.visit("/")
   tap(tab, 11, 10)
-  slide(tab, (660.0, 380.0), -80.0, 0.0)
+  slide(tab, spot(16, 9), -80.0, 0.0)
   expect cursor(tab) == Cell(11, 10) and tab.count(css(".lifted")) == 0
   tap(tab, 16, 9)
   tap(tab, 15, 8)
-  slide(tab, (540.0, 340.0), 80.0, 0.0)
+  slide(tab, spot(13, 8), 80.0, 0.0)
   tap(tab, 15, 8)
   expect has_torch(tab, 15, 8) and has_chores(tab, 2)
 }
@@ -128,17 +117,17 @@ test "a swipe leaves the aim and the torch as they were" {
 test "a finger drags a torch on a wide screen, even to the next cell" {
   tab = touch_screen(tablet)
   tab.visit("/")
-  slide(tab, (660.0, 380.0), 0.0, -40.0)
+  slide(tab, spot(16, 9), 0.0, -40.0)
   expect has_torch(tab, 16, 8) and has_chores(tab, 2)
-  slide(tab, (660.0, 340.0), -160.0, -40.0)
+  slide(tab, spot(16, 8), -160.0, -40.0)
   expect has_torch(tab, 12, 7) and has_chores(tab, 1)
 }
 
 test "one finger's lifting doesn't hang the torch that another is on" {
   tab = touch_screen(tablet)
   tab.visit("/")
-  tab.finger_down(css("#board"), 580.0, 340.0, finger: 2)
-  tab.finger_down(css("#board"), 660.0, 380.0)
+  touch(tab, spot(14, 8), finger: 2)
+  touch(tab, spot(16, 9))
   tab.finger_up(finger: 2)
   tab.finger_up()
   expect has_torch(tab, 16, 9) and has_chores(tab, 3)

@@ -1,9 +1,6 @@
 // Knots and their nights, on the page. The numbered cases are from fraying twine's ticket.
 import test_tabs { BrowserTab, css, open_blank_tab, open_tab }
-import ./playing {
-  aim_at, card, count_at, end_day, has_chores, has_twine, look_at, phone, play_all, touch_screen,
-  use_at, visit_season, visit_with_old_ties,
-}
+import ./playing { aim_at, card, count_at, end_day, has_chores, has_twine, look_at, news, phone, pieces, placed_at, play_all, said, tally_line, touch_screen, use_at, visit_season, visit_with_old_ties }
 import ./rules/cell { Cell }
 import ./rules/game { Move }
 
@@ -11,10 +8,6 @@ with test_tabs
 
 const left_tip = Cell(7, 11)
 const right_tip = Cell(12, 11)
-
-fn pieces(tab: BrowserTab) -> Int { tab.count(css(".piece")) }
-fn news(tab: BrowserTab) -> Text { tab.texts(css(".news"))[0] }
-fn advises(tab: BrowserTab, words: Str) -> Bool { tab.has_text(css(".advice"), words) }
 
 // What each knot's tag says. The twine has to be drawn to match, and frayed just if it says 1.
 fn knots(tab: BrowserTab) -> List<Text> {
@@ -27,7 +20,7 @@ fn knots(tab: BrowserTab) -> List<Text> {
 
 fn knot_at(tab: BrowserTab, x: Int, y: Int) -> Text {
   expect count_at(tab, x, y, ".tied") == 1
-  tab.texts(css(".knot[transform^='translate({x * 40 + 20} {y * 40 + 20})']"))[0]
+  tab.texts(css(".knot[transform^='{placed_at(x, y)}']"))[0]
 }
 
 fn both_tied() -> BrowserTab {
@@ -40,7 +33,7 @@ test "case 1: two knots count down, fray on the fourth morning, and come back wi
   tab = open_tab("/")
   tab.click("Tie")
   aim_at(tab, 7, 11)
-  expect advises(tab, "It will hold until the morning of day 4.") and knots(tab).is_empty()
+  expect said(tab).contains("It will hold until the morning of day 4.") and knots(tab).is_empty()
   tab.press("enter")
   use_at(tab, 12, 11)
   for nights in ["3", "2", "1"] {
@@ -74,7 +67,7 @@ test "case 3: Look ahead shows that morning's knots, and one that's gone by then
   expect knots(tab).is_empty() and not news(tab).contains("frayed")
   look_at(tab, 6)
   expect pieces(tab) == 27 and card(tab, "troll")[0] == "To the larder, day 6 or never"
-  expect tab.texts(css(".tally")) == ["1 missed by the end of day 6"] and has_twine(tab, 0)
+  expect tally_line(tab) == "1 missed by the end of day 6" and has_twine(tab, 0)
   use_at(tab, 12, 11)
   expect has_twine(tab, 1) and has_chores(tab, 1)
   look_at(tab, 1)
@@ -115,13 +108,14 @@ test "case 6: coming back to one knot wins the Root Cellar" {
   for morning in [7, 10] {
     for _ in 0..3 { end_day(tab) }
     aim_at(tab, 7, 11)
-    expect advises(tab, "It will hold until the morning of day {morning}.")
+    expect said(tab).contains("It will hold until the morning of day {morning}.")
     tab.press("enter")
   }
 
   end_day(tab)
   aim_at(tab, 8, 10)
-  expect tab.is_visible("Day 8 of 10") and advises(tab, "It will hold for the rest of the season.")
+  expect tab.is_visible("Day 8 of 10")
+    and said(tab).contains("It will hold for the rest of the season.")
   for _ in 0..3 { end_day(tab) }
   expect tab.is_visible("A beanstalk of 53 pieces") and tab.count(css(".rating .earned")) == 3
 }
@@ -177,7 +171,7 @@ test "a tie's advice stays clear of the picture and the controls, even if it let
     visit_season(tab, title, moves)
     tab.tap("Tie")
     aim_at(tab, x, y)
-    expect advises(tab, "{ending} Tap again to do it.")
+    expect said(tab).contains("{ending} Tap again to do it.")
     words = tab.bounding_box(css(".advice"))
     expect not tab.bounding_boxes(css(".stage, .toolbar, .look-ahead"))
       .any(box => box.overlaps(words))
