@@ -1,7 +1,11 @@
 // These use a real pointer. The first dungeon's tips are at (7, 11) and (12, 11), and there's a
 // torch at (16, 9).
-import test_tabs { BoundingBox, BrowserTab, css, open_blank_tab, open_tab }
-import ./playing { aim_at, click, count_at, cursor, drag, end_day, has_chores, has_torch, has_twine, laptop, look_at, phone, pieces, point, saved_text, tally_line, tap, touch_screen, view_box, visit_untended }
+import test_tabs { BoundingBox, BrowserTab, css, open_blank_tab, open_tab, wait }
+import ./playing {
+  aim_at, click, click_here, count_at, cursor, drag, end_day, has_chores, has_torch, has_twine,
+  laptop, look_at, phone, pieces, point, said, saved_text, tally_line, tap, touch_screen, view_box,
+  visit_untended,
+}
 import ./rules/cell { Cell }
 import ./rules/game { replay }
 import ./rules/levels { levels }
@@ -294,4 +298,52 @@ test "a resting mouse keeps its aim while the keys change the day, and looking s
 
   expect doomed > 0 and tally_line(tab).contains("instead of")
   expect saved_text(tab) == saved
+}
+
+test "the shears snap to a stem that's close by, and Move torch doesn't" {
+  tab = open_tab("/")
+  click(tab, 8, 11)
+  expect pieces(tab) == 15
+  click(tab, 8, 11, across: -16.0)
+  expect cursor(tab) == Cell(7, 11) and pieces(tab) == 14 and has_chores(tab, 2)
+  tab.click("Undo")
+  tab.click("Move torch")
+  point(tab, 8, 11, across: -16.0)
+  expect cursor(tab) == Cell(8, 11)
+}
+
+test "clicks on one stem tie it, offer to untie it and then untie it, and taps show it first" {
+  is_finger = each(false, true)
+  tab = if is_finger { touch_screen(laptop) } else { open_blank_tab() }
+  tab.visit("/")
+  tab.click("Tie")
+  if is_finger {
+    tap(tab, 12, 11)
+    expect said(tab).starts_with("Tie this tip.") and has_twine(tab, 2) and has_chores(tab, 3)
+  } else {
+    point(tab, 12, 11)
+  }
+
+  offer = "Untie this, and have the twine back. It takes no chore."
+  for press, knots in [1, 1, 0] {
+    wait(1s)
+    if is_finger { tap(tab, 12, 11) } else { click_here(tab) }
+    expect count_at(tab, 12, 11, ".tied") == knots and has_chores(tab, 2)
+    if press == 1 {
+      expect said(tab) == if is_finger { "{offer} Tap again to do it." } else { offer }
+    }
+  }
+}
+
+test "only Move torch reaches a torch that a stem has smothered" {
+  tab = open_tab("/")
+  for _ in 0..2 { end_day(tab) }
+  point(tab, 16, 9)
+  expect said(tab) == "Cut off 1 piece. 2 buds will wake."
+  tab.press("3")
+  expect said(tab) == "Pick up this torch, and hang it where you want the shoots to go."
+  click_here(tab)
+  click(tab, 20, 8)
+  expect has_torch(tab, 20, 8) and not has_torch(tab, 16, 9)
+  expect has_chores(tab, 2) and pieces(tab) == 27
 }

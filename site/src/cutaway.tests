@@ -1,5 +1,5 @@
-import test_tabs { BrowserTab, css, open_tab, wait }
-import ./playing { click_here, end_day, has_chores, pieces, placed_at, play_all }
+import test_tabs { BrowserTab, css, open_blank_tab, open_tab, wait }
+import ./playing { click_here, end_day, has_chores, pieces, placed_at, play_all, visit_untended }
 import ./rules/cell { Cell }
 import ./rules/game { Move }
 import ./rules/levels { perfect_moves }
@@ -14,12 +14,11 @@ fn finished(first_day: [Move]) -> BrowserTab {
   tab
 }
 
-// With both tips tied again as they fray, nothing grows. Mungo always eats, and the knight has
-// nothing to climb.
-fn kept_tied() -> BrowserTab {
+// Plays a season in which both tips are tied on these days, and nothing else is done.
+fn tied_on(days: [Int]) -> BrowserTab {
   tab = open_tab("/")
   for day in 1..=10 {
-    if day % 3 == 1 {
+    if days.has(day) {
       play_all(tab, [:fraying_tie(Cell(7, 11)), :fraying_tie(Cell(12, 11))])
     }
 
@@ -28,6 +27,10 @@ fn kept_tied() -> BrowserTab {
 
   tab
 }
+
+// With both tips tied again as they fray, nothing grows. Mungo always eats, and the knight has
+// nothing to climb.
+fn kept_tied() -> BrowserTab { tied_on([1, 4, 7, 10]) }
 
 test "the season ends with a cutaway, and a count of how it went" {
   set_time_limit(120s)
@@ -125,4 +128,20 @@ test "the last dungeon can be won on the page" {
   expect tab.is_visible("Nobody went without")
     and tab.texts(css("dd"))[..2] == ["12 of 12", "1 of 1"]
   expect tab.texts(css(".onward button")) == ["Play again", "Back to the last day"]
+}
+
+test "tying both tips on days 1 and 4 earns one star" {
+  set_time_limit(120s)
+  tab = tied_on([1, 4])
+  expect tab.is_visible("More jungle than dungeon") and tab.count(css(".rating .earned")) == 1
+  expect tab.texts(css("dd"))[..2] == ["3 of 5", "1 of 2"]
+  expect tab.is_visible("A beanstalk of 47 pieces")
+}
+
+test "the key to an untended Old Gaol begins with both of its beans" {
+  tab = open_blank_tab()
+  visit_untended(tab, "The Old Gaol", 12)
+  end_day(tab)
+  expect tab.is_visible("A beanstalk of 192 pieces")
+  expect tab.texts(css("aside li span"))[0] == "The beans that began it"
 }

@@ -1,6 +1,9 @@
 // Whatever the page foretells, these tests then make happen.
 import test_tabs { css, open_blank_tab, open_tab }
-import ./playing { aim_at, count_at, has_chores, has_torch, laptop, look_at, pieces, said, touch_screen, use_at, visit_untended }
+import ./playing {
+  aim_at, click, click_here, count_at, has_chores, has_torch, laptop, look_at, pieces, point, said,
+  touch_screen, use_at, visit_untended,
+}
 
 with test_tabs
 
@@ -131,4 +134,23 @@ test "no stem, torch or resident is painted over a mark that foretells something
   for thing in [".piece", ".sconce", ".figure"] {
     expect tab.count(css("{thing} ~ {mark}")) > 0 and tab.count(css("{mark} ~ {thing}")) == 0
   }
+}
+
+test "the advice says what a tie is good for, and when the twine or the chores have run out" {
+  tab = open_tab("/")
+  tab.click("Tie")
+  point(tab, 11, 10)
+  expect said(tab).starts_with("Tie this stem, though it's already thick enough to climb over.")
+  click_here(tab)
+  point(tab, 8, 10)
+  expect said(tab).starts_with("Tie this stem back, so that residents can squeeze past.")
+  click_here(tab)
+  click(tab, 12, 11)
+  expect said(tab) == "All your twine is in use. Untie something first."
+  tab.click("Cut")
+  click(tab, 12, 11)
+  expect said(tab) == "That's all your chores. End the day, or undo one."
+  click(tab, 7, 11)
+  expect said(tab) == "You have no chores left. End the day."
+  expect pieces(tab) == 14 and tab.count(css(".knot")) == 2
 }

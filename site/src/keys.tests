@@ -1,5 +1,7 @@
-import test_tabs { BrowserTab, css, open_tab, wait }
-import ./playing { aim_at, count_at, cursor, days, end_day, has_chores, has_torch, use_at, view_box }
+import test_tabs { BrowserTab, css, open_tab, role, wait }
+import ./playing {
+  aim_at, count_at, cursor, days, end_day, has_chores, has_torch, pieces, use_at, view_box,
+}
 import ./rules/cell { Cell }
 import ./rules/game { replay }
 import ./rules/levels { levels }
@@ -124,4 +126,15 @@ test "the arrows reach every edge with the cursor in sight, in a window of any s
     for _ in 0..count { tab.press(key) }
     expect cursor(tab) == edge and is_cursor_in_sight(tab, height)
   }
+}
+
+test "the aim outlasts a change of tool, the space bar acts, and ? opens the help" {
+  tab = open_tab("/")
+  tab.press("2")
+  aim_at(tab, 11, 10)
+  tab.press("1")
+  tab.press("space")
+  expect pieces(tab) == 1 and has_chores(tab, 1) and tab.count(role(:dialog)) == 0
+  tab.press("?")
+  expect tab.is_visible(role(:dialog, "How to play"))
 }

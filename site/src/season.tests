@@ -1,5 +1,8 @@
-import test_tabs { css, open_blank_tab, wait }
-import ./playing { count_at, end_day, has_torch, pieces, play_all, save_text, saved_text, visit_with_old_ties }
+import test_tabs { css, open_blank_tab, open_tab, wait }
+import ./playing {
+  count_at, end_day, has_torch, pieces, play_all, save_text, saved_text, visit_season,
+  visit_with_old_ties,
+}
 import ./rules/cell { Cell }
 
 with test_tabs
@@ -30,6 +33,21 @@ test "a tie that's made in an old season frays, even where an old one was" {
   expect count_at(tab, 7, 11, ".tied") == 1
   end_day(tab)
   expect count_at(tab, 7, 11, ".tied") == 0 and count_at(tab, 12, 11, ".tied") == 1
+}
+
+test "a save that's cut short gives a new game with no message, and that game is saved" {
+  tab = open_tab("/")
+  first_visit = tab.screen()
+  visit_season(tab, "The Root Cellar", List.filled(3, Move.end_day), best_stars: 2)
+  expect tab.is_visible("Day 4 of 10") and tab.count(css(".earned")) == 2
+  text = saved_text(tab) else panic("nothing was saved")
+  save_text(tab, text[..text.size - 10], is_heard: false)
+  tab.reload()
+  expect tab.is_visible("Day 1 of 10") and pieces(tab) == 15 and tab.count(css(".earned")) == 0
+  expect tab.screen() == first_visit
+  end_day(tab)
+  tab.reload()
+  expect tab.is_visible("Day 2 of 10")
 }
 
 type LevelIndex = Int where 0 <= it < 3

@@ -1,7 +1,10 @@
 // With Tie in hand, a knot's number means that knot, though its tag reaches into the cells beside
 // it.
-import test_tabs { BoundingBox, BrowserTab, css, open_blank_tab }
-import ./playing { count_at, cursor, has_chores, has_twine, look_at, phone, point, said, tap, touch_screen, use_at, visit_season }
+import test_tabs { BoundingBox, BrowserTab, css, open_blank_tab, open_tab }
+import ./playing {
+  click, count_at, cursor, has_chores, has_twine, look_at, phone, point, said, tap, touch_screen,
+  use_at, visit_season,
+}
 import ./rules/cell { Cell }
 import ./rules/game { Move }
 
@@ -110,4 +113,18 @@ test "a tag means nothing to the shears or a lifted torch, or on a morning that 
     point_in(tab, tag, 0.8, 0.0)
     expect cursor(tab) == Cell(12, 10)
   }
+}
+
+test "the tag of a tie that's only aimed at isn't a knot, until the tie is made" {
+  tab = open_tab("/")
+  tab.click("Tie")
+  look_at(tab, 2)
+  point(tab, 11, 10)
+  expect tab.texts(css(".knot")) == ["2"]
+  point(tab, 11, 10, across: 24.0, down: 11.0)
+  expect cursor(tab) == Cell(12, 10)
+  click(tab, 11, 10)
+  point(tab, 3, 3)
+  point(tab, 11, 10, across: 24.0, down: 11.0)
+  expect cursor(tab) == Cell(11, 10) and said(tab).starts_with("Untie this")
 }
