@@ -1,24 +1,8 @@
 // Plays at random, and checks what the player is told against what then happens.
-import random
 import ./levels { levels }
+import ./random_play { Choice, move_for, random_season }
 
 type LevelIndex = Int where 0 <= it < 3
-pub type Pick = Int where 0 <= it < 1000
-pub type Step = cut(Pick) | tie(Pick) | untie(Pick) | move_torch(Pick, Pick) | end_day
-
-pub fn move_for(game: Game, step: Step) -> Move {
-  stems = game.plant.pieces.keys()
-  torches = game.dungeon.torches
-  walls = game.dungeon.cells_where(tile => tile == :air)
-  match step {
-    :cut(pick) => :cut(stems[pick % stems.size])
-    :tie(pick) if pick >= 750 => :tie(stems[pick % stems.size])  // An old season may have these.
-    :tie(pick) => :fraying_tie(stems[pick % stems.size])
-    :untie(pick) => :untie(game.plant.ties.keys().get(pick % 3) else stems[0])
-    :move_torch(torch, wall) => :move_torch(torches[torch % torches.size], walls[wall % walls.size])
-    :end_day => :end_day
-  }
-}
 
 fn cards_say_open(game: Game) -> List<Text> {
   open = due_errands(game).filter(errand => prospect(game, errand) is :open(_))
@@ -26,8 +10,7 @@ fn cards_say_open(game: Game) -> List<Text> {
 }
 
 // Makes a move if it's allowed, and checks what was said about it.
-fn play_and_check(edit game: Game, step: Step) {
-  move = move_for(game, step)
+fn play_and_check(edit game: Game, move: Move) {
   said = describe_move(game, move)
   next = game.after(move) else {
     expect game.refusal(move)?.reason == said
@@ -51,22 +34,28 @@ fn play_and_check(edit game: Game, step: Step) {
 
 test "those whose way is called open are just those who walk" (
   index: LevelIndex,
-  steps: List<Step>,
+  choices: List<Choice>,
 ) {
   set_time_limit(120s)
   var game = Game(levels[index])
-  for step in steps { play_and_check(edit game, step) }
+  for choice in choices {
+    move = move_for(game, choice)
+    play_and_check(edit game, move)
+  }
 }
 
-// A generated list of steps seldom gets past the first few days.
+// A generated list of choices seldom gets past the first few days.
 test "the advice holds to the end of a season, by when every errand is settled" (seed: u8) {
   set_time_limit(120s)
-  var rng = random.new(seed), game = Game(levels[seed % 3])
-  while not game.is_over() {
-    (a, b) = (rng.below(1000), rng.below(1000))
-    steps: List<Step> = [:cut(a), :tie(a), :untie(a), :move_torch(a, b), :end_day, :end_day]
-    play_and_check(edit game, steps[rng.below(steps.size)])
-  }
-
-  expect not game.outcomes.has(:waiting)
+  attempts = random_season(seed, (a, b) => [
+    :cut(a),
+    :tie(a),
+    :untie(a),
+    :move_torch(a, b),
+    :end_day,
+    :end_day,
+  ])
+  var game = copy attempts[0].before
+  for attempt in attempts { play_and_check(edit game, attempt.move) }
+  expect game.is_over() and not game.outcomes.has(:waiting)
 }

@@ -1,7 +1,7 @@
 import random
-import ./advice { Step, move_for }
 import ./cell { Cell }
 import ./levels { levels }
+import ./random_play { random_season }
 
 fn untended(day: Int) -> Game { replay(levels[0], List.filled(day - 1, :end_day)) }
 
@@ -24,17 +24,15 @@ test "after any moves, a glimpse is what the saved season becomes once the days 
   seed: u8,
 ) {
   set_time_limit(120s)
-  level = levels[seed % 3]
-  var rng = random.new(seed), game = Game(level), moves = List<Move>()
+  attempts =
+    random_season(seed, (a, b) => [:cut(a), :tie(a), :untie(a), :move_torch(a, b), :end_day])
+  level = attempts[0].before.level
+  var rng = random.new(seed)
   today = 1 + rng.below(level.days - 1)
-  while game.day < today or rng.below(3) > 0 {
-    (a, b) = (rng.below(1000), rng.below(1000))
-    steps: List<Step> = [:cut(a), :tie(a), :untie(a), :move_torch(a, b), :end_day]
-    move = move_for(game, steps[rng.below(if game.day < today { 5 } else { 4 })])
-    game = game.after(move) else continue
-    moves.push(move)
-  }
 
+  // The season is stopped just before today is ended.
+  count = attempts.count(attempt => attempt.before.day <= today) - 1
+  (game, moves) = (attempts[count].before, attempts[..count].map(attempt => attempt.move))
   day = day_to_show(game, today + 1 + rng.below(6)) else panic("there's a day left")
   seen = glimpse(game, day)
   expect seen.morning == replay(level, moves + List.filled(day - today, Move.end_day))

@@ -1,9 +1,8 @@
-import random
-import ./advice { Step, move_for }
 import ./errands { meals }
 import ./game { Move, replay }
 import ./level { Level }
 import ./levels { levels, perfect_moves }
+import ./random_play { random_season }
 import ./routes { find_way, is_obstacle }
 import ./plant { Plant }
 
@@ -107,11 +106,13 @@ fn check_crosses(game: Game) {
 
 test "all season, the crosses open their trail, and are missing only if none would" (seed: u8) {
   set_time_limit(120s)
-  var rng = random.new(seed), game = Game(levels[seed % 3])
-  while not game.is_over() {
-    (a, b) = (rng.below(1000), rng.below(1000))
-    steps: List<Step> = [:cut(a), :tie(a), :move_torch(a, b), :end_day, :end_day, :end_day]
-    check_crosses(game)
-    game.play(move_for(game, steps[rng.below(steps.size)])) catch _ { continue }
-  }
+  attempts = random_season(seed, (a, b) => [
+    :cut(a),
+    :tie(a),
+    :move_torch(a, b),
+    :end_day,
+    :end_day,
+    :end_day,
+  ])
+  for attempt in attempts { check_crosses(attempt.before) }
 }
