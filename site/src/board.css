@@ -1,7 +1,8 @@
 .frame { position: relative; display: grid; grid-template: minmax(0, 1fr) / minmax(0, 1fr); min-height: 0; border-radius: 10px }
 .frame.ahead { outline: 3px dashed var(--ahead) }
 
-/* It lies over the bottom row, which is all stone, so it hides no stem. */
+/* It lies over the bottom row, which is all stone. On a phone that row is thinner than the label,
+   which can then cover the stems and knots on the bottom floor. */
 .looking {
   position: absolute;
   inset: auto 50% -0.35rem auto;

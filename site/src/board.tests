@@ -186,7 +186,7 @@ test "a cut that empties the sky doesn't move the picture, until it's asked to o
   expect view_box(tab) == usual_gaol and not tab.is_visible("Show the sky")
 }
 
-test "case 2: growth to come can't be cut or tied, and a torch hangs where it will be" {
+test "growth to come can't be cut or tied, and a torch hangs where it will be" {
   tab = open_tab("/")
   look_at(tab, 6)
   for tool in ["Cut", "Tie"] {
@@ -236,7 +236,7 @@ test "a click or a tap on a pale stem that an aimed cut would bring cuts nothing
   expect todays_pieces(tab) == pieces_left and has_chores(tab, 2)
 }
 
-test "case 6: Show the sky is offered for a later morning, whose tips can't be cut" {
+test "Show the sky is offered for a later morning, whose tips can't be cut" {
   set_time_limit(120s)
   tab = open_blank_tab()
   visit_untended(tab, "The Old Gaol", 7)

@@ -82,9 +82,9 @@ view Verdict(game: Game, survey: Survey) {
   </hgroup>
   <dl>
     <dt>"Meals eaten"</dt>
-    <dd>{tally(game, true)}</dd>
+    <dd>{errands_run(game, of_monsters: true)}</dd>
     <dt>"Visitors let through"</dt>
-    <dd>{tally(game, false)}</dd>
+    <dd>{errands_run(game, of_monsters: false)}</dd>
     <dt>"Cuts made"</dt>
     <dd>{survey.cuts}</dd>
     <dt>"Pieces cut off"</dt>
@@ -94,7 +94,7 @@ view Verdict(game: Game, survey: Survey) {
   </dl>
 }
 
-fn tally(game: Game, of_monsters: Bool) -> Text {
+fn errands_run(game: Game, of_monsters: Bool) -> Text {
   var walked = 0, total = 0
   for i, errand in game.level.errands {
     if errand.resident.is_monster != of_monsters { continue }

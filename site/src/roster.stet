@@ -46,7 +46,7 @@ fn appointment(errand: Errand, day: Int, is_ahead: Bool) -> Text {
 fn describe(outlook: Prospect) -> Text {
   match outlook {
     :open(_) => "The way is open"
-    :blocked(_, obstacles) => "{obstacles.size.with_noun("stem")} in the way"
+    :blocked(_, crosses) => "{crosses.size.with_noun("stem")} in the way"
     :too_thin(_) => "The stem is too thin to climb"
     :no_way => "Needs a stem through a crack or hole"
   }

@@ -1,7 +1,9 @@
-// What's in the window when one picture takes another's place. The numbered cases are from the
-// ticket about keeping the picture in sight.
+// What's in the window when one picture takes another's place.
 import test_tabs { BrowserTab, css, open_blank_tab, wait }
-import ./playing { end_day, has_chores, is_on_screen, laptop, phone, point, save_seasons, touch_screen, visit_untended }
+import ./playing {
+  end_day, has_chores, is_on_screen, laptop, phone, point, save_seasons, touch_screen,
+  visit_untended,
+}
 
 with test_tabs
 
@@ -13,7 +15,7 @@ fn end_season(tab: BrowserTab) {
 
 fn scroll_to_foot(tab: BrowserTab) { tab.scroll_by(css("h1"), 0.0, 5000.0) }
 
-test "case 1: the season ends with the whole cutaway on screen, and the rest below it" {
+test "the season ends with the whole cutaway on screen, and the rest below it" {
   set_time_limit(120s)
   window = each((800, 600), (860, 900), (844, 390), (390, 800), (1280, 800))
   tab = touch_screen(window)
@@ -28,7 +30,7 @@ test "case 1: the season ends with the whole cutaway on screen, and the rest bel
   }
 }
 
-test "case 5: each way out of the cutaway shows the picture and the controls on a phone" {
+test "each way out of the cutaway shows the picture and the controls on a phone" {
   set_time_limit(120s)
   (buttons, day) = each(
     (["On to The Old Gaol"].list(), "Day 1 of 12"),

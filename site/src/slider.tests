@@ -1,6 +1,10 @@
-// What the page shows of a later day. The numbered cases are from Look ahead's ticket.
+// What the page shows of a later day.
 import test_tabs { BrowserTab, css, open_blank_tab, open_tab }
-import ./playing { aim_at, card, count_at, days, end_day, has_chores, has_torch, has_twine, is_on_screen, look_at, pale_pieces, phone, pieces, placed_at, saved_text, tally_line, tap, touch_screen, use_at, visit_season, visit_untended }
+import ./playing {
+  aim_at, card, count_at, days, end_day, has_chores, has_torch, has_twine, is_on_screen, look_at,
+  pale_pieces, phone, pieces, placed_at, saved_text, tally_line, tap, touch_screen, use_at,
+  visit_season, visit_untended,
+}
 import ./rules/cell { Cell }
 
 with test_tabs
@@ -22,7 +26,7 @@ fn morning(tab: BrowserTab) -> List<Text> {
   found.sorted()
 }
 
-test "case 1: day 6 of a new Root Cellar is what ending five days gives" {
+test "day 6 of a new Root Cellar is what ending five days gives" {
   set_time_limit(120s)
   tab = open_tab("/")
   tab.set_reduced_motion(true)
@@ -43,7 +47,7 @@ test "case 1: day 6 of a new Root Cellar is what ending five days gives" {
   expect days(tab) == (6, 6) and morning(tab) == foreseen and pale_pieces(tab) == 0
 }
 
-test "case 3: a tie is tried ahead, and frays on the way" {
+test "a tie is tried ahead, and frays on the way" {
   tab = open_tab("/")
   look_at(tab, 6)
   tab.click("Tie")
@@ -54,8 +58,8 @@ test "case 3: a tie is tried ahead, and frays on the way" {
   expect pieces(tab) == 33 and tally_line(tab) == "1 missed by the end of day 6"
 }
 
-// These cases need a tie that holds all season, so they start from one that's saved.
-test "cases 3 to 5: a torch is tried ahead, and the chosen day follows the season" {
+// This needs a tie that holds all season, so it starts from one that's saved.
+test "a torch is tried ahead, and the chosen day follows the season" {
   set_time_limit(120s)
   tab = open_blank_tab()
   visit_season(tab, "The Root Cellar", [:tie(Cell(7, 11))])
@@ -152,7 +156,7 @@ fn fits_phone(tab: BrowserTab) -> Bool {
   is_on_screen(tab, css("h1, {controls}, .look-ahead p > span"), phone)
 }
 
-test "case 7: a finger keeps its aim while it slides, and one more tap makes the cut" {
+test "a finger keeps its aim while it slides, and one more tap makes the cut" {
   tab = touch_screen(phone)
   visit_untended(tab, "The Root Cellar", 1)
   look_at(tab, 6)
@@ -167,7 +171,7 @@ test "case 7: a finger keeps its aim while it slides, and one more tap makes the
   expect pieces(tab) - pale_pieces(tab) == 12 and has_chores(tab, 2)
 }
 
-test "case 8: with the sky showing, a phone has every control on screen, and can tie a tip there" {
+test "with the sky showing, a phone has every control on screen, and can tie a tip there" {
   tab = touch_screen(phone)
   visit_untended(tab, "The Old Gaol", 12)
   tab.tap("Show the sky")

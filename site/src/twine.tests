@@ -1,6 +1,9 @@
-// Knots and their nights, on the page. The numbered cases are from fraying twine's ticket.
+// Knots and their nights, on the page.
 import test_tabs { BrowserTab, css, open_blank_tab, open_tab }
-import ./playing { aim_at, card, count_at, end_day, has_chores, has_twine, look_at, news, phone, pieces, placed_at, play_all, said, tally_line, touch_screen, use_at, visit_season, visit_with_old_ties }
+import ./playing {
+  aim_at, card, count_at, end_day, has_chores, has_twine, look_at, news, phone, pieces, placed_at,
+  play_all, said, tally_line, touch_screen, use_at, visit_season, visit_with_old_ties,
+}
 import ./rules/cell { Cell }
 import ./rules/game { Move }
 
@@ -29,7 +32,7 @@ fn both_tied() -> BrowserTab {
   tab
 }
 
-test "case 1: two knots count down, fray on the fourth morning, and come back with Undo" {
+test "two knots count down, fray on the fourth morning, and come back with Undo" {
   tab = open_tab("/")
   tab.click("Tie")
   aim_at(tab, 7, 11)
@@ -49,7 +52,7 @@ test "case 1: two knots count down, fray on the fourth morning, and come back wi
   expect tab.is_visible("Day 3 of 10") and knots(tab) == ["1", "1"]
 }
 
-test "case 2: tying both tips once earns no stars" {
+test "tying both tips once earns no stars" {
   set_time_limit(120s)
   tab = both_tied()
   for _ in 0..4 { end_day(tab) }
@@ -59,7 +62,7 @@ test "case 2: tying both tips once earns no stars" {
   expect tab.texts(css("dd"))[..2] == ["2 of 5", "1 of 2"]
 }
 
-test "case 3: Look ahead shows that morning's knots, and one that's gone by then can be untied" {
+test "Look ahead shows that morning's knots, and one that's gone by then can be untied" {
   tab = both_tied()
   look_at(tab, 3)
   expect knots(tab) == ["1", "1"]
@@ -74,7 +77,7 @@ test "case 3: Look ahead shows that morning's knots, and one that's gone by then
   expect knots(tab) == ["3"] and knot_at(tab, 7, 11) == "3"
 }
 
-test "case 4: a knot that's tied again has three fresh nights, after a reload too" {
+test "a knot that's tied again has three fresh nights, after a reload too" {
   set_time_limit(120s)
   tab = both_tied()
   play_all(tab, [:end_day, :end_day, :untie(left_tip), :fraying_tie(left_tip)])
@@ -90,7 +93,7 @@ test "case 4: a knot that's tied again has three fresh nights, after a reload to
   expect tab.is_visible("Day 6 of 10") and knots(tab).is_empty() and pieces(tab) == 19
 }
 
-test "case 5: a tie that's cut away leaves nothing behind to fray the next one there" {
+test "a tie that's cut away leaves nothing behind to fray the next one there" {
   tab = open_tab("/")
   play_all(tab, [:fraying_tie(left_tip), :end_day, :cut(left_tip)])
   expect has_twine(tab, 2) and knots(tab).is_empty()
@@ -100,7 +103,7 @@ test "case 5: a tie that's cut away leaves nothing behind to fray the next one t
   expect tab.is_visible("Day 4 of 10") and knots(tab) == ["2"] and not news(tab).contains("fray")
 }
 
-test "case 6: coming back to one knot wins the Root Cellar" {
+test "coming back to one knot wins the Root Cellar" {
   set_time_limit(120s)
   tab = open_tab("/")
   play_all(tab, [:fraying_tie(left_tip), :move_torch(Cell(16, 9), Cell(12, 7))])

@@ -39,9 +39,9 @@ pub view Ways(game: Game) {
     <g class="way" data-resident={errand.resident.name}>
       match prospect(game, errand) {
         :open(route) => <Trail class="open" route={route}/>
-        :blocked(route, obstacles) => {
+        :blocked(route, crosses) => {
           <Trail class="shut" route={route}/>
-          for cell in obstacles key cell {
+          for cell in crosses key cell {
             <g class="cross" transform={at(cell)}>
               <circle cy="-10" r="8"/><path d="M-3-13l6 6m0-6l-6 6"/>
             </g>

@@ -24,8 +24,8 @@ fn play_and_check(edit game: Game, move: Move) {
   }
 
   for errand in due_errands(next) {
-    if prospect(next, errand) is :blocked(_, obstacles) {
-      expect not obstacles.is_empty() and obstacles.all(cell => next.plant.has(cell))
+    if prospect(next, errand) is :blocked(_, crosses) {
+      expect not crosses.is_empty() and crosses.all(cell => next.plant.has(cell))
     }
   }
 

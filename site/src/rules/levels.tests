@@ -5,8 +5,8 @@ import ./dungeon { Dungeon, find_marks }
 import ./game { Game, Move }
 import ./routes { Overgrowth, find_route }
 
-// For each level, a season in which no errand is missed, with a line for each day. The first is the
-// ticket's case 6. A search found the others, so some of the moves are odd.
+// For each level, a season in which no errand is missed, with a line for each day. The first keeps
+// one tip tied. A search found the others, so some of the moves are odd.
 const perfect_seasons: List<Text> = [
   """
     fraying_tie 7 11, torch 16 9 12 7, end

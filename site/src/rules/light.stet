@@ -7,11 +7,11 @@ part lemmas/light
 
 // A light fades with the square of its distance, and can't be seen from beyond its range. Every
 // door has a lantern, and every cracked slab lets a glimmer through.
-pub table Source | strength: Int | range: Int | label: Str {
-  torch          | 30            | 12         | "a torch"
-  lantern        | 8             | 14         | "a door's lantern"
-  glimmer        | 4             | 3          | "the glimmer in a crack"
-  sun            | 3000          | 40         | "the sun"
+pub table Source | strength: Int | range: Int {
+  torch          | 30            | 12
+  lantern        | 8             | 14
+  glimmer        | 4             | 3
+  sun            | 3000          | 40
 }
 
 pub data Light { source: Source, cell: Cell }

@@ -5,7 +5,6 @@ import ./errands { Errand, Resident }
 import ./game { Game }
 import ./routes { Overgrowth, find_route }
 import ./way { is_beyond_clearing, is_opened_by }
-import ./plant { Plant }
 
 // Only an open route is ever walked. The others show the player where a way could be made.
 pub type Prospect =

@@ -11,8 +11,7 @@ fn cellar_after(moves: [Move]) -> Game { replay(levels[0], moves) }
 test "a blocked way names the stems that are in it, but not one that can be climbed over" {
   game = cellar_after([])
   expect due_errands(game).map(errand => errand.resident) == [:troll]
-  expect prospect(game, game.level.errands[0]) is :blocked(_, obstacles)
-    and obstacles == [Cell(7, 11)]
+  expect prospect(game, game.level.errands[0]) is :blocked(_, crosses) and crosses == [Cell(7, 11)]
   expect is_obstacle(game.dungeon, game.plant, Cell(12, 11))
 }
 
