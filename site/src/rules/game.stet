@@ -130,6 +130,10 @@ pub fn Game.play(edit self, move: Move) {
   claim if succeeds { Turn(old self, self).does_just(move) }
   claim if succeeds { Turn(old self, self).keeps_time(move) }
 
+  // Those say exactly what each move does. The claims below say what a player counts on, across
+  // all moves and in other words. Where they overlap, as on cuts and chores, it's on purpose: a
+  // slip that's made in both turn.stet and the code would pass the claims above, but not these.
+
   // No chore kills a tip that it leaves standing, or puts a woken bud back to sleep.
   claim if move != :end_day {
     every tip in old @plant.tips { @plant.tips.has(tip) == @plant.has(tip) }
