@@ -1,7 +1,7 @@
 // The end of a season: the cutaway, a slider that runs through its days, and the verdict.
 import icons { Icon }
 import extra/zoomable { Zoomable }
-import ./hand
+import ./controls
 import ./masthead { Stars }
 import ./pictures/plate { Plate }
 import ./rules/game { Game }
@@ -119,9 +119,9 @@ view Key(game: Game) {
 view Onward() {
   <div class="onward">
     if levels.get(season.level_index + 1) is some(next) {
-      <button class="primary" on.click={hand.open(next)}>"On to {next.title}"</button>
+      <button class="primary" on.click={controls.open(next)}>"On to {next.title}"</button>
     }
-    <button on.click={await hand.start_over()}>"Play again"</button>
-    <button on.click={hand.undo()}>"Back to the last day"</button>
+    <button on.click={await controls.start_over()}>"Play again"</button>
+    <button on.click={controls.undo()}>"Back to the last day"</button>
   </div>
 }

@@ -1,5 +1,4 @@
-// The caretaker's hand: the tool in it, and the cell that it's over.
-import widgets/dialog
+// The caretaker's hand: the tool in it, the cell that it's over, and what using it there does.
 import ./ahead
 import ./evening
 import ./pictures/previews { extra_segments }
@@ -8,7 +7,6 @@ import ./rules/advice { describe_move, evening_news, suggestion }
 import ./rules/cell { Cell }
 import ./rules/foresight { Glimpse, glimpse }
 import ./rules/game { Game, Move }
-import ./rules/level { Level }
 import ./rules/tools { Intent, Tool }
 import ./season
 
@@ -132,39 +130,4 @@ action drop(fallen: List<Segment>) {
   @clippings = []
 }
 
-// During the evening, this only hurries on to the morning.
-pub fn end_day() {
-  if evening.is_showing { return evening.skip() }
-  if season.game.is_over() { return }
-  let_go()
-  before = copy season.game
-  season.play(:end_day)
-  evening.show(before)
-}
-
-pub fn undo() {
-  stop_everything()
-  season.undo()
-}
-
-pub fn start_over() {
-  // Another tab may open a different dungeon while the question is waiting.
-  level = copy season.level
-  detail = "This season's moves will be forgotten. Your best stars are kept."
-  if await dialog.confirm("Start {level.title} over?", detail: detail, accept: "Yes, start over") {
-    stop_everything()
-    ahead.stop_looking()
-    season.start_over(level)
-  }
-}
-
-pub fn open(level: Level) {
-  stop_everything()
-  season.open(level)
-}
-
-fn stop_everything() {
-  let_go()
-  evening.skip()
-  @clippings = []
-}
+pub fn sweep_clippings() { @clippings = [] }

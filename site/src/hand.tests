@@ -1,8 +1,8 @@
 // Whatever the page foretells, these tests then make happen.
 import test_tabs { css, open_blank_tab, open_tab }
 import ./playing {
-  aim_at, click, click_here, count_at, has_chores, has_torch, laptop, look_at, pieces, point, said,
-  touch_screen, use_at, visit_untended,
+  aim_at, click, click_here, count_at, end_day, has_chores, has_torch, laptop, look_at, pieces,
+  point, said, touch_screen, use_at, visit_untended,
 }
 
 with test_tabs
@@ -68,7 +68,7 @@ test "the forecast is just what grows in the night, and warns of a door" {
   cells = [(6, 11), (5, 11), (13, 11), (14, 10), (14, 9)]
   expect tab.count(css(".forecast")) == 5 and tab.count(css(".jams[data-grows='6 11']")) == 1
   for (x, y) in cells { expect tab.count(css("[data-grows='{x} {y}']")) == 1 }
-  playing.end_day(tab)
+  end_day(tab)
   expect pieces(tab) == 20
   for (x, y) in cells { expect count_at(tab, x, y, "") == 1 }
 }
@@ -90,7 +90,7 @@ test "a torch isn't said to draw a tied tip, and twine isn't said to clear a doo
   use_at(tab, 16, 9)
   aim_at(tab, 9, 11)
   expect said(tab).ends_with("the brightest light for 1 shoot.")
-  playing.end_day(tab)
+  end_day(tab)
   aim_at(tab, 6, 11)
   expect said(tab)
     == "Tie this stem. It will still jam the door. It will hold until the morning of day 5."

@@ -1,6 +1,7 @@
 // The keys that work anywhere on the page.
 import widgets/shortcuts { Command }
 import ./ahead
+import ./controls
 import ./hand
 import ./rules/tools { Tool }
 
@@ -29,8 +30,8 @@ pub fn press(event: KeyEvent) {
   match @listener.press(event, commands) else return {
     :choose(tool) => hand.choose(tool)
     :look(days) => ahead.choose(ahead.slider_day + days)
-    :end_day => hand.end_day()
-    :undo => hand.undo()
+    :end_day => controls.end_day()
+    :undo => controls.undo()
     :let_go => hand.let_go()
     :help => show_help(true)
   }

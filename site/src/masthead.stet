@@ -1,6 +1,6 @@
 // The top of the page, with the choice of dungeons.
 import icons { Icon }
-import ./hand
+import ./controls
 import ./keys
 import ./rules/levels { levels }
 import ./season
@@ -14,7 +14,7 @@ pub view Masthead() {
           class="ghost"
           aria-label={level.title}
           aria-pressed={index == season.level_index}
-          on.click={hand.open(level)}
+          on.click={controls.open(level)}
         >
           {level.title}
           <Stars count={season.best_stars(level)}/>
@@ -26,7 +26,11 @@ pub view Masthead() {
         <Icon name={icons.book_open}/>
         <span>"How to play"</span>
       </button>
-      <button class="ghost" disabled={season.moves.is_empty()} on.click={await hand.start_over()}>
+      <button
+        class="ghost"
+        disabled={season.moves.is_empty()}
+        on.click={await controls.start_over()}
+      >
         <Icon name={icons.rotate_ccw}/>
         <span>"Start over"</span>
       </button>

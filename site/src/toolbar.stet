@@ -1,4 +1,5 @@
 import icons { Icon }
+import ./controls
 import ./evening
 import ./hand
 import ./rules/game { chores_a_day }
@@ -15,7 +16,7 @@ fn icon_for(tool: Tool) -> icons.Drawing {
 
 // The button changes its job when it's pressed, so the second half of a double click is ignored.
 fn press_end_day(event: PointerEvent) {
-  if event.click_count != 2 { hand.end_day() }
+  if event.click_count != 2 { controls.end_day() }
 }
 
 pub view Toolbar() {
@@ -31,7 +32,7 @@ pub view Toolbar() {
     <Supply name="Chores" left={evening.shown.chores} total={chores_a_day}/>
     <Supply name="Twine" left={evening.shown.spare_twine()} total={season.game.level.twine}/>
     <div class="turn">
-      <button class="ghost" disabled={season.moves.is_empty()} on.click={hand.undo()}>
+      <button class="ghost" disabled={season.moves.is_empty()} on.click={controls.undo()}>
         <Icon name={icons.undo_2}/>
         "Undo"
       </button>
