@@ -6,6 +6,7 @@ import ./hand
 import ./help { Help }
 import ./keys
 import ./masthead { Masthead }
+import ./pictured
 import ./roster { Roster }
 import ./rules/advice { morning_news }
 import ./season
@@ -56,7 +57,7 @@ view Page() {
 }
 
 view Workplace() {
-  live game = evening.shown
+  live today = evening.shown
 
   <main class="workplace">
     <Board/>
@@ -77,14 +78,14 @@ view Workplace() {
     <Toolbar/>
     <aside>
       <div class="day">
-        <h2>"Day {@game.day} of {@game.level.days}"</h2>
+        <h2>"Day {@today.day} of {@today.level.days}"</h2>
         <SkyButton/>
       </div>
       <LookAhead/>
       <div class="residents">
-        <Roster game={hand.foreseen?.morning else @game} is_ahead={hand.foreseen is not none}/>
+        <Roster game={pictured.morning} is_ahead={pictured.is_ahead}/>
         <p class="news">
-          {if @game.day == 1 { @game.level.story } else { morning_news(@game) }}
+          {if @today.day == 1 { @today.level.story } else { morning_news(@today) }}
         </p>
       </div>
     </aside>

@@ -3,7 +3,7 @@ import icons { Icon }
 import ./ahead
 import ./evening
 import ./hand
-import ./pictures/figures { figures }
+import ./pictured
 import ./pictures/folk { Folk, Ways }
 import ./pictures/geometry { Point, at, unit }
 import ./pictures/previews { CutPreview, Forecast, HeldBuds, LiftedTorch }
@@ -25,12 +25,6 @@ var sky_rows = 0
 // picture.
 var shows_sky = false
 live sky = (if @shows_sky { sky_height + 1 } else { @sky_rows }) * unit
-
-live planned = hand.preview else season.game
-
-// At today, the only move that's drawn as if it were made is a torch's.
-live pictured = hand.foreseen?.morning
-  else if hand.lifted is none { evening.shown } else { @planned }
 
 // `start` is in the window's pixels, and `shown_before` is the aim that a swipe goes back to.
 data Press { pointer: Int, start: Point, cell: Cell, is_lifting: Bool, shown_before: Cell? }
@@ -194,7 +188,7 @@ pub view Board() {
     Window.scroll("stage", max((@width * 7 / 10 - Window.size().0) / 2, 0), 0)
   }
 
-  <div class="frame" class.ahead={hand.foreseen is not none} class.whole-sky={@shows_sky}>
+  <div class="frame" class.ahead={pictured.is_ahead} class.whole-sky={@shows_sky}>
     <div id="stage" class="stage" style.--least-width="{@width * 7 / 10}px">
       <svg
         id="board"
@@ -212,16 +206,11 @@ pub view Board() {
         on.pointerleave={if is_mouse(event) and @is_mouse_aiming { hand.aim(none) }}
         on.keydown={press_key(event)}
       >
-        <Scene
-          game={@pictured}
-          standing={if hand.foreseen is none { none } else { @planned.plant }}
-        />
+        <Scene game={pictured.scene} standing={pictured.standing}/>
         <Clippings fallen={hand.clippings}/>
-        <Folk
-          figures={if hand.foreseen is some(seen) { figures(seen.morning) } else { evening.folk }}
-        />
+        <Folk figures={pictured.folk}/>
         if not evening.is_showing { <Plans/> }
-        <KnotTags plant={@pictured.plant}/>
+        <KnotTags plant={pictured.scene.plant}/>
         if hand.cursor is some(cell) {
           <path
             id="cursor"
@@ -236,7 +225,9 @@ pub view Board() {
         <div class="more right"><Icon name={icons.chevrons_right}/></div>
       </div>
     </div>
-    if hand.foreseen is some(seen) { <p class="looking">"Looking at day {seen.morning.day}"</p> }
+    if pictured.is_ahead {
+      <p class="looking">"Looking at day {pictured.morning.day}"</p>
+    }
   </div>
 }
 
@@ -258,11 +249,8 @@ pub view SkyButton() {
 
 // What the pictured day's evening and night will bring, if the move that's aimed at is made.
 view Plans() {
-  live game = hand.foreseen?.morning else @planned
-  live tomorrow = hand.foreseen?.next_morning else @planned.after(:end_day) else @planned
-
-  <Forecast game={@game} tomorrow={@tomorrow}/>
-  <Ways game={@game}/>
+  <Forecast game={pictured.plans.morning} tomorrow={pictured.plans.next_morning}/>
+  <Ways game={pictured.plans.morning}/>
   if hand.preview is some(after) {
     match hand.move {
       some(:cut(_)) => <CutPreview before={season.game} after={after}/>

@@ -1,7 +1,11 @@
 // These use a real pointer. The first dungeon's tips are at (7, 11) and (12, 11), and there's a
 // torch at (16, 9).
 import test_tabs { BoundingBox, BrowserTab, css, open_blank_tab, open_tab, wait }
-import ./playing { aim_at, click, click_here, count_at, cursor, drag, end_day, has_chores, has_torch, has_twine, laptop, look_at, phone, pieces, point, said, saved_text, tally_line, tap, touch_screen, view_box, visit_untended }
+import ./playing {
+  aim_at, click, click_here, count_at, cursor, drag, end_day, has_chores, has_torch, has_twine,
+  laptop, look_at, phone, pieces, point, said, saved_text, tally_line, tap, touch_screen, view_box,
+  visit_untended,
+}
 import ./rules/cell { Cell }
 import ./rules/game { replay }
 import ./rules/levels { levels }

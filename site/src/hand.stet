@@ -5,7 +5,6 @@ import ./pictures/previews { extra_segments }
 import ./pictures/segments { Segment }
 import ./rules/advice { describe_move, evening_news, suggestion }
 import ./rules/cell { Cell }
-import ./rules/foresight { Glimpse, glimpse }
 import ./rules/game { Game, Move }
 import ./rules/tools { Intent, Tool }
 import ./season
@@ -50,14 +49,6 @@ pub live move: Move? = if @intent is some(:play(move)) { move } else { none }
 
 // The game as that move would leave it.
 pub live preview: Game? = if @move is some(move) { season.game.after(move) } else { none }
-
-// The later day that's on the screen, as that move would leave it. An evening always shows what
-// really happens.
-pub live foreseen: Glimpse? = match (ahead.day, @preview) {
-  _ if evening.is_showing => none
-  (some(day), some(after)) => glimpse(after, day)
-  else => ahead.unaimed
-}
 
 pub live is_refused = @move is not none and @preview is none
 

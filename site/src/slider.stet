@@ -1,8 +1,8 @@
 // The control for looking ahead, and the tally of what would be missed.
 import ./ahead
 import ./evening
-import ./hand
 import ./masthead { Stars }
+import ./pictured
 import ./rules/foresight { farthest_day, tally }
 
 pub view LookAhead() {
@@ -24,7 +24,7 @@ pub view LookAhead() {
     />
     <span class="reading" aria-hidden="true">{@reading}</span>
     <p aria-live="polite">
-      if hand.foreseen is some(seen) and ahead.unaimed is some(unaimed) {
+      if pictured.foreseen is some(seen) and ahead.unaimed is some(unaimed) {
         <span class="tally">{tally(seen, unaimed)}</span>
         if seen.next_morning.is_over() { " " <Stars count={seen.next_morning.stars()}/> }
       } else if @farthest == @today {

@@ -1,6 +1,10 @@
 // What the page shows of a later day.
 import test_tabs { BrowserTab, css, open_blank_tab, open_tab }
-import ./playing { aim_at, card, count_at, days, end_day, has_chores, has_torch, has_twine, is_on_screen, look_at, pale_pieces, phone, pieces, placed_at, saved_text, tally_line, tap, touch_screen, use_at, visit_season, visit_untended }
+import ./playing {
+  aim_at, card, count_at, days, end_day, has_chores, has_torch, has_twine, is_on_screen, look_at,
+  pale_pieces, phone, pieces, placed_at, saved_text, tally_line, tap, touch_screen, use_at,
+  visit_season, visit_untended,
+}
 import ./rules/cell { Cell }
 
 with test_tabs
