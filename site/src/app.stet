@@ -1,5 +1,5 @@
 import widgets/dialog
-import ./board { Board, SkyButton }
+import ./board { Board }
 import ./cutaway { Cutaway }
 import ./evening
 import ./hand
@@ -11,6 +11,7 @@ import ./roster { Roster }
 import ./rules/advice { morning_news }
 import ./season
 import ./skip { LateClickShield, SkipAhead }
+import ./sky { SkyButton }
 import ./slider { LookAhead }
 import ./toolbar { Toolbar }
 

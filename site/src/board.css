@@ -60,7 +60,3 @@ svg.usable { cursor: pointer; -webkit-tap-highlight-color: transparent }
 
 .cursor { fill: none; stroke: white; stroke-width: 2.5; stroke-linecap: round; opacity: 0.3 }
 .usable .cursor, :focus-visible .cursor { opacity: 0.95 }
-
-/* The margins keep Show the sky from making its row any taller when it appears. */
-button { flex: none; height: 2rem; min-height: 0; margin-block: -1rem; padding: 0 0.5rem; outline-offset: -2px }
-button[aria-pressed="true"] { background: var(--gold); color: var(--ink) }

@@ -5,26 +5,15 @@ import ./evening
 import ./hand
 import ./pictured
 import ./pictures/folk { Folk, Ways }
-import ./pictures/geometry { Point, at, unit }
+import ./pictures/geometry { Point, at }
 import ./pictures/previews { CutPreview, Forecast, HeldBuds, LiftedTorch }
 import ./pictures/scene { Scene }
 import ./pictures/segments { joint_of }
 import ./pictures/stalk { Clippings, KnotTags, tag_distance, tag_reach }
 import ./rules/cell { Cell }
-import ./rules/dungeon { sky_height }
 import ./season
-
-live width = season.game.dungeon.width() * unit
-live height = season.game.dungeon.height() * unit
-
-// The picture takes in this many rows above the plan, so that the arrow keys' cursor stays in it.
-// The pointer never changes that, or the picture would move under it.
-var sky_rows = 0
-
-// Show the sky takes in all of it, with a row to spare for leaves, so that no cut moves the
-// picture.
-var shows_sky = false
-live sky = (if @shows_sky { sky_height + 1 } else { @sky_rows }) * unit
+import ./sky
+import ./viewport
 
 // `start` is in the window's pixels, and `shown_before` is the aim that a swipe goes back to.
 data Press { pointer: Int, start: Point, cell: Cell, is_lifting: Bool, shown_before: Cell? }
@@ -38,25 +27,16 @@ var press: Press? = none
 // with a stylus, so this says which of them aimed.
 var is_mouse_aiming = false
 
-// The picture is scaled to fit its element, and stands in the middle of the bottom edge.
-fn point_of(event: PointerEvent) -> Point {
-  scale = min(event.width / F64(@width), event.height / F64(@sky + @height))
-  Point {
-    x: (event.x - event.width / 2.0) / scale + F64(@width) / 2.0,
-    y: (event.y - event.height) / scale + F64(@height),
-  }
-}
-
 // A stem is narrow, so the shears and the twine snap to one that's close by. They don't snap
 // while you look ahead, or a click on growth to come would cut something else.
 fn cell_of(event: PointerEvent) -> Cell {
   // On a later morning, a pale stem may be in any cell. So a click means another cell only where it
   // can't cut or tie: with the twine, at a knot or where the hand is resting.
-  claim if ahead.day is not none and result != point_of(event).cell() {
+  claim if ahead.day is not none and result != viewport.point_of(event).cell() {
     hand.tool == :twine and (season.game.plant.ties.has(result) or hand.resting_on == result)
   }
 
-  point = point_of(event)
+  point = viewport.point_of(event)
   if hand.tool == :twine and hand.lifted is none and tagged_cell(point) is some(knot) {
     return knot
   }
@@ -89,7 +69,7 @@ fn tagged_cell(point: Point) -> Cell? {
 // How much stalk.css enlarges the tags.
 fn tag_scale() -> F64 {
   if not Window.matches_media("(width <= 56rem)") { return 1.0 }
-  if @shows_sky { 1.8 } else { 1.35 }
+  if sky.is_whole { 1.8 } else { 1.35 }
 }
 
 fn is_mouse(event: PointerEvent) -> Bool { not event.touch and not event.pen }
@@ -175,26 +155,26 @@ fn nudge(across: Int, down: Int) {
   cell = hand.cursor?.offset(across, down) else season.game.plant.pieces.key_at(0)
   row = cell.y.clamp(min(season.game.plant.top_row(), 0), dungeon.height() - 1)
   hand.show(Cell(cell.x.clamp(0, dungeon.width() - 1), row))
-  @sky_rows = max(-row, 0)
+  sky.make_room_for(row)
   Window.scroll_into_view("cursor")
 }
 
 pub view Board() {
-  // On a phone the picture scrolls sideways, and the beanstalk starts near its middle.
-  task center {
-    @sky_rows = 0
-    @shows_sky = false
+  // A dungeon opens with no sky. On a phone it's scrolled to its middle, where the beanstalk
+  // starts.
+  task open {
+    sky.hide()
     await next_draw()
-    Window.scroll("stage", max((@width * 7 / 10 - Window.size().0) / 2, 0), 0)
+    Window.scroll("stage", max((viewport.least_pixels - Window.size().0) / 2, 0), 0)
   }
 
-  <div class="frame" class.ahead={pictured.is_ahead} class.whole-sky={@shows_sky}>
-    <div id="stage" class="stage" style.--least-width="{@width * 7 / 10}px">
+  <div class="frame" class.ahead={pictured.is_ahead} class.whole-sky={sky.is_whole}>
+    <div id="stage" class="stage" style.--least-width="{viewport.least_pixels}px">
       <svg
         id="board"
         class.usable={hand.intent is not none and not hand.is_refused}
-        viewBox="0 {-@sky} {@width} {@sky + @height}"
-        preserveAspectRatio="xMidYMax meet"
+        viewBox={viewport.view_box}
+        preserveAspectRatio={viewport.alignment}
         role="application"
         aria-label="The dungeon"
         aria-description="Aim with the arrow keys, and press Enter to use your tool."
@@ -229,22 +209,6 @@ pub view Board() {
       <p class="looking">"Looking at day {pictured.morning.day}"</p>
     }
   </div>
-}
-
-// If a cut or the slider empties the sky while it's showing, the button stays for the rest of that
-// day.
-pub view SkyButton() {
-  live is_needed = (ahead.unaimed?.morning else evening.shown).plant.top_row() < 0
-
-  task close_empty_sky {
-    restart on evening.shown.day
-
-    if not @is_needed { @shows_sky = false }
-  }
-
-  if @is_needed or @shows_sky {
-    <button aria-pressed={@shows_sky} on.click={@shows_sky = not @shows_sky}>"Show the sky"</button>
-  }
 }
 
 // What the pictured day's evening and night will bring, if the move that's aimed at is made.

@@ -149,6 +149,13 @@ pub fn is_on_screen(tab: BrowserTab, target: Str, window: (Int, Int)) -> Bool {
   )
 }
 
+// The picture, and the controls that go with it.
+pub const play_area = ".stage, .toolbar button, .supply, .look-ahead input"
+
+pub fn fits_phone(tab: BrowserTab) -> Bool {
+  is_on_screen(tab, css("h1, {play_area}, .look-ahead p > span"), phone)
+}
+
 // Playing with a mouse.
 
 pub fn point(tab: BrowserTab, x: Int, y: Int, across: F64 = 0.0, down: F64 = 0.0) {

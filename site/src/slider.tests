@@ -1,9 +1,9 @@
 // What the page shows of a later day.
 import test_tabs { BrowserTab, css, open_blank_tab, open_tab }
 import ./playing {
-  aim_at, card, count_at, days, end_day, has_chores, has_torch, has_twine, is_on_screen, look_at,
-  pale_pieces, phone, pieces, placed_at, saved_text, tally_line, tap, touch_screen, use_at,
-  visit_season, visit_untended,
+  aim_at, card, count_at, days, end_day, fits_phone, has_chores, has_torch, has_twine, look_at,
+  pale_pieces, phone, pieces, placed_at, play_area, saved_text, tally_line, tap, touch_screen,
+  use_at, visit_season, visit_untended,
 }
 import ./rules/cell { Cell }
 
@@ -150,12 +150,6 @@ test "an aimed move's morning, tally and stars are what making it and ending day
   expect count.starts_with("{missed} missed by the end of day {day}")
 }
 
-const controls = ".stage, .toolbar button, .supply, .look-ahead input"
-
-fn fits_phone(tab: BrowserTab) -> Bool {
-  is_on_screen(tab, css("h1, {controls}, .look-ahead p > span"), phone)
-}
-
 test "a finger keeps its aim while it slides, and one more tap makes the cut" {
   tab = touch_screen(phone)
   visit_untended(tab, "The Root Cellar", 1)
@@ -169,16 +163,6 @@ test "a finger keeps its aim while it slides, and one more tap makes the cut" {
   expect tally_line(tab) == "0 missed by the end of day 2, instead of 1"
   tap(tab, 7, 9)
   expect pieces(tab) - pale_pieces(tab) == 12 and has_chores(tab, 2)
-}
-
-test "with the sky showing, a phone has every control on screen, and can tie a tip there" {
-  tab = touch_screen(phone)
-  visit_untended(tab, "The Old Gaol", 12)
-  tab.tap("Show the sky")
-  expect tab.is_disabled("Look ahead") and fits_phone(tab)
-  tab.tap("Tie")
-  for _ in 0..2 { tap(tab, 11, -4) }
-  expect count_at(tab, 11, -4, ".tied") == 1 and fits_phone(tab)
 }
 
 test "a phone has the controls and the longest tally on screen in every dungeon" {
@@ -208,7 +192,7 @@ test "neither aiming nor sliding shifts the picture or a control, even at the fo
   visit_untended(tab, "The Root Cellar", 5)
   aim_at(tab, 11, 6)
   tab.scroll_by(css(".advice"), 0.0, 2000.0)
-  fixed = css("#board, header button, {controls}")
+  fixed = css("#board, header button, {play_area}")
   places = tab.bounding_boxes(fixed)
   for key in [".", ".", ".", ".", ".", "down", "down", ",", "up", ",", ",", ",", ","] {
     tab.press(key)

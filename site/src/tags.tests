@@ -1,10 +1,7 @@
 // With Tie in hand, a knot's number means that knot, though its tag reaches into the cells beside
 // it.
 import test_tabs { BoundingBox, BrowserTab, css, open_blank_tab, open_tab }
-import ./playing {
-  click, count_at, cursor, has_chores, has_twine, look_at, phone, point, said, tap, touch_screen,
-  use_at, visit_season,
-}
+import ./playing { click, count_at, cursor, has_chores, has_twine, look_at, phone, point, said, tap, touch_screen, use_at, visit_season }
 import ./rules/cell { Cell }
 import ./rules/game { Move }
 
