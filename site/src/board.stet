@@ -3,6 +3,7 @@ import icons { Icon }
 import ./ahead
 import ./evening
 import ./hand
+import ./keys
 import ./pictured
 import ./pictures/folk { Folk, Ways }
 import ./pictures/geometry { Point, at }
@@ -135,30 +136,6 @@ pub fn drop_press() {
   hand.let_go()
 }
 
-fn press_key(event: KeyEvent) {
-  match event.key {
-    "ArrowLeft" => nudge(-1, 0)
-    "ArrowRight" => nudge(1, 0)
-    "ArrowUp" => nudge(0, -1)
-    "ArrowDown" => nudge(0, 1)
-    "Enter" | " " => if not event.repeat { hand.act() }
-    else => return
-  }
-
-  event.prevent_default()
-}
-
-// The first press of an arrow key starts from the bean. The cursor can follow the beanstalk as high
-// as it has grown.
-fn nudge(across: Int, down: Int) {
-  dungeon = season.game.dungeon
-  cell = hand.cursor?.offset(across, down) else season.game.plant.pieces.key_at(0)
-  row = cell.y.clamp(min(season.game.plant.top_row(), 0), dungeon.height() - 1)
-  hand.show(Cell(cell.x.clamp(0, dungeon.width() - 1), row))
-  sky.make_room_for(row)
-  Window.scroll_into_view("cursor")
-}
-
 pub view Board() {
   // A dungeon opens with no sky. On a phone it's scrolled to its middle, where the beanstalk
   // starts.
@@ -184,7 +161,7 @@ pub view Board() {
         on.pointerup={end_press(event)}
         on.pointercancel={cancel_press(event)}
         on.pointerleave={if is_mouse(event) and @is_mouse_aiming { hand.aim(none) }}
-        on.keydown={press_key(event)}
+        on.keydown={keys.press_on_board(event)}
       >
         <Scene game={pictured.scene} standing={pictured.standing}/>
         <Clippings fallen={hand.clippings}/>

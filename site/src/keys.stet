@@ -1,9 +1,12 @@
-// The keys that work anywhere on the page.
+// The keyboard: shortcuts that work anywhere on the page, and aiming on the picture.
 import widgets/shortcuts { Command }
 import ./ahead
 import ./controls
 import ./hand
+import ./rules/cell { Cell }
 import ./rules/tools { Tool }
+import ./season
+import ./sky
 
 pub type Shortcut = choose(Tool) | look(days: Int) | end_day | undo | let_go | help
 
@@ -35,4 +38,29 @@ pub fn press(event: KeyEvent) {
     :let_go => hand.let_go()
     :help => show_help(true)
   }
+}
+
+// These work only while the picture has the focus.
+pub fn press_on_board(event: KeyEvent) {
+  match event.key {
+    "ArrowLeft" => nudge(-1, 0)
+    "ArrowRight" => nudge(1, 0)
+    "ArrowUp" => nudge(0, -1)
+    "ArrowDown" => nudge(0, 1)
+    "Enter" | " " => if not event.repeat { hand.act() }
+    else => return
+  }
+
+  event.prevent_default()
+}
+
+// The first press of an arrow key starts from the bean. The cursor can follow the beanstalk as high
+// as it has grown.
+fn nudge(across: Int, down: Int) {
+  dungeon = season.game.dungeon
+  cell = hand.cursor?.offset(across, down) else season.game.plant.pieces.key_at(0)
+  row = cell.y.clamp(min(season.game.plant.top_row(), 0), dungeon.height() - 1)
+  hand.show(Cell(cell.x.clamp(0, dungeon.width() - 1), row))
+  sky.make_room_for(row)
+  Window.scroll_into_view("cursor")
 }

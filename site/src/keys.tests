@@ -1,5 +1,7 @@
 import test_tabs { BrowserTab, css, open_tab, role, wait }
-import ./playing { aim_at, count_at, cursor, days, end_day, has_chores, has_torch, pieces, use_at, view_box }
+import ./playing {
+  aim_at, count_at, cursor, days, end_day, has_chores, has_torch, pieces, use_at, view_box,
+}
 import ./rules/cell { Cell }
 import ./rules/game { replay }
 import ./rules/levels { levels }
