@@ -10,7 +10,8 @@ import ./pictures/geometry { Point, at }
 import ./pictures/previews { CutPreview, Forecast, HeldBuds, LiftedTorch }
 import ./pictures/scene { Scene }
 import ./pictures/segments { joint_of }
-import ./pictures/stalk { Clippings, KnotTags, tag_distance, tag_reach }
+import ./pictures/stalk { Clippings }
+import ./pictures/tags { KnotTags, tag_distance, tag_reach }
 import ./rules/cell { Cell }
 import ./season
 import ./sky
@@ -62,15 +63,8 @@ fn tagged_cell(point: Point) -> Cell? {
   drawn = (ahead.unaimed?.morning else season.game).plant.ties
   var knots = season.game.plant.ties.keys().filter(cell => drawn.has(cell))
   if hand.resting_on is some(cell) { knots.push(cell) }
-  scale = tag_scale()
-  under = knots.filter(cell => tag_distance(cell, point) < tag_reach(drawn.get(cell)) * scale)
+  under = knots.filter(cell => tag_distance(cell, point) < tag_reach(drawn.get(cell), sky.is_whole))
   under.min_by(cell => tag_distance(cell, point))
-}
-
-// How much stalk.css enlarges the tags.
-fn tag_scale() -> F64 {
-  if not Window.matches_media("(width <= 56rem)") { return 1.0 }
-  if sky.is_whole { 1.8 } else { 1.35 }
 }
 
 fn is_mouse(event: PointerEvent) -> Bool { not event.touch and not event.pen }
@@ -145,7 +139,7 @@ pub view Board() {
     Window.scroll("stage", max((viewport.least_pixels - Window.size().0) / 2, 0), 0)
   }
 
-  <div class="frame" class.ahead={pictured.is_ahead} class.whole-sky={sky.is_whole}>
+  <div class="frame" class.ahead={pictured.is_ahead}>
     <div id="stage" class="stage" style.--least-width="{viewport.least_pixels}px">
       <svg
         id="board"
@@ -167,7 +161,7 @@ pub view Board() {
         <Clippings fallen={hand.clippings}/>
         <Folk figures={pictured.folk}/>
         if not evening.is_showing { <Plans/> }
-        <KnotTags plant={pictured.scene.plant}/>
+        <KnotTags plant={pictured.scene.plant} shows_sky={sky.is_whole}/>
         if hand.cursor is some(cell) {
           <path
             id="cursor"

@@ -1,5 +1,8 @@
 import test_tabs { BrowserTab, becomes_true, css, open_blank_tab, open_tab, role, wait }
-import ./playing { click_here, count_at, end_day, has_chores, has_twine, news, phone, pieces, placed_at, position, said, saved_text, touch_screen, use_at, visit_untended }
+import ./playing {
+  click_here, count_at, end_day, has_chores, has_twine, news, phone, pieces, placed_at, position,
+  said, saved_text, touch_screen, use_at, visit_untended,
+}
 
 with test_tabs
 

@@ -1,6 +1,9 @@
 // Whatever the page foretells, these tests then make happen.
 import test_tabs { css, open_blank_tab, open_tab }
-import ./playing { aim_at, click, click_here, count_at, end_day, has_chores, has_torch, laptop, look_at, pieces, point, said, touch_screen, use_at, visit_untended }
+import ./playing {
+  aim_at, click, click_here, count_at, end_day, has_chores, has_torch, laptop, look_at, pieces,
+  point, said, touch_screen, use_at, visit_untended,
+}
 
 with test_tabs
 

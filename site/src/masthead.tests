@@ -1,5 +1,8 @@
 import test_tabs { BrowserTab, css, open_blank_tab, open_tab, wait }
-import ./playing { end_day, has_chores, is_on_screen, look_at, pieces, play_all, save_text, saved_text, use_at, visit_untended }
+import ./playing {
+  end_day, has_chores, is_on_screen, look_at, pieces, play_all, save_text, saved_text, use_at,
+  visit_untended,
+}
 import ./rules/cell { Cell }
 import ./rules/levels { levels, perfect_moves }
 

@@ -1,5 +1,8 @@
 import test_tabs { css, open_blank_tab, open_tab, wait }
-import ./playing { count_at, end_day, has_torch, pieces, play_all, save_text, saved_text, visit_season, visit_with_old_ties }
+import ./playing {
+  count_at, end_day, has_torch, pieces, play_all, save_text, saved_text, visit_season,
+  visit_with_old_ties,
+}
 import ./rules/cell { Cell }
 
 with test_tabs

@@ -1,6 +1,9 @@
 // What's in the window when one picture takes another's place.
 import test_tabs { BrowserTab, css, open_blank_tab, wait }
-import ./playing { end_day, has_chores, is_on_screen, laptop, phone, point, save_seasons, touch_screen, visit_untended }
+import ./playing {
+  end_day, has_chores, is_on_screen, laptop, phone, point, save_seasons, touch_screen,
+  visit_untended,
+}
 
 with test_tabs
 

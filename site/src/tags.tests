@@ -1,7 +1,10 @@
 // With Tie in hand, a knot's number means that knot, though its tag reaches into the cells beside
 // it.
 import test_tabs { BoundingBox, BrowserTab, css, open_blank_tab, open_tab }
-import ./playing { click, count_at, cursor, has_chores, has_twine, look_at, phone, point, said, tap, touch_screen, use_at, visit_season }
+import ./playing {
+  click, count_at, cursor, has_chores, has_twine, look_at, phone, point, said, tap, touch_screen,
+  use_at, visit_season,
+}
 import ./rules/cell { Cell }
 import ./rules/game { Move }
 
@@ -124,4 +127,15 @@ test "the tag of a tie that's only aimed at isn't a knot, until the tie is made"
   point(tab, 3, 3)
   point(tab, 11, 10, across: 24.0, down: 11.0)
   expect cursor(tab) == Cell(11, 10) and said(tab).starts_with("Untie this")
+}
+
+test "a tag reaches farther once the window is made narrow, and no longer once it's wide again" {
+  tab = open_blank_tab()
+  visit_season(tab, "The Root Cellar", [:fraying_tie(Cell(11, 10))])
+  tab.click("Tie")
+  for (width, cell) in [(897, Cell(12, 10)), (896, Cell(11, 10)), (897, Cell(12, 10))] {
+    tab.resize(width, 1000)
+    point(tab, 11, 10, across: 31.0, down: 11.0)
+    expect cursor(tab) == cell
+  }
 }

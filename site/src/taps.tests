@@ -1,7 +1,10 @@
 // A first tap never makes a move. These use a finger, and test/stylus.py has a stylus. The first
 // dungeon has a thick stem at (11, 10), and a torch at (16, 9).
 import test_tabs { BrowserTab, css, wait }
-import ./playing { cursor, has_chores, has_torch, phone, pieces, said, save_seasons, saved_text, slide, spot, tablet, tap, touch, touch_screen, visit_untended }
+import ./playing {
+  cursor, has_chores, has_torch, phone, pieces, said, save_seasons, saved_text, slide, spot, tablet,
+  tap, touch, touch_screen, visit_untended,
+}
 import ./rules/cell { Cell }
 
 with test_tabs

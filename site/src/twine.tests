@@ -1,6 +1,9 @@
 // Knots and their nights, on the page.
 import test_tabs { BrowserTab, css, open_blank_tab, open_tab }
-import ./playing { aim_at, card, count_at, end_day, has_chores, has_twine, look_at, news, phone, pieces, placed_at, play_all, said, tally_line, touch_screen, use_at, visit_season, visit_with_old_ties }
+import ./playing {
+  aim_at, card, count_at, end_day, has_chores, has_twine, look_at, news, phone, pieces, placed_at,
+  play_all, said, tally_line, touch_screen, use_at, visit_season, visit_with_old_ties,
+}
 import ./rules/cell { Cell }
 import ./rules/game { Move }
 

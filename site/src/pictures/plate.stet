@@ -7,7 +7,8 @@ import ./folk { Folk }
 import ./geometry { middle, unit }
 import ./scene { Scene }
 import ./scenery { Cloud }
-import ./stalk { Blossom, KnotTags }
+import ./stalk { Blossom }
+import ./tags { KnotTags }
 
 // How much the picture has to shrink for the top of the beanstalk to fit in its frame.
 fn zoom(game: Game, frame_height: Int) -> F64 {

@@ -15,17 +15,6 @@
 .twine { fill: none; stroke: #f6e3b4; stroke-width: 2.4; stroke-linecap: round }
 .twine.frayed { stroke: #ffa64d; stroke-width: 2 }
 
-.knot :is(circle, path) { fill: #f6e3b4; stroke: var(--ink); stroke-width: 1.5 }
-.knot.frayed path { fill: #ffa64d }
-.knot text { font: 700 18px system-ui, sans-serif; text-anchor: middle; dominant-baseline: central; fill: var(--ink) }
-
-/* A phone's picture is small, and smaller still with the sky, so its tags take more of it.
-   `tag_scale` in board.stet has these numbers too. */
-@media (width <= 56rem) {
-  .knot > * { scale: 1.35 }
-  :global(.whole-sky) .knot > * { scale: 1.8 }
-}
-
 .bud { fill: #f59ac0; stroke: #57163a; stroke-width: 1.4 }
 .halo { fill: #eaff6b; opacity: 0.22 }
 .shoot { fill: #eaff6b; stroke: #3d5210; stroke-width: 1.4 }

@@ -1,26 +1,10 @@
 // The beanstalk. Green stems are leafy, and thick ones are bare, with pegs to climb by.
 import ../rules/cell { Cell }
 import ../rules/plant { Knot, Plant }
-import ./geometry { Point, at, middle, wobble }
+import ./geometry { at, wobble }
 import ./segments { Segment, joint_of, segments }
 
 const leaf = "M0 0C1-9 11-12 17-7C21-4 24-1 27 0C24 1 21 4 17 7C11 12 1 9 0 0zM0 0h19"
-
-const ragged_tag =
-  "M0-14l3 4 5-1 1 5 4 2-2 4 2 4-4 2-1 5-5-1-3 4-3-4-5 1-1-5-4-2 2-4-2-4 4-2 1-5 5 1z"
-
-const tag_offset = Point { x: 16.0, y: 11.0 }
-
-// How far a point is from the middle of a cell's tag.
-pub fn tag_distance(cell: Cell, point: Point) -> F64 {
-  (middle(cell) + tag_offset - point).length()
-}
-
-// How far a tag and its outline reach, before stalk.css enlarges them. With no knot, it's the most
-// that any does.
-pub fn tag_reach(knot: Knot?) -> F64 {
-  if knot?.is_last_night() == false { 12.5 } else { 14.5 }
-}
 
 // All that one piece's drawing depends on, so that it's redrawn only when that changes.
 data Drawing {
@@ -75,23 +59,6 @@ pub view Stalk(plant: Plant, standing: Plant? = none) {
       }
     </g>
     if segment.is_root { <Bean segment={segment}/> }
-  }
-}
-
-// A tag on each knot, with the nights that it has left. These are drawn apart from the stalk, so
-// that they stay upright and nothing that's drawn after it hides them.
-pub view KnotTags(plant: Plant) {
-  for cell, knot in plant.ties key cell {
-    <g
-      class="knot"
-      class.frayed={knot.is_last_night()}
-      transform="{at(cell)} {tag_offset.translation()}"
-    >
-      if knot.is_last_night() { <path d={ragged_tag}/> } else { <circle r="11"/> }
-      <text>
-        {if knot is :fraying(nights) { "{nights}" } else { "∞" }}
-      </text>
-    </g>
   }
 }
 
