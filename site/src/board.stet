@@ -9,12 +9,12 @@ import ./pictures/folk { Folk, Ways }
 import ./pictures/geometry { Point, at }
 import ./pictures/previews { CutPreview, Forecast, HeldBuds, LiftedTorch }
 import ./pictures/scene { Scene }
-import ./pictures/segments { joint_of }
 import ./pictures/stalk { Clippings }
-import ./pictures/tags { KnotTags, tag_distance, tag_reach }
+import ./pictures/tags { KnotTags }
 import ./rules/cell { Cell }
 import ./season
 import ./sky
+import ./targets { cell_of }
 import ./viewport
 
 // `start` is in the window's pixels, and `shown_before` is the aim that a swipe goes back to.
@@ -28,44 +28,6 @@ var press: Press? = none
 // Only a mouse's aim goes when it leaves the picture. A browser may report a mouse leaving along
 // with a stylus, so this says which of them aimed.
 var is_mouse_aiming = false
-
-// A stem is narrow, so the shears and the twine snap to one that's close by. They don't snap
-// while you look ahead, or a click on growth to come would cut something else.
-fn cell_of(event: PointerEvent) -> Cell {
-  // On a later morning, a pale stem may be in any cell. So a click means another cell only where it
-  // can't cut or tie: with the twine, at a knot or where the hand is resting.
-  claim if ahead.day is not none and result != viewport.point_of(event).cell() {
-    hand.tool == :twine and (season.game.plant.ties.has(result) or hand.resting_on == result)
-  }
-
-  point = viewport.point_of(event)
-  if hand.tool == :twine and hand.lifted is none and tagged_cell(point) is some(knot) {
-    return knot
-  }
-
-  cell = point.cell()
-  is_for_torch =
-    hand.tool == :torch or hand.lifted is not none or season.game.dungeon.torches.has(cell)
-  if is_for_torch or is_target(cell) or ahead.day is not none { return cell }
-  nearby =
-    cell.neighbors().filter(other => is_target(other) and (joint_of(other) - point).length() < 32.0)
-  nearby.min_by(other => (joint_of(other) - point).length()) else cell
-}
-
-// A piece that has just been cut still counts, so that a double click doesn't cut the next one too.
-fn is_target(cell: Cell) -> Bool { season.game.plant.has(cell) or hand.resting_on == cell }
-
-// The knot whose tag is at a point. Aiming to untie one takes its tag off a later morning, so this
-// leaves the aim aside. One that has just been untied still counts, for a double click's sake.
-fn tagged_cell(point: Point) -> Cell? {
-  claim if result is some(cell) { season.game.plant.ties.has(cell) or hand.resting_on == cell }
-
-  drawn = (ahead.unaimed?.morning else season.game).plant.ties
-  var knots = season.game.plant.ties.keys().filter(cell => drawn.has(cell))
-  if hand.resting_on is some(cell) { knots.push(cell) }
-  under = knots.filter(cell => tag_distance(cell, point) < tag_reach(drawn.get(cell), sky.is_whole))
-  under.min_by(cell => tag_distance(cell, point))
-}
 
 fn is_mouse(event: PointerEvent) -> Bool { not event.touch and not event.pen }
 

@@ -1,23 +1,12 @@
 // These use a real pointer. The first dungeon's tips are at (7, 11) and (12, 11), and there's a
 // torch at (16, 9).
-import test_tabs { BoundingBox, BrowserTab, css, open_blank_tab, open_tab, wait }
+import test_tabs { BoundingBox, css, open_blank_tab, open_tab, wait }
 import ./playing {
-  click, click_here, count_at, cursor, drag, end_day, has_chores, has_torch, has_twine, laptop,
-  look_at, pieces, point, said, saved_text, tally_line, tap, touch_screen, visit_untended,
+  click, click_here, count_at, drag, has_chores, has_torch, has_twine, laptop, pieces, point, said,
+  saved_text, tally_line, tap, touch_screen, visit_untended,
 }
-import ./rules/cell { Cell }
 
 with test_tabs
-
-test "a click cuts the piece under the pointer, in a window of any shape" {
-  tab = open_tab("/")
-  for (width, height) in [(1280, 800), (1900, 620), (1000, 1100)] {
-    tab.resize(width, height)
-    click(tab, 7, 9)
-    expect count_at(tab, 7, 9, "") == 0 and count_at(tab, 7, 8, "") == 1
-    tab.click("Undo")
-  }
-}
 
 test "a press that slides off its stem cuts nothing" {
   tab = open_tab("/")
@@ -71,56 +60,6 @@ test "a right click cuts nothing" {
   expect has_chores(tab, 3)
 }
 
-test "growth to come can't be cut or tied, and a torch hangs where it will be" {
-  tab = open_tab("/")
-  look_at(tab, 6)
-  for tool in ["Cut", "Tie"] {
-    tab.click(tool)
-    click(tab, 18, 11)
-    expect count_at(tab, 18, 11, ".pale") == 1 and has_chores(tab, 3) and tab.is_disabled("Undo")
-  }
-
-  expect count_at(tab, 15, 9, ".pale") == 1
-  click(tab, 16, 9)
-  click(tab, 15, 9)
-  expect has_torch(tab, 15, 9) and not has_torch(tab, 16, 9) and has_chores(tab, 2)
-}
-
-test "a click on a pale stem doesn't snap to one of today's beside it" {
-  tab = open_tab("/")
-  point(tab, 6, 11, across: 16.0)
-  expect cursor(tab) == Cell(7, 11)
-  look_at(tab, 6)
-  click(tab, 6, 11, across: 17.0)
-  expect count_at(tab, 6, 11, ".pale") == 1 and has_chores(tab, 3)
-}
-
-fn todays_pieces(tab: BrowserTab) -> Int {
-  look_at(tab, 1)
-  pieces(tab)
-}
-
-test "a click or a tap on a pale stem that an aimed cut would bring cuts nothing" {
-  set_time_limit(120s)
-  (title, x, y, pale_y, down, standing, pieces_left) = each(
-    ("The Dragon's Keep", 14, 13, 14, -10.0, 20, 17),
-    ("The Root Cellar", 8, 10, 9, 12.0, 15, 13),
-  )
-  tab = open_blank_tab()
-  visit_untended(tab, title, 1)
-  for is_finger in [true, false] {
-    look_at(tab, 2)
-    if is_finger { tap(tab, x, y) } else { point(tab, x, y) }
-    expect count_at(tab, x, pale_y, ".pale") == 1
-    if is_finger { tap(tab, x, pale_y, down: down) } else { click(tab, x, pale_y, down: down) }
-    expect todays_pieces(tab) == standing and has_chores(tab, 3)
-  }
-
-  look_at(tab, 2)
-  click(tab, x, y)
-  expect todays_pieces(tab) == pieces_left and has_chores(tab, 2)
-}
-
 test "arrows show at each edge that has more of the picture beyond it" {
   tab = open_blank_tab()
   tab.resize(390, 800)
@@ -152,18 +91,6 @@ test "a resting mouse keeps its aim while the keys change the day, and looking s
   expect saved_text(tab) == saved
 }
 
-test "the shears snap to a stem that's close by, and Move torch doesn't" {
-  tab = open_tab("/")
-  click(tab, 8, 11)
-  expect pieces(tab) == 15
-  click(tab, 8, 11, across: -16.0)
-  expect cursor(tab) == Cell(7, 11) and pieces(tab) == 14 and has_chores(tab, 2)
-  tab.click("Undo")
-  tab.click("Move torch")
-  point(tab, 8, 11, across: -16.0)
-  expect cursor(tab) == Cell(8, 11)
-}
-
 test "clicks on one stem tie it, offer to untie it and then untie it, and taps show it first" {
   is_finger = each(false, true)
   tab = if is_finger { touch_screen(laptop) } else { open_blank_tab() }
@@ -185,17 +112,4 @@ test "clicks on one stem tie it, offer to untie it and then untie it, and taps s
       expect said(tab) == if is_finger { "{offer} Tap again to do it." } else { offer }
     }
   }
-}
-
-test "only Move torch reaches a torch that a stem has smothered" {
-  tab = open_tab("/")
-  for _ in 0..2 { end_day(tab) }
-  point(tab, 16, 9)
-  expect said(tab) == "Cut off 1 piece. 2 buds will wake."
-  tab.press("3")
-  expect said(tab) == "Pick up this torch, and hang it where you want the shoots to go."
-  click_here(tab)
-  click(tab, 20, 8)
-  expect has_torch(tab, 20, 8) and not has_torch(tab, 16, 9)
-  expect has_chores(tab, 2) and pieces(tab) == 27
 }

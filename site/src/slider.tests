@@ -92,14 +92,6 @@ test "a torch is tried ahead, and the chosen day follows the season" {
   expect days(tab) == (4, 4) and tab.count(css("nav .earned")) == 0
 }
 
-test "an aimed cut still shows what it takes today, and what would grow back there is pale" {
-  tab = open_tab("/")
-  look_at(tab, 6)
-  aim_at(tab, 7, 9)
-  expect tab.count(css(".doomed")) == 3 and tab.count(css(".waking")) == 4
-  expect pieces(tab) - pale_pieces(tab) == 12 and count_at(tab, 7, 11, ".pale") == 1
-}
-
 test "a refused move previews nothing" {
   tab = open_tab("/")
   look_at(tab, 6)

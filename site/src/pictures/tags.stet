@@ -38,7 +38,7 @@ task follow_window {
 }
 
 // A phone's picture is small, and smaller still with the sky, so its tags take more of it.
-fn enlargement(shows_sky: Bool) -> F64 {
+pub fn tag_scale(shows_sky: Bool) -> F64 {
   if not @is_narrow { return 1.0 }
   if shows_sky { 1.8 } else { 1.35 }
 }
@@ -46,10 +46,10 @@ fn enlargement(shows_sky: Bool) -> F64 {
 // How far a point is from the middle of a cell's tag.
 pub fn tag_distance(cell: Cell, point: Point) -> F64 { (middle(cell) + offset - point).length() }
 
-// How far from its middle a knot's tag takes clicks. With no knot, it's the most that any does.
-pub fn tag_reach(knot: Knot?, shows_sky: Bool) -> F64 {
-  reach = if knot?.is_last_night() == false { round_reach } else { ragged_reach }
-  reach * enlargement(shows_sky)
+// How far from its middle a knot's tag takes clicks, at a scale of 1. With no knot, it's the most
+// that any does.
+pub fn tag_reach(knot: Knot?) -> F64 {
+  if knot?.is_last_night() == false { round_reach } else { ragged_reach }
 }
 
 // These are drawn apart from the stalk, so that they stay upright and nothing that's drawn after it
@@ -59,7 +59,7 @@ pub view KnotTags(plant: Plant, shows_sky: Bool = false) {
     <g
       class="knot"
       class.frayed={knot.is_last_night()}
-      transform="{at(cell)} {offset.translation()} scale({enlargement(shows_sky)})"
+      transform="{at(cell)} {offset.translation()} scale({tag_scale(shows_sky)})"
       stroke-width={outline_width}
     >
       if knot.is_last_night() { <path d={ragged_path}/> } else { <circle r={round_radius}/> }
