@@ -70,7 +70,7 @@ view Workplace() {
         role="status"
       >
         {hand.advice}
-        if hand.preview is not none and hand.is_ready {
+        if hand.preview is not none and hand.is_shown {
           <b class="touch-only">" Tap again to do it."</b>
         }
       </p>

@@ -50,7 +50,7 @@ fn begin_press(event: PointerEvent) {
   if evening.is_showing { return evening.skip() }
   @is_mouse_aiming = is_mouse(event)
   cell = cell_of(event)
-  shown_before: Cell? = if hand.is_ready { hand.cursor } else { none }
+  shown_before = hand.stance.shown_cell()
   hand.aim(cell)
   is_lifting = hand.intent is some(:lift_torch(_))
   if is_lifting { hand.act() }
@@ -72,7 +72,10 @@ fn end_press(event: PointerEvent) {
   cell = began.cell_now(event)
   hand.aim(cell)
   if cell == began.cell {
-    if not began.is_lifting and (is_mouse(event) or hand.is_ready or hand.is_resting) { hand.act() }
+    if not began.is_lifting and (is_mouse(event) or hand.stance is :shown(_) | :resting(_, _)) {
+      hand.act()
+    }
+
     hand.show(cell)
   } else if hand.lifted == began.cell {
     hand.act()

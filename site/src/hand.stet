@@ -8,28 +8,26 @@ import ./rules/cell { Cell }
 import ./rules/game { Game, Move }
 import ./rules/tools { Intent, Tool }
 import ./season
+import ./stance { Cue, Stance }
 
 pub var tool = Tool.shears
-pub var cursor: Cell? = none
 pub var clippings: List<Segment> = []
 var picked_torch: Cell? = none
 
 var is_touch = Window.matches_media("(hover: none)")
 
-// After a cut or a tie, the hand rests until it's aimed somewhere else. Otherwise a new tie would
-// be shown as it would look untied, and a double click would undo it.
-pub var is_resting = false
-pub live resting_on: Cell? = if @is_resting { @cursor } else { none }
+pub var stance = Stance.away
+pub live cursor = @stance.cell()
+pub live resting_on: Cell? = if @stance is :resting(cell, _) { cell } else { none }
+pub live is_shown = @stance is :shown(_)
 
-// Whether you've asked to see what this tool would do here, by a tap, by hovering or by the arrow
-// keys. Until then a tap makes no move, however the hand came to be where it is.
-pub var is_ready = false
+fn follow(cue: Cue) { @stance = @stance.after(cue) }
 
 // Another tab can change the season too.
 task ask_afresh {
   restart on season.level_index, season.moves
 
-  @is_ready = false
+  follow(:change_season)
 }
 
 // A torch may have been moved from under the hand, by Undo or in another tab.
@@ -39,7 +37,9 @@ pub live lifted: Cell? = if @picked_torch is some(cell) and season.game.dungeon.
   none
 }
 
-pub live intent: Intent? = if @cursor is some(cell) and not @is_resting and not evening.is_showing {
+pub live intent: Intent? = if @cursor is some(cell)
+    and @resting_on is none
+    and not evening.is_showing {
   tools.intent(season.game, @tool, @lifted, cell)
 } else {
   none
@@ -63,20 +63,14 @@ pub live advice: Text = match @intent {
 
 pub fn choose(tool: Tool) {
   @tool = tool
-  @is_resting = false
-  @is_ready = false
+  follow(:change_tool)
   @picked_torch = none
 }
 
 pub fn aim(cell: Cell?) {
   claim never uses Storage.set
 
-  if cell != @cursor {
-    @is_resting = false
-    @is_ready = false
-  }
-
-  @cursor = cell
+  follow(if cell is some(reached) { :reach(reached) } else { :leave })
 }
 
 // Aims, and lets the next tap there act.
@@ -84,7 +78,7 @@ pub fn show(cell: Cell) {
   claim never uses Storage.set
 
   aim(cell)
-  @is_ready = true
+  follow(:show)
 }
 
 pub fn let_go() {
@@ -92,14 +86,10 @@ pub fn let_go() {
   @picked_torch = none
 }
 
-// Uses the tool where it's aimed.
+// Uses the tool where it's aimed. A hand that's resting only wakes.
 pub fn act() {
   if evening.is_showing { return evening.skip() }
-  if @is_resting {
-    @is_resting = false
-    return
-  }
-
+  if @resting_on is not none { return follow(:wake) }
   match @intent else return {
     :lift_torch(cell) => @picked_torch = cell
     :put_torch_back => @picked_torch = none
@@ -108,7 +98,7 @@ pub fn act() {
       if move is :cut(_) { drop(extra_segments(season.game.plant, after.plant)) }
       season.play(move)
       @picked_torch = none
-      @is_resting = move is not :move_torch(_, _)
+      if move is not :move_torch(_, _) { follow(:work) }
     }
   }
 }
