@@ -7,6 +7,7 @@ import ./help { Help }
 import ./keys
 import ./masthead { Masthead }
 import ./pictured
+import ./pointer
 import ./roster { Roster }
 import ./rules/advice { morning_news }
 import ./season
@@ -40,7 +41,7 @@ view Page() {
     if event.click_count < 2 {
       @did_click_cutaway = @is_over
     } else if @did_click_cutaway {
-      board.drop_press()
+      pointer.drop_press()
     }
   }
 

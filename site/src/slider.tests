@@ -2,8 +2,8 @@
 import test_tabs { BrowserTab, css, open_blank_tab, open_tab }
 import ./playing {
   aim_at, card, count_at, days, end_day, fits_phone, has_chores, has_torch, has_twine, look_at,
-  pale_pieces, phone, pieces, placed_at, play_area, saved_text, tally_line, tap, touch_screen,
-  use_at, visit_season, visit_untended,
+  pale_pieces, phone, pieces, placed_at, play_area, point, saved_text, tally_line, tap,
+  touch_screen, use_at, visit_season, visit_untended,
 }
 import ./rules/cell { Cell }
 
@@ -206,4 +206,19 @@ test "the slider stays in its place on the last day" {
   tab.press(".")
   expect tab.is_disabled("Look ahead") and tab.bounding_box("Look ahead") == place
   expect days(tab) == (10, 10)
+}
+
+test "a resting mouse keeps its aim while the keys change the day, and looking saves nothing" {
+  tab = open_blank_tab()
+  visit_untended(tab, "The Root Cellar", 5)
+  saved = saved_text(tab)
+  point(tab, 12, 8)
+  doomed = tab.count(css(".doomed"))
+  for day in 6..=10 {
+    tab.press(".")
+    expect tab.is_visible("Looking at day {day}") and tab.count(css(".doomed")) == doomed
+  }
+
+  expect doomed > 0 and tally_line(tab).contains("instead of")
+  expect saved_text(tab) == saved
 }
