@@ -7,13 +7,13 @@ import ./help { Help }
 import ./keys
 import ./masthead { Masthead }
 import ./pictured
-import ./pointer
 import ./roster { Roster }
 import ./rules/advice { morning_news }
 import ./season
-import ./skip { LateClickShield, SkipAhead }
+import ./skip { SkipAhead }
 import ./sky { SkyButton }
 import ./slider { LookAhead }
+import ./stray_clicks
 import ./toolbar { Toolbar }
 
 // A season's moves can't be brought back, so they're forgotten only when the player has said yes.
@@ -34,25 +34,14 @@ view Page() {
     Window.scroll("html", 0, 0)
   }
 
-  // That can bring a dungeon under the second half of a double click that began on the cutaway.
-  var did_click_cutaway = false
-
-  fn watch_click(event: PointerEvent) {
-    if event.click_count < 2 {
-      @did_click_cutaway = @is_over
-    } else if @did_click_cutaway {
-      pointer.drop_press()
-    }
-  }
-
-  <div class="page dark" on.keydown={keys.press(event)} on.mousedown={watch_click(event)}>
+  <div class="page dark" on.keydown={keys.press(event)} on.mousedown={stray_clicks.watch(event)}>
     <Masthead/>
     if @is_over {
       <Cutaway key={season.level_index}/>
     } else {
       <Workplace key={season.level_index}/>
     }
-    <LateClickShield/>
+    <stray_clicks.Shield/>
     if keys.shows_help { <Help on.close={keys.show_help(false)}/> }
     <dialog.ConfirmDialog/>
   </div>

@@ -1,5 +1,5 @@
 import test_tabs { BrowserTab, css, open_blank_tab, open_tab, wait }
-import ./playing { click_here, end_day, has_chores, pieces, placed_at, play_all, visit_untended }
+import ./playing { end_day, has_chores, pieces, placed_at, play_all, visit_untended }
 import ./rules/cell { Cell }
 import ./rules/game { Move }
 import ./rules/levels { perfect_moves }
@@ -93,19 +93,6 @@ test "the cutaway leads back to the last day, to a new season or on to the next 
   tab.click("Play again")
   tab.click("Yes, start over")
   expect tab.is_visible("Day 1 of 10") and has_chores(tab, 3)
-}
-
-test "a click that comes too late for Skip ahead doesn't forget the season" {
-  set_time_limit(120s)
-  tab = open_tab("/")
-  tab.resize(1024, 700)
-  for _ in 0..9 { end_day(tab) }
-  tab.click("End the day")
-  tab.point_at("Skip ahead", tab.bounding_box("Skip ahead").width - 8.0, 12.0)
-  wait(3s)
-  click_here(tab)
-  tab.reload()
-  expect tab.is_visible("The season's end")
 }
 
 test "the gaol can be won on the page, with a cut above the top of its plan" {

@@ -1,18 +1,15 @@
 // Shows the residents running their errands. The day has already been ended and saved by then, so
 // this can be cut short at any moment.
-import page
 import ./pictures/figures { Figure, figures, walkers }
 import ./rules/game { Game }
 import ./season
+import ./stray_clicks
 
 const walking_ms = 2600.0
 const quiet_ms = 400.0
 
 var dusk: Game? = none
 var progress = 0.0
-
-// Where Skip ahead was in the window, for just over a second after it has gone.
-pub var skip_was_at: page.Rect? = none
 
 pub live is_showing = @dusk is not none
 
@@ -47,14 +44,6 @@ pub fn skip() {
 }
 
 fn bring_morning() {
-  if page.rect("#skip-ahead") is some(place) { remember_skip(place) }
+  stray_clicks.shield_skip_ahead()
   @dusk = none
-}
-
-action remember_skip(place: page.Rect) {
-  restart if running
-
-  @skip_was_at = place
-  await sleep(1100ms)
-  @skip_was_at = none
 }

@@ -245,3 +245,5 @@ fn use_tool(tab: BrowserTab, tool: Str, cells: [Cell]) {
   tab.click(tool)
   for cell in cells { use_at(tab, cell.x, cell.y) }
 }
+
+pub fn scroll_to_foot(tab: BrowserTab) { tab.scroll_by(css("h1"), 0.0, 5000.0) }

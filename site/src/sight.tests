@@ -1,8 +1,7 @@
 // What's in the window when one picture takes another's place.
-import test_tabs { BrowserTab, css, open_blank_tab, wait }
+import test_tabs { BrowserTab, css, wait }
 import ./playing {
-  end_day, has_chores, is_on_screen, laptop, phone, point, save_seasons, touch_screen,
-  visit_untended,
+  end_day, is_on_screen, laptop, phone, save_seasons, scroll_to_foot, touch_screen, visit_untended,
 }
 
 with test_tabs
@@ -12,8 +11,6 @@ fn end_season(tab: BrowserTab) {
   end_day(tab)
   wait(2s)
 }
-
-fn scroll_to_foot(tab: BrowserTab) { tab.scroll_by(css("h1"), 0.0, 5000.0) }
 
 test "the season ends with the whole cutaway on screen, and the rest below it" {
   set_time_limit(120s)
@@ -119,25 +116,4 @@ test "ending a day that isn't the last leaves the page where it's scrolled to" {
   tab.press("e")
   wait(3s)
   expect tab.is_visible("Day 6 of 10") and tab.bounding_box(css("html")).y < 0.0
-}
-
-test "a double click that leaves the cutaway uses no tool on the dungeon that comes under it" {
-  set_time_limit(120s)
-  tab = open_blank_tab()
-  for window in [(800, 600), (800, 450), (700, 500)] {
-    for (button, day) in [("Back to the last day", 10), ("On to The Old Gaol", 12)] {
-      tab.resize(window.0, window.1)
-      save_seasons(tab, [("The Root Cellar", 11), ("The Old Gaol", 12)])
-      tab.visit("/")
-      scroll_to_foot(tab)
-      tab.double_click(button)
-      expect tab.is_visible("Day {day} of {day}") and has_chores(tab, 3)
-      expect tab.count(css(".lifted")) == 0
-    }
-  }
-
-  // The next click is meant for the dungeon.
-  point(tab, 8, 14)
-  tab.double_click(css("#board"))
-  expect has_chores(tab, 1)
 }

@@ -5,6 +5,7 @@ import ./hand
 import ./rules/game { chores_a_day }
 import ./rules/tools { Tool }
 import ./season
+import ./stray_clicks
 
 fn icon_for(tool: Tool) -> icons.Drawing {
   match tool {
@@ -12,11 +13,6 @@ fn icon_for(tool: Tool) -> icons.Drawing {
     :twine => icons.spool
     :torch => icons.flame
   }
-}
-
-// The button changes its job when it's pressed, so the second half of a double click is ignored.
-fn press_end_day(event: PointerEvent) {
-  if event.click_count != 2 { controls.end_day() }
 }
 
 pub view Toolbar() {
@@ -36,7 +32,10 @@ pub view Toolbar() {
         <Icon name={icons.undo_2}/>
         "Undo"
       </button>
-      <button class="primary" on.click={press_end_day(event)}>
+      <button
+        class="primary"
+        on.click={if not stray_clicks.is_second_click(event) { controls.end_day() }}
+      >
         <Icon name={icons.moon}/>
         "End the day"
       </button>

@@ -1,0 +1,1 @@
+.shield { position: fixed; z-index: 100 }
