@@ -1,7 +1,23 @@
-import test_tabs { css, open_tab }
-import ./playing { count_at, end_day, has_chores, has_torch, has_twine, pieces, placed_at, use_at }
+import test_tabs { css, open_tab, wait }
+import ./playing {
+  card, click_here, count_at, end_day, has_chores, has_torch, has_twine, news, pieces, placed_at,
+  said, use_at,
+}
 
 with test_tabs
+
+test "README.md's example, Mungo's first dinner, goes as it says" {
+  tab = open_tab("/")
+  expect tab.is_visible("Day 1 of 10") and card(tab, "troll")[1] == "1 stem in the way"
+  tab.click("Tie")
+  tab.hover(css(".cross"))
+  expect said(tab).ends_with("Mungo the troll will get through.")
+  click_here(tab)
+  expect tab.texts(css(".knot")) == ["3"] and card(tab, "troll")[1] == "The way is open"
+  tab.click("End the day")
+  wait(3s)
+  expect tab.is_visible("Day 2 of 10") and news(tab) == "Mungo the troll had dinner."
+}
 
 test "the first dungeon is drawn with its doors, torches and cracks" {
   tab = open_tab("/")
