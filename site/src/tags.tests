@@ -134,6 +134,7 @@ test "a tag reaches farther once the window is made narrow, and no longer once i
   visit_season(tab, "The Root Cellar", [:fraying_tie(Cell(11, 10))])
   tab.click("Tie")
   for (width, cell) in [(897, Cell(12, 10)), (896, Cell(11, 10)), (897, Cell(12, 10))] {
+    tab.hover("Tie")  // The picture is about to move from under the pointer.
     tab.resize(width, 1000)
     point(tab, 11, 10, across: 31.0, down: 11.0)
     expect cursor(tab) == cell
